@@ -1,0 +1,108 @@
+// Finds the two lines in whatever was pasted, or says why they can't be read. Only blank lines and
+// the spaces after a line are passed over, since neither can move a column.
+import ./element_set { ElementSet, Nonsense }
+import ./layout { Column, Row, line_width }
+import ./line { Line }
+
+pub data Satellite { name: Text?, set: ElementSet }
+
+pub type Flaw =
+  | foreign(column: Int, character: Char)
+  | indented
+  | collapsed(Column)
+  | missing_character(Column)
+  | cut_short
+  | too_long
+  | misfit(Column)
+
+// `place` is where the line is in the pasted text, counting from 1.
+pub data PastedLine { place: Size, text: Text }
+pub data BadLine { key row: Row, pasted: PastedLine, flaw: Flaw }
+
+pub type Problem =
+  | empty
+  | one_line
+  | run_together
+  | too_many(Int)
+  | swapped
+  | bad_lines(List<BadLine>)
+  | nonsense(Nonsense)
+
+pub type Reading = decoded(Satellite) | refused(Problem)
+
+pub fn read(text: Str) -> Reading {
+  satellite = decode(text) catch problem { return :refused(problem) }
+  :decoded(satellite)
+}
+
+pub fn decode(text: Str) -> Satellite {
+  var lines = nonblank_lines(text)
+  count = lines.size
+  if count == 0 { fail Problem.empty }
+  name = take_name(edit lines)
+  [first, second] = lines else {
+    if lines.size > 2 { fail Problem.too_many(count) }
+    if lines[0].text.size > line_width * 3 / 2 { fail Problem.run_together }
+    fail Problem.one_line
+  }
+
+  if first.text.starts_with("2 ") and second.text.starts_with("1 ") { fail Problem.swapped }
+  Satellite { name, set: decode_pair(first, second) }
+}
+
+fn nonblank_lines(text: Str) -> List<PastedLine> {
+  var lines = List<PastedLine>()
+  for index, written in text.lines() {
+    if written.is_blank() { continue }
+    lines.push(PastedLine { place: index + 1, text: written.trim_end() })
+  }
+
+  lines
+}
+
+// Catalogs often put the satellite's name above its lines, and some number that line 0.
+fn take_name(edit lines: List<PastedLine>) -> Text? {
+  has_room = lines.size > 2 or (lines.size == 2 and lines[1].text.starts_with("1 "))
+  if not has_room or looks_like_elements(lines[0].text) { return none }
+  heading = lines.remove(0)
+  heading.text.trim().trim_prefix("0 ")
+}
+
+fn looks_like_elements(text: Str) -> Bool {
+  text.size > line_width / 2 and (text.starts_with("1 ") or text.starts_with("2 "))
+}
+
+pub fn decode_pair(first: PastedLine, second: PastedLine) -> ElementSet {
+  // Nothing is guessed around: what's decoded is what was given, in the columns it was given in.
+  claim if succeeds { result.one.columns == first.text.bytes }
+  claim if succeeds { result.two.columns == second.text.bytes }
+  claim if first.text.size != 69 or second.text.size != 69 { fails :bad_lines(_) }
+
+  (some(one), some(two)) = (Line.of(:one, first.text), Line.of(:two, second.text))
+    else fail Problem.bad_lines(
+      [diagnose(:one, first), diagnose(:two, second)].filter_map(bad => bad)
+    )
+
+  ElementSet(one, two) catch nonsense { fail Problem.nonsense(nonsense) }
+}
+
+fn diagnose(row: Row, pasted: PastedLine) -> BadLine? {
+  BadLine { row, pasted, flaw: try find_flaw(row, pasted.text) }
+}
+
+fn find_flaw(row: Row, text: Str) -> Flaw? {
+  claim if not line.is_aligned(row, text) { result is not none }
+
+  for index, character in text.char_list() {
+    if character is not ' '..='~' { return :foreign(index + 1, character) }
+  }
+
+  if text.starts_with(" ") { return :indented }
+  if text.size > line_width { return :too_long }
+  column = try line.first_misfit(row, text)
+  if text.size == line_width { return :misfit(column) }
+
+  // A short line that still has a run of spaces was damaged in some other way.
+  if not text.contains("  ") { return :collapsed(column) }
+  if column > text.size { :cut_short } else { :missing_character(column) }
+}

@@ -1,0 +1,73 @@
+import ../examples { Example }
+
+const first = "1 25544U 98067A   08264.51782528 -.00002182  00000-0 -11606-4 0  2927"
+const second = "2 25544  51.6416 247.4627 0006703 130.5360 325.0288 15.72125391563537"
+
+fn flaws(text: Str) -> List<(Row, Flaw)> {
+  :refused(:bad_lines(lines)) = read(text) else return []
+  lines.map(bad => (bad.row, bad.flaw))
+}
+
+fn flaw_in_second(text: Str) -> Flaw? { flaws("{first}\n{text}").first().map(found => found.1) }
+
+fn collapse(text: Str) -> Text {
+  text.lines().map(line => line.words().list().join(" ")).join("\n")
+}
+
+test "a name is optional, and blank lines and trailing spaces don't matter" {
+  expect decode("{first}\n{second}").name is none
+  expect decode("\nISS (ZARYA)   \r\n{first}  \r\n\r\n{second}\r\n").name == "ISS (ZARYA)"
+  expect decode("0 ISS\n{first}\n{second}").name == "ISS"
+}
+
+test "anything but one pair of lines is refused" {
+  expect decode(" \n") fails :empty
+  expect decode(first) fails :one_line
+  expect decode("ISS\n{first}") fails :one_line
+  expect decode("{first} {second}") fails :run_together
+  expect decode("{second}\n{first}") fails :swapped
+  expect decode("{second}\n{first}\n{second}") fails :too_many(3)
+  expect decode("ISS\n{first}\n{second}\nISS\n{first}\n{second}") fails :too_many(6)
+}
+
+test "collapsed spaces are reported where each line stops lining up" {
+  expect flaws(collapse("{first}\n{second}"))
+    == [(Row.one, Flaw.collapsed(17)), (Row.two, Flaw.collapsed(11))]
+}
+
+test "every example is reported as collapsed once it has been" (example: Example) {
+  found = flaws(collapse(example.text()))
+  expect not found.is_empty() and found.all(((_, flaw)) => flaw is :collapsed(_))
+}
+
+test "spaces that collapse only at the end of a line are still called collapsed" {
+  late = "2 28057 108.4283 247.6961 0000884 188.1964 271.9322 14.35478080   550"
+  expect flaw_in_second(collapse(late)) is some(:collapsed(_))
+}
+
+test "other damage is told from collapsed spaces" {
+  expect flaw_in_second(" {second}") == :indented
+  expect flaw_in_second("{second}0") == :too_long
+  expect flaw_in_second(second[..68]) == :cut_short
+  expect flaw_in_second(second.replace("0006703", "006703")) == :missing_character(33)
+  expect flaw_in_second(second.replace("0006703", "O006703")) == :misfit(27)
+  expect flaw_in_second(second.replace("  ", "\t")) == :foreign(8, '\t')
+  expect flaw_in_second(second.replace("  ", " \u{a0}")) == :foreign(9, '\u{a0}')
+}
+
+test "the older and amateur ways of writing line 1 are read" {
+  written = each(
+    "1 25544U          80230.29629788  .01431103  00000-0  14311-1      13",
+    "1 25544U 98067ABC 08264.51782528 0.00002182  00000+0  00000 0 0    05",
+    "1 25544C 98067A   08 64.51782528 +.00002182 +00000-0 +11606-4 0 02927",
+  )
+  expect decode("{written}\n{second}").set.one.text() == written
+}
+
+test "damaged text is refused, or else read just as it's written" (at: u8, cut: u8, added: Text) {
+  from = Int(at) % line_width
+  damaged = "{second[..from]}{added}{second[min(from + Int(cut) % 4, line_width)..]}"
+  if read("{first}\n{damaged}") is :decoded(satellite) {
+    expect damaged.lines().any(line => line.trim_end() == satellite.set.two.text())
+  }
+}
