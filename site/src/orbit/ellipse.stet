@@ -1,0 +1,49 @@
+// The size, shape and tilt of the ellipse that an element set describes. Lengths are in kilometers,
+// and angles in degrees.
+import math { tau }
+import ../tle/element_set { ElementSet, eccentricity_units, mean_motion_units }
+import ../tle/line { digits }
+import ./clearance
+import ./earth
+
+const seconds_a_day = 86_400.0
+
+pub type Ellipse {
+  pub readonly inclination: F64,
+  pub readonly node: F64,
+  pub readonly perigee: F64,
+  pub readonly mean_anomaly: F64,
+  pub readonly eccentricity: F64,
+  pub readonly period_seconds: F64,
+  pub readonly semi_major_axis: F64,
+  pub readonly epoch: Moment,
+  pub readonly passes_inside_earth: Bool,
+}
+
+pub fn Ellipse.new(set: ElementSet) -> Ellipse {
+  claim result.passes_inside_earth == clearance.passes_inside_earth(
+    digits(set.two.columns[26..33]),
+    digits(set.two.columns[52..63]),
+  )
+
+  period_seconds = seconds_a_day * F64(mean_motion_units) / F64(set.mean_motion)
+  Ellipse {
+    inclination: set.degrees(:inclination),
+    node: set.degrees(:node),
+    perigee: set.degrees(:perigee),
+    mean_anomaly: set.degrees(:mean_anomaly),
+    eccentricity: F64(set.eccentricity) / F64(eccentricity_units),
+    period_seconds,
+    semi_major_axis: (earth.gravity * (period_seconds / tau).powi(2)).cbrt(),
+    epoch: set.epoch(),
+    passes_inside_earth: clearance.passes_inside_earth(set.eccentricity, set.mean_motion),
+  }
+}
+
+pub fn Ellipse.perigee_radius(self) -> F64 { @semi_major_axis * (1.0 - @eccentricity) }
+
+pub fn Ellipse.apogee_radius(self) -> F64 { @semi_major_axis * (1.0 + @eccentricity) }
+
+pub fn Ellipse.lowest_altitude(self) -> F64 { @perigee_radius() - earth.radius }
+
+pub fn Ellipse.highest_altitude(self) -> F64 { @apogee_radius() - earth.radius }

@@ -1,0 +1,36 @@
+import ../examples { Example }
+import ../tle/element_set { Eccentricity, MeanMotion }
+import ../tle/paste
+
+fn reshaped(eccentricity: Int, mean_motion: Int) -> Ellipse {
+  motion = mean_motion.zero_pad(10)
+  text = Example.molniya.text()
+    .replace("6877146", eccentricity.zero_pad(7))
+    .replace(" 2.00491383", "{motion[..2]}.{motion[2..]}")
+  Ellipse(paste.decode(text).set)
+}
+
+test "the period and altitudes match a separate calculation" {
+  ellipse = Ellipse(Example.molniya.satellite().set)
+  expect ellipse.period_seconds.is_near(43_094.12, 0.01)
+  expect ellipse.semi_major_axis.is_near(26_566.73, 0.01)
+  expect ellipse.lowest_altitude().is_near(1918.26, 0.01)
+  expect ellipse.highest_altitude().is_near(38_458.91, 0.01)
+}
+
+test "of the examples, only the falling rocket passes inside the Earth" (example: Example) {
+  expect Ellipse(example.satellite().set).passes_inside_earth == (example == :falling)
+}
+
+test "the flag agrees with the lowest altitude" (eccentricity: Eccentricity, motion: MeanMotion) {
+  ellipse = reshaped(eccentricity, motion)
+  expect ellipse.passes_inside_earth == (ellipse.lowest_altitude() < 0.0)
+}
+
+test "the flag agrees with it in the very last digit" {
+  eccentricity = each(0, 303_955, 6_877_146, 9_900_000)
+  skimming = reshaped(eccentricity, 100_000_000).perigee_radius() / earth.radius
+  last_clear = (skimming.pow(1.5) * 1e8).floor().to_int_clamped()
+  expect not reshaped(eccentricity, last_clear).passes_inside_earth
+  expect reshaped(eccentricity, last_clear + 1).passes_inside_earth
+}
