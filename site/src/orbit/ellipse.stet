@@ -5,8 +5,7 @@ import ../tle/element_set { ElementSet, eccentricity_units, mean_motion_units }
 import ../tle/line { digits }
 import ./clearance
 import ./earth
-
-const seconds_a_day = 86_400.0
+import ./plane { Plane, Point }
 
 pub type Ellipse {
   pub readonly inclination: F64,
@@ -26,7 +25,7 @@ pub fn Ellipse.new(set: ElementSet) -> Ellipse {
     digits(set.two.columns[52..63]),
   )
 
-  period_seconds = seconds_a_day * F64(mean_motion_units) / F64(set.mean_motion)
+  period_seconds = earth.seconds_a_day * F64(mean_motion_units) / F64(set.mean_motion)
   Ellipse {
     inclination: set.degrees(:inclination),
     node: set.degrees(:node),
@@ -47,3 +46,21 @@ pub fn Ellipse.apogee_radius(self) -> F64 { @semi_major_axis * (1.0 + @eccentric
 pub fn Ellipse.lowest_altitude(self) -> F64 { @perigee_radius() - earth.radius }
 
 pub fn Ellipse.highest_altitude(self) -> F64 { @apogee_radius() - earth.radius }
+
+// The orbit's plane, with angles counted from where the satellite crosses the equator going north.
+pub fn Ellipse.plane_from_node(self) -> Plane {
+  Plane {
+    zero: plane.equator.direction(@node),
+    quarter: plane.meridian(@node + 90.0).direction(@inclination),
+  }
+}
+
+pub fn Ellipse.plane_from_perigee(self) -> Plane { @plane_from_node().turned(@perigee) }
+
+pub fn Ellipse.point(self, eccentric_anomaly: F64) -> Point {
+  axes = @plane_from_perigee()
+  angle = eccentric_anomaly.to_radians()
+  along = angle.cos() - @eccentricity
+  across = angle.sin() * (1.0 - @eccentricity * @eccentricity).sqrt()
+  (axes.zero * along + axes.quarter * across) * @semi_major_axis
+}

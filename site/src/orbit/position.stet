@@ -1,0 +1,41 @@
+// Where the satellite is on its ellipse. Lengths are in kilometers, and angles in degrees.
+import ./earth
+import ./ellipse { Ellipse }
+import ./kepler { Guess }
+import ./plane { Point }
+
+pub data Position {
+  mean_anomaly: F64,
+  guesses: List<Guess>,
+  eccentric_anomaly: F64,
+  true_anomaly: F64,
+  point: Point,
+  speed: F64,
+  earth_rotation: F64,
+}
+
+// `laps` is the time since the epoch, in periods.
+pub fn Position.new(orbit: Ellipse, laps: F64) -> Position {
+  mean_anomaly = (orbit.mean_anomaly + 360.0 * laps).floor_mod(360.0)
+  guesses = kepler.solve(mean_anomaly.to_radians(), orbit.eccentricity)
+  answer = guesses[guesses.size - 1].angle
+  point = orbit.point(answer.to_degrees())
+  Position {
+    mean_anomaly,
+    guesses,
+    eccentric_anomaly: answer.to_degrees(),
+    true_anomaly: kepler.true_anomaly(answer, orbit.eccentricity).to_degrees(),
+    point,
+    speed: (earth.gravity * (2.0 / point.length() - 1.0 / orbit.semi_major_axis)).sqrt(),
+    earth_rotation: earth.rotation(orbit.epoch, laps * orbit.period_seconds),
+  }
+}
+
+pub fn Position.altitude(self) -> F64 { @point.length() - earth.radius }
+
+pub fn Position.latitude(self) -> F64 { @point.z.atan2(@point.xy().length()).to_degrees() }
+
+pub fn Position.longitude(self) -> F64 {
+  east_of_equinox = @point.y.atan2(@point.x).to_degrees()
+  (east_of_equinox - @earth_rotation + 180.0).floor_mod(360.0) - 180.0
+}

@@ -1,0 +1,31 @@
+import vectors { vec3 }
+import ../examples { Example }
+
+fn locate(example: Example, laps: F64 = 0.0) -> Position {
+  Position(Ellipse(example.satellite().set), laps)
+}
+
+// These figures were worked out in Python, by bisection and the polar form of the ellipse.
+test "the position at the epoch matches a separate calculation" {
+  position = locate(:molniya)
+  expect position.eccentric_anomaly.is_near(50.730_887, 1e-6)
+  expect position.true_anomaly.is_near(95.5639, 1e-4)
+  expect (position.point - vec3(2402.45, -14_808.46, 77.53)).length() < 0.01
+  expect position.altitude().is_near(8624.14, 0.01)
+  expect position.speed.is_near(6.1753, 1e-4)
+  expect position.longitude().is_near(-113.683, 1e-3)
+}
+
+test "the Earth turns under the satellite as it goes round" {
+  position = locate(:molniya, laps: 0.25)
+  expect position.latitude().is_near(55.022, 1e-3)
+  expect position.longitude().is_near(-115.031, 1e-3)
+}
+
+test "XM-3 stays over its slot, at 85° west" {
+  expect locate(:geostationary, laps: each(0.0, 0.3, 1.0)).longitude().is_near(-85.1, 0.1)
+}
+
+test "a whole lap comes back to the same point" (example: Example) {
+  expect (locate(example, laps: 1.0).point - locate(example).point).length() < 1e-6
+}
