@@ -1,0 +1,51 @@
+// Puts back what the format leaves out to save columns: points, powers of ten, centuries and units.
+import ./element_set { ElementSet }
+import ./layout { Field }
+import ./line { digits }
+
+pub data Piece { text: Text, is_implied: Bool }
+
+const superscripts: List<Text> = ["⁰", "¹", "²", "³", "⁴", "⁵", "⁶", "⁷", "⁸", "⁹"]
+
+pub fn restore(set: ElementSet, field: Field) -> List<Piece> {
+  text = set.written(field)
+  match field {
+    :catalog_one | :catalog_two => [given("{element_set.catalog_number(set.one)}")]
+    :launch => restore_launch(text)
+    :epoch_year => restore_year(text)
+    :first_derivative => [given(minus(text[0])), implied("0"), given(text[1..])]
+    :second_derivative | :drag => restore_exponent(text)
+    :inclination | :node | :perigee | :mean_anomaly => [given(text.trim()), implied("°")]
+    :eccentricity => [implied("0."), given(text)]
+    :mean_motion => [given(text.trim()), implied(" rev/day")]
+    else => [given(text.trim())]
+  }
+}
+
+pub fn restored_text(set: ElementSet, field: Field) -> Text {
+  restore(set, field).map(piece => piece.text).join("")
+}
+
+fn restore_year(text: Str) -> List<Piece> {
+  [implied("{element_set.full_year(digits(text)) / 100}"), given(text)]
+}
+
+// An object whose launch isn't known has this field blank, or partly so.
+fn restore_launch(text: Str) -> List<Piece> {
+  if text[..5].has(' ') { return [given(text.trim())] }
+  restore_year(text[..2]) + [implied("-"), given(text[2..].trim())]
+}
+
+// "-11606-4" is a sign, five digits after an implied point, and a power of ten.
+fn restore_exponent(text: Str) -> List<Piece> {
+  power = (if text[6] == '-' { "⁻" } else { "" }) + superscripts[digits(text[7..])]
+  [given(minus(text[0])), implied("0."), given(text[1..6]), implied("×10"), given(power)]
+}
+
+fn minus(sign: u8) -> Text {
+  if sign == '-' { "−" } else { "" }
+}
+
+fn given(text: Str) -> Piece { Piece { text, is_implied: false } }
+
+fn implied(text: Str) -> Piece { Piece { text, is_implied: true } }
