@@ -1,0 +1,59 @@
+// A line laid against its 69 columns, with each field's name and value underneath.
+import ../session
+import ../tle/element_set { ElementSet }
+import ../tle/layout { Column, Field, Row, line_width }
+import ../tle/restore
+import ../words/names
+
+// Without a `set`, the line couldn't be read, and so no values are shown.
+pub view Ruler(row: Row, text: Str, set: ElementSet?) {
+  live characters = text.first_chars(line_width).char_list()
+
+  <div class="ruler" role="group" aria-label="Line {row.number}">
+    for field in Field.all if field.row == row {
+      <div class="segment">
+        <button
+          class="plain field {names.tone(field)}"
+          data-field={field.name}
+          aria-label="{names.title(field)}, {names.place(field)}"
+          aria-pressed={set is not none and session.selected == field}
+          disabled={set is none}
+          on.click={session.select(field)}
+        >
+          <span class="cells">
+            for column in field.first..=field.last {
+              <Cell column={column} character={@characters.get(column - 1)}/>
+            }
+          </span>
+          <span class="name">{names.label(field)}</span>
+          if set is some(decoded) {
+            <span class="value"><Restored set={decoded} field={field}/></span>
+          }
+        </button>
+        if gap_after(field) is some(column) {
+          <Cell column={column} character={@characters.get(column - 1)}/>
+        }
+      </div>
+    }
+  </div>
+}
+
+fn gap_after(field: Field) -> Column? {
+  next = try Column.of(field.last + 1)
+  if layout.slot(field.row, next) == :exactly(' ') { next } else { none }
+}
+
+view Cell(column: Int, character: Char?) {
+  <span class="cell" aria-hidden="true">
+    <span class="column">"{column}"</span>
+    <span class="character">"{character else ' '}"</span>
+  </span>
+}
+
+pub view Restored(set: ElementSet, field: Field) {
+  <span class="restored">
+    for index, piece in restore.restore(set, field) key index {
+      <span class.implied={piece.is_implied}>{piece.text}</span>
+    }
+  </span>
+}
