@@ -1,7 +1,9 @@
 import ./tle/layout { Row }
 import ./tle/paste { Satellite }
 import ./views/paste_box { PasteBox }
+import ./views/refusal { Refusal }
 import ./views/ruler { Ruler }
+import ./words/problems
 
 view Page() {
   <main class="dark">
@@ -14,7 +16,10 @@ view Page() {
       </hgroup>
       <PasteBox/>
     </header>
-    if paste_box.reading is :decoded(satellite) { <Decoded satellite={satellite}/> }
+    match paste_box.reading {
+      :decoded(satellite) => <Decoded satellite={satellite}/>
+      :refused(problem) => <Refusal problem={problem}/>
+    }
   </main>
 }
 
@@ -24,4 +29,9 @@ view Decoded(satellite: Satellite) {
       <Ruler row={row} text={satellite.set.line(row).text()} set={satellite.set}/>
     }
   </section>
+  for row in satellite.set.failed_checks() {
+    <p class="alert danger" role="alert">
+      {problems.describe_failed_check(satellite.set.line(row))}
+    </p>
+  }
 }

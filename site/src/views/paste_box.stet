@@ -6,6 +6,18 @@ import ../tle/paste
 pub var text = Example.molniya.text()
 pub live reading = paste.read(@text)
 
+live marks = if @reading is :refused(:bad_lines(lines)) { lines.map(underline) } else { [] }
+
+fn underline(bad: paste.BadLine) -> code_view.Mark {
+  (start, end) = if bad.flaw is :misfit(column) {
+    (column - 1, column)
+  } else {
+    (0, bad.pasted.text.size)
+  }
+
+  code_view.Mark { line: bad.pasted.place, start, end }
+}
+
 fn clear() {
   @text = ""
   Window.focus("lines")
@@ -18,6 +30,7 @@ pub view PasteBox() {
       aria-label="Two-line element set"
       placeholder="Paste two lines here"
       line_numbers={false}
+      marks={@marks}
       value={edit @text}
     />
     <div class="examples" role="group" aria-label="Examples">

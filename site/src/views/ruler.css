@@ -15,6 +15,12 @@
 .field:enabled[aria-pressed=true] .character { background: var(--tone); color: var(--night); font-weight: 700 }
 .field[aria-pressed=true] .column { color: var(--tone) }
 
+.cell.misfit .column { color: var(--alarm) }
+.cell.misfit .character { background: var(--alarm); color: var(--night); border-bottom-color: var(--alarm) }
+.field:disabled { --tone: var(--dim) }
+.check { margin-left: 2px; color: var(--success) }
+.check.failed { color: var(--alarm) }
+
 /* These may be wider than their field, and mustn't push its neighbors out of their columns. */
 .name, .value { width: 0; display: flex; justify-content: center; white-space: pre; line-height: 17px }
 .name { margin-top: 3px; font-size: 11.5px; color: var(--tone) }

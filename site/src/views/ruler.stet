@@ -22,16 +22,21 @@ pub view Ruler(row: Row, text: Str, set: ElementSet?) {
         >
           <span class="cells">
             for column in field.first..=field.last {
-              <Cell column={column} character={@characters.get(column - 1)}/>
+              <Cell row={row} column={column} characters={@characters}/>
             }
           </span>
           <span class="name">{names.label(field)}</span>
           if set is some(decoded) {
-            <span class="value"><Restored set={decoded} field={field}/></span>
+            <span class="value">
+              <Restored set={decoded} field={field}/>
+              if field is :check_one | :check_two {
+                <CheckMark passes={decoded.line(row).check().passes()}/>
+              }
+            </span>
           }
         </button>
         if gap_after(field) is some(column) {
-          <Cell column={column} character={@characters.get(column - 1)}/>
+          <Cell row={row} column={column} characters={@characters}/>
         }
       </div>
     }
@@ -43,10 +48,19 @@ fn gap_after(field: Field) -> Column? {
   if layout.slot(field.row, next) == :exactly(' ') { next } else { none }
 }
 
-view Cell(column: Int, character: Char?) {
-  <span class="cell" aria-hidden="true">
+view Cell(row: Row, column: Column, characters: [Char]) {
+  // A character that isn't ASCII still takes one column, and fits nowhere.
+  live bytes = characters.map(character => u8.of(u32(character)) else '?')
+
+  <span class="cell" class.misfit={not layout.fits(row, @bytes, column)} aria-hidden="true">
     <span class="column">"{column}"</span>
-    <span class="character">"{character else ' '}"</span>
+    <span class="character">"{characters.get(column - 1) else ' '}"</span>
+  </span>
+}
+
+view CheckMark(passes: Bool) {
+  <span class="check" class.failed={not passes}>
+    if passes { "✓" } else { "✗" }
   </span>
 }
 
