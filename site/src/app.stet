@@ -1,3 +1,4 @@
+import ./session
 import ./tle/layout { Row }
 import ./tle/paste { Satellite }
 import ./views/paste_box { PasteBox }
@@ -16,7 +17,7 @@ view Page() {
       </hgroup>
       <PasteBox/>
     </header>
-    match paste_box.reading {
+    match session.reading {
       :decoded(satellite) => <Decoded satellite={satellite}/>
       :refused(problem) => <Refusal problem={problem}/>
     }

@@ -1,44 +1,31 @@
-// The pasted text, which everything else on the page is worked out from.
-import extra/code_view
+// Where the lines are pasted, or an example is chosen.
 import ../examples { Example }
-import ../tle/paste
-
-pub var text = Example.molniya.text()
-pub live reading = paste.read(@text)
-
-live marks = if @reading is :refused(:bad_lines(lines)) { lines.map(underline) } else { [] }
-
-fn underline(bad: paste.BadLine) -> code_view.Mark {
-  (start, end) = if bad.flaw is :misfit(column) {
-    (column - 1, column)
-  } else {
-    (0, bad.pasted.text.size)
-  }
-
-  code_view.Mark { line: bad.pasted.place, start, end }
-}
+import ../session
 
 fn clear() {
-  @text = ""
+  session.enter("")
   Window.focus("lines")
 }
 
 pub view PasteBox() {
   <div class="paste-box">
-    <code_view.CodeField
+    <textarea
       id="lines"
       aria-label="Two-line element set"
       placeholder="Paste two lines here"
-      line_numbers={false}
-      marks={@marks}
-      value={edit @text}
-    />
+      rows="3"
+      wrap="off"
+      spellcheck="false"
+      autocapitalize="off"
+      value={session.pasted}
+      on.input={session.enter(value)}
+    ></textarea>
     <div class="examples" role="group" aria-label="Examples">
       for example in Example.all {
         <button
           class="small ghost"
-          aria-pressed={@text == example.text()}
-          on.click={@text = example.text()}
+          aria-pressed={session.pasted == example.text()}
+          on.click={session.enter(example.text())}
         >
           {example.label}
         </button>
