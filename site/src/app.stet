@@ -1,10 +1,12 @@
+import ./orbit/ellipse { Ellipse }
 import ./session
 import ./tle/layout { Row }
 import ./tle/paste { Satellite }
 import ./views/paste_box { PasteBox }
 import ./views/refusal { Refusal }
 import ./views/ruler { Ruler }
-import ./words/problems
+import ./views/summary { Summary }
+import ./views/warnings { ClearanceFlag, FailedChecks }
 
 view Page() {
   <main class="dark">
@@ -25,14 +27,14 @@ view Page() {
 }
 
 view Decoded(satellite: Satellite) {
+  live orbit = Ellipse(satellite.set)
+
   <section class="panel rulers" aria-label="The lines, column by column">
     for row in Row.all {
       <Ruler row={row} text={satellite.set.line(row).text()} set={satellite.set}/>
     }
   </section>
-  for row in satellite.set.failed_checks() {
-    <p class="alert danger" role="alert">
-      {problems.describe_failed_check(satellite.set.line(row))}
-    </p>
-  }
+  <FailedChecks set={satellite.set}/>
+  <ClearanceFlag orbit={@orbit}/>
+  <Summary orbit={@orbit}/>
 }

@@ -1,0 +1,24 @@
+// What someone should know before they rely on a set that could be decoded.
+import ../orbit/earth
+import ../orbit/ellipse { Ellipse }
+import ../tle/element_set { ElementSet }
+import ../words/figures { kilometers }
+import ../words/problems
+
+pub view FailedChecks(set: ElementSet) {
+  for row in set.failed_checks() {
+    <p class="alert danger" role="alert">{problems.describe_failed_check(set.line(row))}</p>
+  }
+}
+
+pub view ClearanceFlag(orbit: Ellipse) {
+  if orbit.passes_inside_earth {
+    <p class="alert danger flag" role="alert">
+      "This orbit passes inside the Earth. Its lowest point is {kilometers(-orbit.lowest_altitude())} underground."
+    </p>
+  } else if orbit.lowest_altitude() < earth.edge_of_space {
+    <p class="alert warning flag" role="alert">
+      "This orbit dips into the atmosphere, to {kilometers(orbit.lowest_altitude())}, so it won’t last."
+    </p>
+  }
+}
