@@ -1,4 +1,5 @@
 import ./orbit/ellipse { Ellipse }
+import ./orbit/position { Position }
 import ./session
 import ./tle/layout { Row }
 import ./tle/paste { Satellite }
@@ -6,6 +7,7 @@ import ./views/paste_box { PasteBox }
 import ./views/refusal { Refusal }
 import ./views/ruler { Ruler }
 import ./views/summary { Summary }
+import ./views/viewer { Viewer }
 import ./views/warnings { ClearanceFlag, FailedChecks }
 
 view Page() {
@@ -28,6 +30,7 @@ view Page() {
 
 view Decoded(satellite: Satellite) {
   live orbit = Ellipse(satellite.set)
+  live position = Position(@orbit, 0.0)
 
   <section class="panel rulers" aria-label="The lines, column by column">
     for row in Row.all {
@@ -36,5 +39,8 @@ view Decoded(satellite: Satellite) {
   </section>
   <FailedChecks set={satellite.set}/>
   <ClearanceFlag orbit={@orbit}/>
-  <Summary orbit={@orbit}/>
+  <div class="stage">
+    <Viewer name={satellite.title()} orbit={@orbit} position={@position}/>
+    <Summary orbit={@orbit}/>
+  </div>
 }

@@ -6,6 +6,10 @@ import ./line { Line }
 
 pub data Satellite { name: Text?, set: ElementSet }
 
+pub fn Satellite.title(self) -> Text {
+  @name else "Satellite {element_set.catalog_number(@set.one)}"
+}
+
 pub type Flaw =
   | foreign(column: Int, character: Char)
   | indented

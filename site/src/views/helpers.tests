@@ -11,3 +11,14 @@ pub fn open_edited(from: Str, to: Str) -> BrowserTab {
 }
 
 pub fn alerts(tab: BrowserTab) -> List<Text> { tab.texts(css("main [role=alert]")) }
+
+pub fn number(tab: BrowserTab, selector: Str, attribute: Str) -> F64 {
+  tab.attribute(css(selector), attribute)?.to_float() else panic("that attribute isn't a number")
+}
+
+// Where the satellite is drawn, in kilometers right of and above the Earth's center.
+pub fn is_satellite_at(tab: BrowserTab, right: F64, up: F64) -> Bool {
+  kilometers = 6378.137 / number(tab, ".globe", "r")
+  (number(tab, ".satellite", "cx") * kilometers).is_near(right, 2.0)
+    and (-number(tab, ".satellite", "cy") * kilometers).is_near(up, 2.0)
+}

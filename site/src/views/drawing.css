@@ -1,0 +1,19 @@
+.curve, .dots { fill: none; stroke: currentColor; stroke-linecap: round; stroke-linejoin: round }
+.curve.behind { opacity: 0.3; stroke-dasharray: 2 6 }
+.dots { stroke-width: 6 }
+.area { fill: currentColor; fill-opacity: 0.1 }
+.label { fill: currentColor; font-size: var(--label-size); text-anchor: middle; stroke: var(--night); stroke-width: 3; stroke-linejoin: round; paint-order: stroke }
+.label.behind { opacity: 0.55 }
+
+.air { fill: #5aa2ff; opacity: 0.45 }
+.dial { color: #4a5f8f }
+.dial.dots { stroke-width: 3.5 }
+.axis { color: var(--dim) }
+.orbit, .apsis { color: #e4ecff }
+.orbit { stroke-width: 2 }
+.buried, .buried.behind { color: var(--alarm); stroke-width: 4; stroke-dasharray: none; opacity: 1 }
+
+.plumb { color: var(--implied); opacity: 0.8 }
+.plumb.dots { stroke-width: 4 }
+.satellite { fill: var(--implied); stroke: rgb(255 224 138 / 0.3); stroke-width: 10 }
+.satellite.behind { opacity: 0.5 }

@@ -1,0 +1,79 @@
+// The inside of the picture's <svg>. Flat shapes go under the globe, and then over it where they're
+// in front.
+import ../orbit/earth
+import ../orbit/ellipse { Ellipse }
+import ../orbit/plane { Point }
+import ../orbit/position { Position }
+import ../picture/camera { Lens }
+import ../picture/paths
+import ../picture/scene { Shape }
+
+pub view Drawing(orbit: Ellipse, position: Position, lens: Lens) {
+  live shapes = scene.backdrop(orbit)
+  live globe_radius = earth.radius * lens.scale
+  live satellite = lens.project(position.point)
+
+  <defs>
+    <clipPath id="globe"><circle r={@globe_radius}/></clipPath>
+    <radialGradient id="ocean" cx="0.36" cy="0.3" r="0.8">
+      <stop offset="0" stop-color="#1d4f94"/>
+      <stop offset="1" stop-color="#081833"/>
+    </radialGradient>
+  </defs>
+  <g>
+    for index, shape in @shapes key index { <UnderGlobe shape={shape} lens={lens}/> }
+    <circle class="air" r={@globe_radius * 1.016}/>
+    <circle class="globe" r={@globe_radius} fill="url(#ocean)"/>
+    for index, shape in @shapes key index { <OverGlobe shape={shape} lens={lens}/> }
+    for index, shape in scene.satellite(position.point) key index {
+      <OverGlobe shape={shape} lens={lens}/>
+    }
+    <circle
+      class="satellite"
+      class.behind={lens.hides(position.point)}
+      cx={@satellite.x}
+      cy={@satellite.y}
+      r="5.5"
+    />
+  </g>
+}
+
+view UnderGlobe(shape: Shape, lens: Lens) {
+  if shape.mark is :fan(rim) {
+    <path class="area {shape.class}" d={paths.fan(lens, rim)}/>
+  }
+}
+
+view OverGlobe(shape: Shape, lens: Lens) {
+  match shape.mark {
+    :curve(points) => {
+      split = paths.curve(lens, points)
+      <path class="curve behind {shape.class}" d={split.hidden}/>
+      <path class="curve seen {shape.class}" d={split.seen}/>
+    }
+    :fan(rim) => <path
+      class="area {shape.class}"
+      clip-path="url(#globe)"
+      d={paths.near_fan(lens, rim)}
+    />
+    :dots(points) => <path class="dots {shape.class}" d={paths.dots(lens, points)}/>
+    :label(point, text) => <Label kind={shape.class} point={point} text={text} lens={lens}/>
+  }
+}
+
+// A label stands off from its point, away from the Earth, and further if it's long.
+view Label(kind: Literal, point: Point, text: Str, lens: Lens) {
+  at = lens.project(point)
+  away = at.normalize_or_zero()
+
+  <text
+    class="label {kind}"
+    class.behind={lens.hides(point)}
+    x={at.x}
+    y={at.y}
+    dx="{(away.x * (0.7 + 0.28 * F64(text.char_count()))).to_fixed(2)}em"
+    dy="{(away.y * 1.1 + 0.35).to_fixed(2)}em"
+  >
+    {text}
+  </text>
+}

@@ -1,0 +1,95 @@
+// The picture's frame, and the ways to turn it.
+import icons { Icon }
+import extra/gestures { Motion }
+import ../orbit/ellipse { Ellipse }
+import ../orbit/position { Position }
+import ../picture/camera { Camera }
+import ../picture/scene
+import ../session
+import ./drawing { Drawing }
+
+const picture_size = 600.0
+const orbit_radius = 260.0
+const degrees_per_pixel = 0.35
+const zoom_step = 1.5
+
+pub view Viewer(name: Str, orbit: Ellipse, position: Position) {
+  var pointers = gestures.Pointers.new()
+  var moved: Camera? = none
+
+  live viewpoint = @moved else scene.opening_view(orbit)
+  live lens = @viewpoint.lens(orbit_radius / scene.bounds(orbit).radius)
+
+  // This leaves out the zoom, so that zooming closes in on the Earth.
+  live middle = @lens.project(scene.bounds(orbit).middle) / @viewpoint.zoom
+
+  task start_afresh {
+    restart on session.pasted
+
+    move_to(none)
+  }
+
+  fn move_to(place: Camera?) { @moved = place }
+
+  fn follow(motion: Motion) {
+    move_to(
+      @viewpoint.turned(motion.dx * degrees_per_pixel, motion.dy * degrees_per_pixel)
+        .zoomed(motion.scale)
+    )
+  }
+
+  fn follow_key(event: KeyEvent) {
+    motion = gestures.key(event, picture_size / 2.0, picture_size / 2.0) else return
+    event.prevent_default()
+    follow(motion)
+  }
+
+  // The wheel by itself is left to scroll the page.
+  fn follow_wheel(event: PointerEvent) {
+    if not event.ctrl and not event.meta { return }
+    event.prevent_default()
+    follow(gestures.wheel(event))
+  }
+
+  <section class="panel viewer" aria-label="The orbit">
+    <svg
+      class="space"
+      viewBox="{@middle.x - picture_size / 2.0} {@middle.y - picture_size / 2.0} {picture_size} {picture_size}"
+      role="img"
+      aria-label="The orbit around the Earth. Drag it or use the arrow keys to turn it."
+      tabindex="0"
+      on.pointerdown={if event.button == 0 { @pointers.press(event) }}
+      on.pointermove={if @pointers.move(event) is some(motion) { follow(motion) }}
+      on.pointerup={@pointers.lift(event)}
+      on.pointercancel={@pointers.cancel(event)}
+      on.keydown={follow_key(event)}
+      on.wheel={follow_wheel(event)}
+    >
+      <Drawing orbit={orbit} position={position} lens={@lens}/>
+    </svg>
+    <header>
+      <hgroup><h2>{name}</h2><p>"Drag to turn"</p></hgroup>
+      <div class="tools">
+        <button class="small ghost" disabled={@moved is none} on.click={move_to(none)}>
+          "Reset view"
+        </button>
+        <button
+          class="small ghost icon"
+          aria-label="Zoom out"
+          disabled={@viewpoint.zoom <= camera.least_zoom}
+          on.click={move_to(@viewpoint.zoomed(1.0 / zoom_step))}
+        >
+          <Icon name={icons.zoom_out}/>
+        </button>
+        <button
+          class="small ghost icon"
+          aria-label="Zoom in"
+          disabled={@viewpoint.zoom >= camera.most_zoom}
+          on.click={move_to(@viewpoint.zoomed(zoom_step))}
+        >
+          <Icon name={icons.zoom_in}/>
+        </button>
+      </div>
+    </header>
+  </section>
+}

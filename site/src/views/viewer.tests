@@ -1,0 +1,50 @@
+import test_tabs { css, open_tab }
+import ./helpers { is_satellite_at, number }
+
+with test_tabs
+
+test "a drag turns the picture, until the button is let go" {
+  set_time_limit(120s)
+
+  tab = open_tab("/")
+  expect is_satellite_at(tab, 8635.6, -4918.8)
+
+  // `point_at` counts in the picture's units, and this drag is 100 pixels right and 40 down.
+  pixel = 600.0 / tab.bounding_box(css(".space")).height
+  tab.point_at(css(".space"), 0.0, 0.0)
+  tab.pointer_down()
+  tab.point_at(css(".space"), 100.0 * pixel, 40.0 * pixel)
+  tab.pointer_up()
+  tab.point_at(css(".space"), -100.0, 0.0)
+  expect is_satellite_at(tab, 14110.1, -3076.1)
+}
+
+test "the keys turn it too, and Reset view or a new set puts it back" {
+  tab = open_tab("/")
+  tab.press_in(css(".space"), "left")
+  expect not is_satellite_at(tab, 8635.6, -4918.8)
+  tab.click("Reset view")
+  expect is_satellite_at(tab, 8635.6, -4918.8)
+
+  tab.press_in(css(".space"), "up")
+  tab.click("GPS")
+  tab.click("Molniya")
+  expect is_satellite_at(tab, 8635.6, -4918.8)
+}
+
+test "zooming scales the Earth with the orbit, and has a limit" {
+  tab = open_tab("/")
+  before = number(tab, ".globe", "r")
+  tab.click("Zoom in")
+  expect number(tab, ".globe", "r").is_near(before * 1.5, 0.01)
+  expect is_satellite_at(tab, 8635.6, -4918.8)
+  for _ in 0..3 { tab.click("Zoom out") }
+  expect tab.is_disabled("Zoom out")
+}
+
+test "only an orbit that goes underground has a buried part drawn" {
+  tab = open_tab("/")
+  expect tab.count(css(".buried")) == 0
+  tab.click("Falling rocket")
+  expect tab.attribute(css(".buried.behind"), "d")?.starts_with("M") == true
+}
