@@ -59,7 +59,7 @@ pub fn near_fan(lens: Lens, rim: [Point]) -> Text {
 
 pub fn ground_below(point: Point) -> Point { point.normalize_or_zero() * earth.radius }
 
-fn polygon(lens: Lens, corners: [Point]) -> Text {
+pub fn polygon(lens: Lens, corners: [Point]) -> Text {
   if corners.is_empty() { return "" }
   "M{corners.map(corner => place(lens, corner)).join("L")}Z"
 }

@@ -5,7 +5,12 @@ import ../orbit/plane { Point, center, equator }
 import ./camera { Camera }
 import ./paths { arc, straight }
 
-pub type Mark = curve(List<Point>) | fan(List<Point>) | dots(List<Point>) | label(Point, Text)
+pub type Mark =
+  | curve(List<Point>)
+  | fan(List<Point>)    // The area between a rim and the Earth's center.
+  | patch(List<Point>)  // An area that faces away from the Earth at its first corner.
+  | dots(List<Point>)
+  | label(Point, Text)
 
 pub data Shape { class: Literal, mark: Mark }
 

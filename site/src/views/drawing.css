@@ -17,3 +17,13 @@
 .plumb.dots { stroke-width: 4 }
 .satellite { fill: var(--implied); stroke: rgb(255 224 138 / 0.3); stroke-width: 10 }
 .satellite.behind { opacity: 0.5 }
+
+.lit, .side, .guide { color: var(--tone) }
+.lit.curve { stroke-width: 4 }
+.lit.curve.behind { opacity: 0.6; stroke-dasharray: 1 8 }
+.lit.dots { stroke-width: 8 }
+.lit.area { fill-opacity: 0.27 }
+.lit.label { font-size: calc(var(--label-size) * 1.3); font-weight: 700; stroke-width: 5; opacity: 1 }
+.side.curve { stroke-width: 1.5 }
+.guide.curve.seen { opacity: 0.55; stroke-dasharray: 5 5 }
+.guide.area { fill-opacity: 0.05 }

@@ -5,11 +5,14 @@ import ../orbit/ellipse { Ellipse }
 import ../orbit/plane { Point }
 import ../orbit/position { Position }
 import ../picture/camera { Lens }
+import ../picture/highlight
 import ../picture/paths
 import ../picture/scene { Shape }
+import ../tle/layout { Field }
+import ../words/names
 
-pub view Drawing(orbit: Ellipse, position: Position, lens: Lens) {
-  live shapes = scene.backdrop(orbit)
+pub view Drawing(orbit: Ellipse, position: Position, selected: Field, lens: Lens) {
+  live shapes = scene.backdrop(orbit) + highlight.shapes(orbit, selected)
   live globe_radius = earth.radius * lens.scale
   live satellite = lens.project(position.point)
 
@@ -20,7 +23,7 @@ pub view Drawing(orbit: Ellipse, position: Position, lens: Lens) {
       <stop offset="1" stop-color="#081833"/>
     </radialGradient>
   </defs>
-  <g>
+  <g class={names.tone(selected)}>
     for index, shape in @shapes key index { <UnderGlobe shape={shape} lens={lens}/> }
     <circle class="air" r={@globe_radius * 1.016}/>
     <circle class="globe" r={@globe_radius} fill="url(#ocean)"/>
@@ -42,6 +45,9 @@ view UnderGlobe(shape: Shape, lens: Lens) {
   if shape.mark is :fan(rim) {
     <path class="area {shape.class}" d={paths.fan(lens, rim)}/>
   }
+  if shape.mark is :patch(corners) and lens.depth(corners[0]) < 0.0 {
+    <path class="area {shape.class}" d={paths.polygon(lens, corners)}/>
+  }
 }
 
 view OverGlobe(shape: Shape, lens: Lens) {
@@ -56,6 +62,11 @@ view OverGlobe(shape: Shape, lens: Lens) {
       clip-path="url(#globe)"
       d={paths.near_fan(lens, rim)}
     />
+    :patch(corners) => {
+      if lens.depth(corners[0]) >= 0.0 {
+        <path class="area {shape.class}" d={paths.polygon(lens, corners)}/>
+      }
+    }
     :dots(points) => <path class="dots {shape.class}" d={paths.dots(lens, points)}/>
     :label(point, text) => <Label kind={shape.class} point={point} text={text} lens={lens}/>
   }

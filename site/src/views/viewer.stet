@@ -65,7 +65,7 @@ pub view Viewer(name: Str, orbit: Ellipse, position: Position) {
       on.keydown={follow_key(event)}
       on.wheel={follow_wheel(event)}
     >
-      <Drawing orbit={orbit} position={position} lens={@lens}/>
+      <Drawing orbit={orbit} position={position} selected={session.selected} lens={@lens}/>
     </svg>
     <header>
       <hgroup><h2>{name}</h2><p>"Drag to turn"</p></hgroup>

@@ -48,3 +48,22 @@ test "only an orbit that goes underground has a buried part drawn" {
   tab.click("Falling rocket")
   expect tab.attribute(css(".buried.behind"), "d")?.starts_with("M") == true
 }
+
+test "selecting a field on the ruler highlights it, and only it" {
+  tab = open_tab("/")
+  for (field, label) in [
+    ("node", "Ω = 279.07°"),
+    ("inclination", "i = 64.16°"),
+    ("perigee", "ω = 264.77°"),
+    ("mean_anomaly", "M = 20.23°"),
+    ("eccentricity", "a·e = 18,270.3 km"),
+    ("mean_motion", "a = 26,566.7 km"),
+    ("epoch_day", "Greenwich = 32.90°"),
+  ] {
+    tab.click(css("[data-field={field}]"))
+    expect tab.texts(css(".label.lit")) == [label]
+  }
+
+  tab.click(css("[data-field=drag]"))
+  expect tab.count(css(".lit")) == 0
+}
