@@ -34,6 +34,7 @@ h1 em { font-style: normal; color: var(--implied) }
 .panel { background: var(--panel); border: 1px solid var(--edge); border-radius: 14px; padding: 16px 22px; min-width: 0 }
 .rulers { container-type: inline-size; display: grid; gap: 12px }
 .stage { display: grid; grid-template-columns: minmax(0, 1fr) 420px; gap: 14px }
+.beside { display: grid; grid-template-rows: 1fr auto; gap: 14px }
 .figures { display: grid; grid-template-columns: 1fr 1fr; gap: 10px 16px; margin: 0 }
 
 @media (max-width: 900px) {

@@ -1,8 +1,10 @@
+import widgets/tooltips
 import ./orbit/ellipse { Ellipse }
 import ./orbit/position { Position }
 import ./session
 import ./tle/layout { Row }
 import ./tle/paste { Satellite }
+import ./views/inspector { Inspector }
 import ./views/paste_box { PasteBox }
 import ./views/refusal { Refusal }
 import ./views/ruler { Ruler }
@@ -25,6 +27,7 @@ view Page() {
       :decoded(satellite) => <Decoded satellite={satellite}/>
       :refused(problem) => <Refusal problem={problem}/>
     }
+    <tooltips.Tooltips/>
   </main>
 }
 
@@ -41,6 +44,9 @@ view Decoded(satellite: Satellite) {
   <ClearanceFlag orbit={@orbit}/>
   <div class="stage">
     <Viewer name={satellite.title()} orbit={@orbit} position={@position}/>
-    <Summary orbit={@orbit}/>
+    <div class="beside">
+      <Inspector set={satellite.set} field={session.selected}/>
+      <Summary orbit={@orbit}/>
+    </div>
   </div>
 }

@@ -27,3 +27,5 @@ pub fn Plane.pole(self) -> Point { @zero.cross(@quarter) }
 pub fn meridian(degrees_east: F64) -> Plane {
   Plane { zero: equator.direction(degrees_east), quarter: north }
 }
+
+pub fn latitude(point: Point) -> F64 { point.z.atan2(point.xy().length()).to_degrees() }

@@ -33,7 +33,7 @@ pub fn Position.new(orbit: Ellipse, laps: F64) -> Position {
 
 pub fn Position.altitude(self) -> F64 { @point.length() - earth.radius }
 
-pub fn Position.latitude(self) -> F64 { @point.z.atan2(@point.xy().length()).to_degrees() }
+pub fn Position.latitude(self) -> F64 { plane.latitude(@point) }
 
 pub fn Position.longitude(self) -> F64 {
   east_of_equinox = @point.y.atan2(@point.x).to_degrees()

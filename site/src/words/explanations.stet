@@ -1,0 +1,95 @@
+// What each field does in general, and what it says about this satellite.
+import ../orbit/ellipse { Ellipse }
+import ../orbit/plane
+import ../tle/element_set { ElementSet }
+import ../tle/layout { Field }
+import ../tle/line { Line, digits }
+import ./figures { decimal, degrees, kilometers }
+
+pub fn role(field: Field) -> Text {
+  match field {
+    :line_one | :line_two => "This tells the two lines apart. It leaves the ellipse alone."
+    :catalog_one | :catalog_two => "Each tracked object has a number, which both lines have to share. It leaves the ellipse alone."
+    :classification => "This says who may see the set. It leaves the ellipse alone."
+    :launch => "This names the object by the launch that carried it. It leaves the ellipse alone."
+    :epoch_year | :epoch_day =>
+      "The epoch is the instant that the set describes. It doesn’t move the ellipse, "
+        + "but it fixes how far the Earth has turned beneath it."
+    :first_derivative => "This is half the rate at which the mean motion is changing, in rev/day². "
+      + "It has no effect at the epoch, and isn’t used here."
+    :second_derivative => "This is a sixth of the mean motion’s second derivative, in rev/day³. "
+      + "It has no effect at the epoch, and isn’t used here."
+    :drag => "The SGP4 model uses this, per Earth radius, to shrink the ellipse as air slows the satellite. "
+      + "It has no effect at the epoch, and isn’t used here."
+    :model => "This says which model the numbers were fitted for. It leaves the ellipse alone."
+    :set_number =>
+      "This goes up as new sets are issued for the object. It leaves the ellipse alone."
+    :check_one | :check_two =>
+      "Add up the line’s other digits, counting each minus sign as 1, and keep the last digit. "
+        + "That catches any one wrong digit, but not two that are swapped."
+    :inclination =>
+      "This tilts the ellipse away from the equator, hinged on the line where their planes meet."
+    :node => "This swivels the ellipse around the Earth’s axis. It’s measured eastward from the March equinox "
+      + "to the node, where the satellite crosses the equator going north."
+    :eccentricity =>
+      "This stretches the orbit. At 0 it’s the dashed circle, and toward 1 it narrows, "
+        + "and its center slides away from the Earth’s."
+    :perigee =>
+      "This spins the ellipse within its own plane. It’s measured from the node to perigee, "
+        + "the lowest point, in the direction of travel."
+    :mean_anomaly =>
+      "This places the satellite on the ellipse. It’s a clock hand that turns evenly from perigee, "
+        + "in step with the shaded area, so it needn’t point at the satellite."
+    :mean_motion => "This sets the ellipse’s size, since more laps a day take a smaller orbit. "
+      + "The beads are equal steps of time, and crowd where the satellite is slow."
+    :revolutions => "This counts laps from node to node, and starts over after 99,999. It leaves the ellipse alone."
+  }
+}
+
+pub fn finding(set: ElementSet, field: Field) -> Text? {
+  orbit = Ellipse(set)
+  written = set.written(field)
+  match field {
+    :classification => secrecy(written)
+    :launch => launch(written)
+    :epoch_year => "Years from 57 to 99 are in the 1900s, and the rest are in the 2000s."
+    :epoch_day => "That’s {figures.utc(orbit.epoch)}."
+    :check_one | :check_two => check(set.line(field.row))
+    :inclination => heading(orbit.inclination)
+    :eccentricity => "It climbs {kilometers(orbit.apogee_radius() - orbit.perigee_radius())} from perigee to apogee."
+    :perigee => perigee_latitude(orbit)
+    :mean_anomaly => "At the epoch, it’s {figures.span(orbit.period_seconds * orbit.mean_anomaly / 360.0)} past perigee."
+    :mean_motion => "One lap takes {decimal(orbit.period_seconds / 60.0, 3)} minutes."
+    else => none
+  }
+}
+
+table secrecy(written: Str) -> Str {
+  "U"  => "It’s unclassified."
+  "C"  => "It’s marked classified."
+  else => "It’s marked secret."
+}
+
+fn launch(written: Str) -> Text {
+  if written[..6].has(' ') { return "Its launch isn’t given in full." }
+  year = element_set.full_year(digits(written[..2]))
+  "It’s piece {written[5..].trim()} of launch {digits(written[2..5])} of {year}."
+}
+
+fn check(of: Line) -> Text {
+  found = of.check()
+  verdict = if found.passes() { "as the line does" } else { "but the line ends in {found.stated}" }
+  "The sum is {found.sum}, which ends in {found.computed()}, {verdict}."
+}
+
+fn heading(inclination: F64) -> Text {
+  if inclination == 90.0 { return "It passes straight over the poles." }
+  way = if inclination < 90.0 { "with" } else { "against" }
+  "It goes {way} the Earth’s spin, and reaches {degrees(min(inclination, 180.0 - inclination), 1)} north and south."
+}
+
+fn perigee_latitude(orbit: Ellipse) -> Text {
+  lowest = orbit.point(0.0)
+  side = if lowest.z < 0.0 { "south" } else { "north" }
+  "It comes lowest at {degrees(plane.latitude(lowest).abs(), 1)} {side}."
+}
