@@ -1,3 +1,4 @@
+import widgets/toasts
 import widgets/tooltips
 import ./orbit/ellipse { Ellipse }
 import ./orbit/position { Position }
@@ -10,7 +11,7 @@ import ./views/refusal { Refusal }
 import ./views/ruler { Ruler }
 import ./views/summary { Summary }
 import ./views/viewer { Viewer }
-import ./views/warnings { ClearanceFlag, FailedChecks }
+import ./views/warnings { FailedChecks }
 
 view Page() {
   <main class="dark">
@@ -27,25 +28,27 @@ view Page() {
       :decoded(satellite) => <Decoded satellite={satellite}/>
       :refused(problem) => <Refusal problem={problem}/>
     }
+    <toasts.ToastList/>
     <tooltips.Tooltips/>
   </main>
 }
 
 view Decoded(satellite: Satellite) {
-  live orbit = Ellipse(satellite.set)
+  live set = session.altered else satellite.set
+  live orbit = Ellipse(@set)
   live position = Position(@orbit, 0.0)
+  live name = satellite.title() + (if session.altered is none { "" } else { ", altered" })
 
   <section class="panel rulers" aria-label="The lines, column by column">
     for row in Row.all {
-      <Ruler row={row} text={satellite.set.line(row).text()} set={satellite.set}/>
+      <Ruler row={row} text={@set.line(row).text()} set={copy @set}/>
     }
   </section>
-  <FailedChecks set={satellite.set}/>
-  <ClearanceFlag orbit={@orbit}/>
+  <FailedChecks set={@set}/>
   <div class="stage">
-    <Viewer name={satellite.title()} orbit={@orbit} position={@position}/>
+    <Viewer name={@name} as_pasted={Ellipse(satellite.set)} orbit={@orbit} position={@position}/>
     <div class="beside">
-      <Inspector set={satellite.set} field={session.selected}/>
+      <Inspector set={@set} field={session.selected}/>
       <Summary orbit={@orbit}/>
     </div>
   </div>

@@ -36,6 +36,8 @@ pub table Field     | row: Row | first: Column | last: Column {
   check_two         | :two     | 69            | 69
 }
 
+pub fn Field.width(self) -> Int { @last - @first + 1 }
+
 // No column belongs to two fields.
 claim every a: Field {
   every b: Field {

@@ -62,3 +62,27 @@ pub fn digits(text: [u8]) -> Int {
 
   number
 }
+
+// The line with one field rewritten, and a new check digit. It's none if the text doesn't fit
+// there.
+pub fn Line.rewritten(self, field: Field, text: [u8]) -> Line? {
+  // A new check digit never covers up a mistake that was already in the line.
+  claim if not @check().passes() { result is none }
+  claim if result is some(line) { line.row == @row and line.check().passes() }
+  claim if result is some(line) {
+    every column in 1..69 {
+      line.columns[column - 1]
+        == if field.first <= column <= field.last {
+          text[column - field.first]
+        } else {
+          @columns[column - 1]
+        }
+    }
+  }
+
+  if not @check().passes() or text.size != field.width() { return none }
+  var columns = concat([@columns[..field.first - 1], text, @columns[field.last..]])
+  last = line_width - 1
+  columns[last] = '0' + u8(checksum.check_digit(columns[..last]))
+  Line.of(@row, columns)
+}

@@ -1,5 +1,6 @@
 // Explains the selected field.
 import ../session
+import ../tle/adjust
 import ../tle/checksum
 import ../tle/element_set { ElementSet }
 import ../tle/layout { Field, line_width }
@@ -7,6 +8,7 @@ import ../tle/line { Line }
 import ../words/explanations
 import ../words/names
 import ./ruler { Restored }
+import ./what_if { WhatIf }
 
 // The six fields that make the ellipse, so that they're in reach without going back to the ruler.
 const elements: List<(Field, Text)> = [
@@ -38,6 +40,7 @@ pub view Inspector(set: ElementSet, field: Field) {
     <p class="role">{explanations.role(field)}</p>
     if field is :check_one | :check_two { <Addition of={set.line(field.row)}/> }
     if explanations.finding(set, field) is some(finding) { <p class="finding">{finding}</p> }
+    if adjust.scale(field) is some(scale) { <WhatIf set={set} field={field} scale={scale}/> }
   </section>
 }
 

@@ -1,5 +1,5 @@
 .panel.viewer { position: relative; display: flex; flex-direction: column; padding: 0; overflow: hidden; background: radial-gradient(circle at 50% 46%, #101c38, #05080f 75%) }
-.space { flex: 1 0 500px; width: 100%; height: 0; touch-action: none; user-select: none; cursor: grab; outline-offset: -3px }
+.space { --label-size: 14px; flex: 1 0 500px; width: 100%; height: 0; touch-action: none; user-select: none; cursor: grab; outline-offset: -3px }
 .space:active { cursor: grabbing }
 
 header { position: absolute; inset: 14px 12px auto 22px; display: flex; justify-content: space-between; align-items: start; gap: 8px; pointer-events: none }
@@ -8,9 +8,11 @@ h2 { overflow: hidden; text-overflow: ellipsis; white-space: nowrap }
 header p { font-size: 0.8rem; color: var(--dim) }
 .tools { display: flex; flex: none; pointer-events: auto }
 
-.space { --label-size: 14px }
+/* The flag floats, so that it can't move a slider that's being dragged. */
+.notice { position: absolute; top: 72px; left: 20px; width: 200px; font-weight: 600; pointer-events: none }
 
 @media (max-width: 560px) {
   .space { --label-size: 20px; flex-basis: 88vw }
+  .notice { inset-inline: 10px; width: auto }
   header { position: static; order: -1; flex-wrap: wrap; padding: 12px 10px 0 16px }
 }

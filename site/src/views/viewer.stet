@@ -7,18 +7,21 @@ import ../picture/camera { Camera }
 import ../picture/scene
 import ../session
 import ./drawing { Drawing }
+import ./warnings { ClearanceFlag }
 
 const picture_size = 600.0
 const orbit_radius = 260.0
 const degrees_per_pixel = 0.35
 const zoom_step = 1.5
 
-pub view Viewer(name: Str, orbit: Ellipse, position: Position) {
+// The view is set by the orbit `as_pasted`, so that a slider moves the ellipse and not the camera.
+pub view Viewer(name: Str, as_pasted: Ellipse, orbit: Ellipse, position: Position) {
   var pointers = gestures.Pointers.new()
   var moved: Camera? = none
 
-  live viewpoint = @moved else scene.opening_view(orbit)
-  live lens = @viewpoint.lens(orbit_radius / scene.bounds(orbit).radius)
+  live viewpoint = @moved else scene.opening_view(as_pasted)
+  live reach = max(scene.bounds(as_pasted).radius, scene.bounds(orbit).radius)
+  live lens = @viewpoint.lens(orbit_radius / @reach)
 
   // This leaves out the zoom, so that zooming closes in on the Earth.
   live middle = @lens.project(scene.bounds(orbit).middle) / @viewpoint.zoom
@@ -91,5 +94,6 @@ pub view Viewer(name: Str, orbit: Ellipse, position: Position) {
         </button>
       </div>
     </header>
+    <div class="notice"><ClearanceFlag orbit={orbit}/></div>
   </section>
 }

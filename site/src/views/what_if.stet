@@ -1,0 +1,47 @@
+// A slider that tries other values in a field.
+import widgets/toasts
+import ../session
+import ../tle/adjust { Scale }
+import ../tle/element_set { ElementSet }
+import ../tle/layout { Field }
+
+action copy_lines(text: Text) {
+  queue if running
+
+  if await Clipboard.write(text) {
+    toasts.show("Copied both lines, as they are on the ruler.", kind: :success)
+  } else {
+    toasts.show("This browser wouldn’t copy them.", kind: :error)
+  }
+}
+
+pub view WhatIf(set: ElementSet, field: Field, scale: Scale) {
+  live is_checked = set.two.check().passes()
+
+  <div class="what-if">
+    <label>
+      "Try another value"
+      <input
+        type="range"
+        key={field}
+        min={scale.first}
+        max={scale.last}
+        disabled={not @is_checked}
+        value={set.number(field) / scale.step}
+        on.input={session.alter(field, value * scale.step)}
+      />
+    </label>
+    if @is_checked {
+      <div class="row">
+        <button class="small" disabled={session.altered is none} on.click={session.undo_changes()}>
+          "Undo changes"
+        </button>
+        <button class="small ghost" on.click={copy_lines("{set.one.text()}\n{set.two.text()}\n")}>
+          "Copy lines"
+        </button>
+      </div>
+    } else {
+      <small>"This is off until line 2 passes its check."</small>
+    }
+  </div>
+}

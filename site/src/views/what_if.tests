@@ -1,0 +1,47 @@
+import test_tabs { css, open_tab }
+import ../examples { Example }
+import ./helpers { alerts, box, open_edited }
+
+with test_tabs
+
+const slider = "Try another value"
+
+test "changes to several fields add up, get a new check digit, and leave the paste alone" {
+  tab = open_tab("/")
+  tab.type(slider, "19")
+  expect tab.texts(css(".label.lit")) == ["i = 9.50°"]
+  tab.click("Mean motion")
+  expect tab.value(slider) == "200"
+  tab.type(slider, "100")
+  expect tab.texts(css(".summary .figure"))[0] == "24 h 0 min 0 s"
+  expect tab.is_visible("MOLNIYA 2-14, altered") and alerts(tab) == []
+  expect tab.value(box) == Example.molniya.text()
+
+  tab.click("Copy lines")
+  expect tab.copied() == """
+    1 08195U 75081A   06176.33215444  .00000099  00000-0  11873-3 0   813
+    2 08195   9.5000 279.0717 6877146 264.7651  20.2257  1.00000000225651
+
+    """
+}
+
+test "sliding the orbit into the Earth raises the flag, and undoing lowers it" {
+  tab = open_tab("/")
+  tab.click("Eccentricity")
+  tab.type(slider, "800")
+  expect alerts(tab)
+    == ["This orbit passes inside the Earth. Its lowest point is 1,064.8 km underground."]
+  tab.click("Undo changes")
+  expect alerts(tab) == [] and tab.value(slider) == "687" and tab.is_visible("MOLNIYA 2-14")
+}
+
+test "changes don't carry over to the next set" {
+  tab = open_tab("/")
+  tab.type(slider, "19")
+  tab.click("GPS")
+  expect tab.texts(css(".label.lit")) == ["i = 54.73°"] and tab.is_disabled("Undo changes")
+}
+
+test "the slider can't be used to cover up a failed check" {
+  expect open_edited("64.1586", "64.1589").is_disabled(slider)
+}
