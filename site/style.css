@@ -11,6 +11,8 @@
   --edge: #1f2a44;
   --dim: #8b98b5;
   --implied: #ffe08a;
+  --mean: #bda2ff;
+  --eccentric: #7fe0d0;
   --alarm: #ff6b6b;
   --mono: ui-monospace, "SF Mono", "Cascadia Mono", Menlo, "DejaVu Sans Mono", monospace;
 }
@@ -19,7 +21,7 @@
 .tone-node { --tone: #5fd4f4 }
 .tone-eccentricity { --tone: #b9e769 }
 .tone-perigee { --tone: #ff8fc7 }
-.tone-anomaly { --tone: #bda2ff }
+.tone-anomaly { --tone: var(--mean) }
 .tone-motion { --tone: #5fe3b3 }
 .tone-epoch { --tone: #8fb6ff }
 .tone-plain { --tone: #aab5cd }

@@ -12,6 +12,7 @@ import ./views/ruler { Ruler }
 import ./views/summary { Summary }
 import ./views/viewer { Viewer }
 import ./views/warnings { FailedChecks }
+import ./views/whereabouts { Whereabouts }
 
 view Page() {
   <main class="dark">
@@ -52,4 +53,5 @@ view Decoded(satellite: Satellite) {
       <Summary orbit={@orbit}/>
     </div>
   </div>
+  <Whereabouts orbit={@orbit} position={@position}/>
 }

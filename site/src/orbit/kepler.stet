@@ -3,7 +3,7 @@
 import math { pi }
 
 const tolerance = 1e-13
-const most_guesses = 60
+pub const most_guesses = 60
 
 // `miss` is E − e sin E − M, which is zero for the right E.
 pub data Guess { angle: F64, miss: F64 }

@@ -49,7 +49,8 @@ pub fn near_fan(lens: Lens, rim: [Point]) -> Text {
     is_near = lens.depth(point) >= 0.0 and not lens.hides(point)
     if is_near { run.push(point) }
     if not is_near or index == rim.size - 1 {
-      path.add(polygon(lens, run.reversed().map(ground_below) + run))
+      run.append(run.reversed().map(ground_below))
+      path.add(polygon(lens, run))
       run.clear()
     }
   }

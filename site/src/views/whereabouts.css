@@ -1,0 +1,14 @@
+.whereabouts { display: grid; grid-template-columns: repeat(auto-fit, minmax(min(330px, 100%), 1fr)); gap: 24px 40px }
+.stack { --gap: 10px; min-width: 0 }
+.aside, dt { font-size: 0.8rem; color: var(--dim) }
+.equation { font: 1.4rem Georgia, serif }
+.mean { color: var(--mean) }
+.eccentric { color: var(--eccentric) }
+.true { color: var(--implied) }
+
+.anomalies { display: grid; grid-template-columns: repeat(3, 1fr); margin: 0 }
+dd { margin: 0; font-size: 1.2rem; font-weight: 600; font-variant-numeric: tabular-nums }
+
+/* The number of guesses changes as the satellite moves, and the page shouldn't jump with it. */
+.guesses { height: 15.5rem }
+.guesses :global(td), .guesses :global(th) { height: auto; padding-block: 4px }
