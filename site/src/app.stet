@@ -1,5 +1,6 @@
 import widgets/toasts
 import widgets/tooltips
+import ./clock
 import ./orbit/ellipse { Ellipse }
 import ./orbit/position { Position }
 import ./session
@@ -37,7 +38,7 @@ view Page() {
 view Decoded(satellite: Satellite) {
   live set = session.altered else satellite.set
   live orbit = Ellipse(@set)
-  live position = Position(@orbit, 0.0)
+  live position = Position(@orbit, clock.laps)
   live name = satellite.title() + (if session.altered is none { "" } else { ", altered" })
 
   <section class="panel rulers" aria-label="The lines, column by column">

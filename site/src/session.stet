@@ -1,4 +1,5 @@
 // What has been pasted, and what's being tried with it.
+import ./clock
 import ./examples { Example }
 import ./tle/adjust
 import ./tle/element_set { ElementSet }
@@ -16,6 +17,7 @@ pub live reading = paste.read(@pasted)
 pub fn enter(text: Str) {
   @pasted = text
   @altered = none
+  clock.stop_at(0.0)
 }
 
 pub fn select(field: Field) { @selected = field }

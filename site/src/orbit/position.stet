@@ -5,6 +5,7 @@ import ./kepler { Guess }
 import ./plane { Point }
 
 pub data Position {
+  seconds_after_epoch: F64,
   mean_anomaly: F64,
   guesses: List<Guess>,
   eccentric_anomaly: F64,
@@ -20,14 +21,16 @@ pub fn Position.new(orbit: Ellipse, laps: F64) -> Position {
   guesses = kepler.solve(mean_anomaly.to_radians(), orbit.eccentricity)
   answer = guesses[guesses.size - 1].angle
   point = orbit.point(answer.to_degrees())
+  seconds_after_epoch = laps * orbit.period_seconds
   Position {
+    seconds_after_epoch,
     mean_anomaly,
     guesses,
     eccentric_anomaly: answer.to_degrees(),
     true_anomaly: kepler.true_anomaly(answer, orbit.eccentricity).to_degrees(),
     point,
     speed: (earth.gravity * (2.0 / point.length() - 1.0 / orbit.semi_major_axis)).sqrt(),
-    earth_rotation: earth.rotation(orbit.epoch, laps * orbit.period_seconds),
+    earth_rotation: earth.rotation(orbit.epoch, seconds_after_epoch),
   }
 }
 

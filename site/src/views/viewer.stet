@@ -7,6 +7,7 @@ import ../picture/camera { Camera }
 import ../picture/scene
 import ../session
 import ./drawing { Drawing }
+import ./timeline { Timeline }
 import ./warnings { ClearanceFlag }
 
 const picture_size = 600.0
@@ -95,5 +96,6 @@ pub view Viewer(name: Str, as_pasted: Ellipse, orbit: Ellipse, position: Positio
       </div>
     </header>
     <div class="notice"><ClearanceFlag orbit={orbit}/></div>
+    <Timeline orbit={orbit}/>
   </section>
 }

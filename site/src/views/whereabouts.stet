@@ -43,7 +43,13 @@ pub view Whereabouts(orbit: Ellipse, position: Position) {
 
 view Place(position: Position) {
   <div class="stack position">
-    <h2>"Approximate position"</h2>
+    <h2>
+      if position.seconds_after_epoch == 0.0 {
+        "Approximate position at the epoch"
+      } else {
+        "Approximate position, {figures.span(position.seconds_after_epoch)} later"
+      }
+    </h2>
     <dl class="figures">
       <Figure name="Above" value={figures.coordinates(position.latitude(), position.longitude())}/>
       <Figure name="x, toward the equinox" value={kilometers(position.point.x)}/>

@@ -1,0 +1,51 @@
+import test_tabs { css, open_tab, wait }
+import ./helpers { is_satellite_at, open_edited }
+
+with test_tabs
+
+const slider = "Time since the epoch"
+
+test "the slider moves the time, the satellite and its figures together" {
+  tab = open_tab("/")
+  tab.type(slider, "90")
+  expect tab.texts(css(".when")) == ["2006-06-25 10:57:52 UTC"]
+  expect tab.is_visible("Approximate position, 2 h 59 min 34 s later")
+  expect tab.texts(css(".position .figure"))[0] == "55.0° N, 115.0° W"
+  expect is_satellite_at(tab, 22_462.1, 28_091.2)
+  tab.click("Back to epoch")
+  expect tab.texts(css(".when")) == ["2006-06-25 07:58:18 UTC"]
+  expect tab.is_visible("Approximate position at the epoch")
+}
+
+test "a lap can be paused, stops at its end, and can be flown again" {
+  tab = open_tab("/")
+  tab.set_frame_rate(4)
+  tab.click("Fly a lap")
+  wait(3s)
+  tab.click("Pause")
+  paused_at = tab.value(slider)
+  wait(3s)
+  expect tab.value(slider) == paused_at and 75 <= (paused_at.to_int() else 0) <= 90
+
+  tab.click("Fly a lap")
+  wait(11s)
+  expect tab.texts(css(".when")) == ["2006-06-25 19:56:32 UTC"]
+  tab.click("Fly a lap")
+  expect tab.value(slider) == "0" and tab.is_visible("Pause")
+}
+
+test "a new set that arrives in mid-flight is shown at its own epoch" {
+  tab = open_tab("/")
+  tab.set_frame_rate(4)
+  tab.click("Fly a lap")
+  wait(1s)
+  tab.click("Space station")
+  wait(1s)
+  expect tab.texts(css(".when")) == ["2008-09-20 12:25:40 UTC"]
+}
+
+test "the slowest orbit that can be written doesn't get a wrong date" {
+  tab = open_edited(" 2.00491383", each(" 0.00000001", " 0.00000020"))
+  tab.type(slider, "360")
+  expect tab.texts(css(".when")) == ["beyond the year 9999"]
+}
