@@ -6,6 +6,7 @@
 .label.behind { opacity: 0.55 }
 
 .air { fill: #5aa2ff; opacity: 0.45 }
+.land { stroke: #6fc9a3; stroke-linecap: round; opacity: 0.75 }
 .dial { color: #4a5f8f }
 .dial.dots { stroke-width: 3.5 }
 .axis { color: var(--dim) }

@@ -6,6 +6,7 @@ import ../orbit/plane { Point }
 import ../orbit/position { Position }
 import ../picture/camera { Lens }
 import ../picture/highlight
+import ../picture/land
 import ../picture/paths
 import ../picture/scene { Shape }
 import ../tle/layout { Field }
@@ -27,6 +28,11 @@ pub view Drawing(orbit: Ellipse, position: Position, selected: Field, lens: Lens
     for index, shape in @shapes key index { <UnderGlobe shape={shape} lens={lens}/> }
     <circle class="air" r={@globe_radius * 1.016}/>
     <circle class="globe" r={@globe_radius} fill="url(#ocean)"/>
+    <path
+      class="land"
+      stroke-width={@globe_radius * 0.032}
+      d={paths.dots(lens, land.dots(position.earth_rotation))}
+    />
     for index, shape in @shapes key index { <OverGlobe shape={shape} lens={lens}/> }
     for index, shape in scene.satellite(position.point) key index {
       <OverGlobe shape={shape} lens={lens}/>
