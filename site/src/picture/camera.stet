@@ -18,6 +18,14 @@ pub fn Camera.zoomed(self, factor: F64) -> Camera {
   Camera { ..self, zoom: (@zoom * factor).clamp(least_zoom, most_zoom) }
 }
 
+// Goes a `share` of the way, the short way round, to looking from a direction.
+pub fn Camera.toward(self, direction: Point, share: F64) -> Camera {
+  is_over_pole = direction.xy().length() < 1e-9
+  east = if is_over_pole { @east } else { direction.y.atan2(direction.x).to_degrees() }
+  eastward = (east - @east + 180.0).floor_mod(360.0) - 180.0
+  @turned(-eastward * share, (plane.latitude(direction) - @north) * share)
+}
+
 // Turns kilometers in space into the picture's own units, in which y points down.
 pub type Lens { right: Point, up: Point, toward_eye: Point, pub readonly scale: F64 }
 

@@ -28,6 +28,15 @@ pub fn shapes(orbit: Ellipse, field: Field) -> List<Shape> {
   }
 }
 
+// The direction from which a field's highlight has its true shape.
+pub fn face_on(orbit: Ellipse, field: Field) -> Point {
+  match field {
+    :inclination => equator.direction(orbit.node)
+    :node | :epoch_year | :epoch_day => equator.pole()
+    else => orbit.plane_from_node().pole()
+  }
+}
+
 // The two sides and the arc of an angle at the Earth's center.
 fn angle(name: Str, within: Plane, radius: F64, size: F64) -> List<Shape> {
   end = within.direction(size) * radius

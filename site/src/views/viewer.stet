@@ -4,6 +4,7 @@ import extra/gestures { Motion }
 import ../orbit/ellipse { Ellipse }
 import ../orbit/position { Position }
 import ../picture/camera { Camera }
+import ../picture/highlight
 import ../picture/scene
 import ../session
 import ./drawing { Drawing }
@@ -14,6 +15,7 @@ const picture_size = 600.0
 const orbit_radius = 260.0
 const degrees_per_pixel = 0.35
 const zoom_step = 1.5
+const glide_milliseconds = 600.0
 
 // The view is set by the orbit `as_pasted`, so that a slider moves the ellipse and not the camera.
 pub view Viewer(name: Str, as_pasted: Ellipse, orbit: Ellipse, position: Position) {
@@ -33,7 +35,23 @@ pub view Viewer(name: Str, as_pasted: Ellipse, orbit: Ellipse, position: Positio
     move_to(none)
   }
 
-  fn move_to(place: Camera?) { @moved = place }
+  fn move_to(place: Camera?) {
+    face_on.stop()
+    @moved = place
+  }
+
+  action face_on() {
+    restart if running
+
+    from = @viewpoint
+    direction = highlight.face_on(orbit, session.selected)
+    start = await Window.next_frame()
+    var share = 0.0
+    while share < 1.0 {
+      share = min((await Window.next_frame() - start) / glide_milliseconds, 1.0)
+      @moved = from.toward(direction, share * (2.0 - share))
+    }
+  }
 
   fn follow(motion: Motion) {
     move_to(
@@ -74,6 +92,13 @@ pub view Viewer(name: Str, as_pasted: Ellipse, orbit: Ellipse, position: Positio
     <header>
       <hgroup><h2>{name}</h2><p>"Drag to turn"</p></hgroup>
       <div class="tools">
+        <button
+          class="small ghost"
+          data-tip="Look straight at what’s selected"
+          on.click={face_on()}
+        >
+          "Face on"
+        </button>
         <button class="small ghost" disabled={@moved is none} on.click={move_to(none)}>
           "Reset view"
         </button>

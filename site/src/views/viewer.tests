@@ -1,4 +1,4 @@
-import test_tabs { css, open_tab }
+import test_tabs { css, open_tab, wait }
 import ./helpers { is_satellite_at, number }
 
 with test_tabs
@@ -66,4 +66,22 @@ test "selecting a field on the ruler highlights it, and only it" {
 
   tab.click(css("[data-field=drag]"))
   expect tab.count(css(".lit")) == 0
+}
+
+test "Face on looks at the inclination along the line of nodes" {
+  tab = open_tab("/")
+  tab.set_frame_rate(10)
+  tab.click("Face on")
+  wait(1s)
+  expect is_satellite_at(tab, 37.5, 77.5)
+}
+
+test "Reset view interrupts the turn to face on" {
+  tab = open_tab("/")
+  tab.set_frame_rate(10)
+  tab.click("Face on")
+  wait(350ms)
+  tab.click("Reset view")
+  wait(1s)
+  expect is_satellite_at(tab, 8635.6, -4918.8)
 }
