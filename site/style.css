@@ -5,6 +5,9 @@
 :root, .dark {
   --background: var(--night);
   --card: var(--panel);
+  --secondary: #1a2440;
+  --accent: #223055;
+  --muted: #1a2440;
   --border: var(--edge);
   --night: #070b16;
   --panel: #0e1526;
@@ -30,15 +33,16 @@ main { max-width: 1320px; margin-inline: auto; padding: 20px clamp(10px, 2vw, 28
 
 .masthead { display: grid; grid-template-columns: minmax(0, 1fr) minmax(0, 680px); gap: 14px 40px; align-items: center }
 h1 { font-size: clamp(1.7rem, 3vw, 2.4rem); letter-spacing: -0.02em }
-h1 em { font-style: normal; color: var(--implied) }
-.masthead p { max-width: 27rem; margin-top: 6px; font-size: 1rem; color: var(--dim) }
+.masthead em { font-style: normal; color: var(--implied) }
+.masthead p { max-width: 31rem; margin-top: 6px; font-size: 1rem; color: var(--dim) }
 
 .panel { background: var(--panel); border: 1px solid var(--edge); border-radius: 14px; padding: 16px 22px; min-width: 0 }
+p.alert { margin: 0 }
 .rulers { container-type: inline-size; display: grid; gap: 12px }
-.stage { display: grid; grid-template-columns: minmax(0, 1fr) 420px; gap: 14px }
+.stage { display: grid; grid-template-columns: minmax(0, 1fr) clamp(360px, 33%, 420px); gap: 14px }
 .beside { display: grid; grid-template-rows: 1fr auto; gap: 14px }
 .figures { display: grid; grid-template-columns: 1fr 1fr; gap: 10px 16px; margin: 0 }
 
-@media (max-width: 900px) {
+@media (max-width: 1000px) {
   .masthead, .stage { grid-template-columns: minmax(0, 1fr) }
 }

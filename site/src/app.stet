@@ -21,7 +21,8 @@ view Page() {
       <hgroup>
         <h1>"Orbit Lines " <em>"Decoded"</em></h1>
         <p>
-          "Paste a satellite’s two-line element set, then pick any field to see what it does to the orbit."
+          "Paste a satellite’s two-line element set, then pick any field to see what it does to the orbit. "
+          <em>"Yellow"</em>" marks what the lines only imply."
         </p>
       </hgroup>
       <PasteBox/>

@@ -1,5 +1,6 @@
 import test_tabs { css, open_tab }
 import ./examples { Example }
+import ./tle/layout { Field }
 
 with test_tabs
 
@@ -30,4 +31,41 @@ test "an example replaces what was typed, and Clear empties the box" {
   tab.click("Clear")
   expect tab.value("Two-line element set") == "" and tab.is_focused("Two-line element set")
   expect tab.count(css(".ruler")) == 0
+}
+
+test "the extremes that can be written are all drawn and explained" {
+  set_time_limit(120s)
+
+  second = each(
+    "2 08195   0.0000   0.0000 0000000   0.0000   0.0000 99.99999999    00",
+    "2 08195 180.0000 360.0000 9999999 360.0000 360.0000  0.00000001999990",
+    "2 08195  90.0000  35.0000 9999999  90.0000 180.0000 99.99999999999990",
+  )
+  tab = open_tab("/")
+  tab.type(
+    "Two-line element set",
+    "1 08195S          56366.99999999 -.99999999 -99999+9 -99999+9      00\n{second}",
+  )
+  expect tab.is_visible("Satellite 8195")
+  for field in Field.all {
+    tab.click(css("[data-field={field.name}]"))
+    expect tab.count(css(".role")) == 1 and tab.count(css("[d*=NaN], [x=NaN], [cx=NaN]")) == 0
+    expect not tab.has_text(css("main"), "NaN")
+  }
+}
+
+test "the page fits a phone" {
+  set_time_limit(120s)
+
+  tab = open_tab("/")
+  tab.resize(360, 740)
+  expect not tab.overflows_horizontally(css("html"))
+}
+
+test "the page survives being used at random" {
+  set_time_limit(120s)
+
+  tab = open_tab("/")
+  tab.set_frame_rate(4)
+  tab.run_random_steps(60)
 }

@@ -2,11 +2,11 @@
 .curve.behind { opacity: 0.3; stroke-dasharray: 2 6 }
 .dots { stroke-width: 6 }
 .area { fill: currentColor; fill-opacity: 0.1 }
-.label { fill: currentColor; font-size: var(--label-size); text-anchor: middle; stroke: var(--night); stroke-width: 3; stroke-linejoin: round; paint-order: stroke }
-.label.behind { opacity: 0.55 }
+.label { translate: var(--stand-off); fill: currentColor; font-size: var(--label-size); text-anchor: middle; stroke: var(--night); stroke-width: 3; stroke-linejoin: round; paint-order: stroke }
+.label.behind { fill-opacity: 0.7; font-style: italic }
 
 .air { fill: #5aa2ff; opacity: 0.45 }
-.land { stroke: #6fc9a3; stroke-linecap: round; opacity: 0.75 }
+.land { stroke: #6cb8c9; stroke-linecap: round; opacity: 0.5 }
 .dial { color: #4a5f8f }
 .dial.dots { stroke-width: 3.5 }
 .axis { color: var(--dim) }
@@ -28,3 +28,9 @@
 .side.curve { stroke-width: 1.5 }
 .guide.curve.seen { opacity: 0.55; stroke-dasharray: 5 5 }
 .guide.area { fill-opacity: 0.05 }
+
+/* A phone has no room beside the orbit, so its labels move inward. */
+@media (max-width: 700px) {
+  .label { translate: 0 }
+  .lit.label { translate: calc(var(--stand-off) * -0.8) -0.9em }
+}

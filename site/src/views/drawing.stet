@@ -88,7 +88,7 @@ view Label(kind: Literal, point: Point, text: Str, lens: Lens) {
     class.behind={lens.hides(point)}
     x={at.x}
     y={at.y}
-    dx="{(away.x * (0.7 + 0.28 * F64(text.char_count()))).to_fixed(2)}em"
+    style.--stand-off="{away.x * (0.7 + 0.28 * F64(text.char_count()))}em"
     dy="{(away.y * 1.1 + 0.35).to_fixed(2)}em"
   >
     {text}

@@ -10,5 +10,5 @@
 dd { margin: 0; font-size: 1.2rem; font-weight: 600; font-variant-numeric: tabular-nums }
 
 /* The number of guesses changes as the satellite moves, and the page shouldn't jump with it. */
-.guesses { --background: var(--panel); height: 15.5rem }
-.guesses :global(td), .guesses :global(th) { height: auto; padding-block: 4px }
+.guesses { height: 15.5rem }
+.guesses :global(td), .guesses :global(th) { background: var(--panel); height: auto; padding-block: 4px }
