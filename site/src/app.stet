@@ -15,8 +15,15 @@ import ./views/viewer { Viewer }
 import ./views/warnings { FailedChecks }
 import ./views/whereabouts { Whereabouts }
 
+// Several lines replace what's in the box, wherever they're pasted. Less than that is an edit.
+fn take_paste(event: TextEvent) {
+  if event.text.is_blank() or (event.in_text_field and not event.text.trim().has('\n')) { return }
+  event.prevent_default()
+  session.enter(event.text)
+}
+
 view Page() {
-  <main class="dark">
+  <main class="dark" on.paste={take_paste(event)}>
     <header class="masthead">
       <hgroup>
         <h1>"Orbit Lines " <em>"Decoded"</em></h1>

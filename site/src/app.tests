@@ -33,6 +33,26 @@ test "an example replaces what was typed, and Clear empties the box" {
   expect tab.count(css(".ruler")) == 0
 }
 
+test "a set that's pasted replaces the last, whether or not the box has the focus" {
+  tab = open_tab("/")
+  tab.paste(css("h1"), Example.gps.text())
+  expect tab.value("Two-line element set") == Example.gps.text()
+  tab.paste("Two-line element set", Example.polar.text())
+  expect tab.value("Two-line element set") == Example.polar.text()
+}
+
+test "the lines can also be pasted one at a time" {
+  text = Example.gps.text()
+  tab = open_tab("/")
+  tab.click("Clear")
+  tab.paste("Two-line element set", "{text.lines()[1]}\n")
+  expect tab.is_visible(
+    "There’s only one line of elements. A set has two, which begin with 1 and 2."
+  )
+  tab.paste("Two-line element set", text.lines()[2])
+  expect tab.is_visible("Satellite 28129")
+}
+
 test "the extremes that can be written are all drawn and explained" {
   set_time_limit(120s)
 
