@@ -2,7 +2,9 @@
 
 @palette { color: #6ea8ff; gray: cool }
 
+/* The page is always dark, as the night sky is. */
 :root, .dark {
+  --foreground: #eef2fb;
   --background: var(--night);
   --card: var(--panel);
   --secondary: #1a2440;

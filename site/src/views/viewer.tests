@@ -1,4 +1,4 @@
-import test_tabs { css, open_tab, wait }
+import test_tabs { BrowserTab, css, open_tab, wait }
 import ./helpers { is_satellite_at, number }
 
 with test_tabs
@@ -84,4 +84,29 @@ test "Reset view interrupts the turn to face on" {
   tab.click("Reset view")
   wait(1s)
   expect is_satellite_at(tab, 8635.6, -4918.8)
+}
+
+// The corners of a path, as distances from the Earth's center in kilometers.
+fn distances(tab: BrowserTab, selector: Str) -> List<F64> {
+  path = tab.attribute(css(selector), "d") else panic("there's no such path")
+  kilometers = 6378.137 / number(tab, ".globe", "r")
+  plain = path.replace("h0", "").replace("M", " ").replace("L", " ")
+  numbers = plain.words().list().filter_map(word => word.to_float())
+  List.filled_by(numbers.size / 2, i => numbers[2 * i].hypot(numbers[2 * i + 1]) * kilometers)
+}
+
+test "face on, the ellipse that's drawn has the slider's shape, and the beads keep its time" {
+  tab = open_tab("/")
+  tab.set_frame_rate(4)
+  tab.click("Eccentricity")
+  tab.type("Try another value", "500")
+  tab.click("Face on")
+  wait(2s)
+  ellipse = distances(tab, ".orbit.seen")
+  expect ellipse[0].is_near(13_283.4, 20.0) and ellipse[ellipse.size / 2].is_near(39_850.1, 20.0)
+
+  // Averaged over time, a satellite's distance is a(1 + e²/2).
+  tab.click("Mean motion")
+  beads = distances(tab, ".lit.dots")
+  expect (beads.sum() / F64(beads.size)).is_near(29_887.6, 20.0)
 }
