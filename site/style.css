@@ -3,14 +3,18 @@
 @palette { color: #6ea8ff; gray: cool }
 
 /* The page is always dark, as the night sky is. */
-:root, .dark {
-  --foreground: #eef2fb;
+html, body { background: var(--night) }
+
+main.dark {
   --background: var(--night);
   --card: var(--panel);
-  --secondary: #1a2440;
-  --accent: #223055;
-  --muted: #1a2440;
   --border: var(--edge);
+  --secondary: #1a2440;
+  --muted: #1a2440;
+  --accent: #223055;
+}
+
+:root {
   --night: #070b16;
   --panel: #0e1526;
   --edge: #1f2a44;

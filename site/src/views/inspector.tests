@@ -37,4 +37,5 @@ test "a symbol's button selects its field on the ruler" {
   tab = open_tab("/")
   tab.click("Argument of perigee")
   expect tab.attribute(css(".field[aria-pressed=true]"), "data-field") == "perigee"
+  expect tab.texts(css(".reading > span")) == ["264.7651", "→", "264.7651°"]
 }

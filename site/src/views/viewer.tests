@@ -1,4 +1,5 @@
 import test_tabs { BrowserTab, css, open_tab, wait }
+import vectors { Vec2, vec2 }
 import ./helpers { is_satellite_at, number }
 
 with test_tabs
@@ -86,13 +87,13 @@ test "Reset view interrupts the turn to face on" {
   expect is_satellite_at(tab, 8635.6, -4918.8)
 }
 
-// The corners of a path, as distances from the Earth's center in kilometers.
-fn distances(tab: BrowserTab, selector: Str) -> List<F64> {
+// The corners of a path, in kilometers from the Earth's center.
+fn corners(tab: BrowserTab, selector: Str) -> List<Vec2<F64>> {
   path = tab.attribute(css(selector), "d") else panic("there's no such path")
   kilometers = 6378.137 / number(tab, ".globe", "r")
   plain = path.replace("h0", "").replace("M", " ").replace("L", " ")
   numbers = plain.words().list().filter_map(word => word.to_float())
-  List.filled_by(numbers.size / 2, i => numbers[2 * i].hypot(numbers[2 * i + 1]) * kilometers)
+  List.filled_by(numbers.size / 2, i => vec2(numbers[2 * i], numbers[2 * i + 1]) * kilometers)
 }
 
 test "face on, the ellipse that's drawn has the slider's shape, and the beads keep its time" {
@@ -102,11 +103,31 @@ test "face on, the ellipse that's drawn has the slider's shape, and the beads ke
   tab.type("Try another value", "500")
   tab.click("Face on")
   wait(2s)
-  ellipse = distances(tab, ".orbit.seen")
+  ellipse = corners(tab, ".orbit.seen").map(corner => corner.length())
   expect ellipse[0].is_near(13_283.4, 20.0) and ellipse[ellipse.size / 2].is_near(39_850.1, 20.0)
 
   // Averaged over time, a satellite's distance is a(1 + e²/2).
   tab.click("Mean motion")
-  beads = distances(tab, ".lit.dots")
+  beads = corners(tab, ".lit.dots").map(corner => corner.length())
   expect (beads.sum() / F64(beads.size)).is_near(29_887.6, 20.0)
+}
+
+fn is_over_land(tab: BrowserTab) -> Bool {
+  below = corners(tab, ".plumb.dots")[0]
+  corners(tab, ".land").any(dot => (dot - below).length() < 300.0)
+}
+
+test "the satellite starts over the Pacific, and is over Canada a quarter of a lap later" {
+  tab = open_tab("/")
+  expect not is_over_land(tab)
+  tab.type("Time since the epoch", "90")
+  expect is_over_land(tab)
+}
+
+test "a slider moves the ellipse, and leaves the Earth as it was" {
+  tab = open_tab("/")
+  land = tab.attribute(css(".land"), "d")
+  tab.click("Right ascension of the node")
+  tab.type("Try another value", "100")
+  expect tab.attribute(css(".land"), "d") == land and not is_satellite_at(tab, 8635.6, -4918.8)
 }
