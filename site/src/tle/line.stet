@@ -1,5 +1,6 @@
 // One line of an element set, read strictly by column.
 import ./checksum { Digit }
+import ./format
 import ./layout { Column, Field, Row, line_width }
 
 // A Line can only be made from text that has every character in its proper column.
@@ -7,13 +8,22 @@ pub type Line { pub readonly row: Row, pub readonly columns: List<u8> }
   claim is_aligned(@row, @columns)
 
 pub spec fn is_aligned(row: Row, text: [u8]) -> Bool {
-  text.size == 69 and every column in 1..=69 { layout.fits(row, text, column) }
+  if row == :one { format.is_line_one(text) } else { format.is_line_two(text) }
+}
+
+// The pattern takes every line that the format allows, and no other.
+proof fn pattern_is_the_format(row: Row, text: [u8]) {
+  require text.size == 69
+  claim is_aligned(row, text) == every column in 1..=69 { layout.fits(row, text, column) }
 }
 
 // The first column that's missing, or that holds something out of place.
 pub fn first_misfit(row: Row, text: [u8]) -> Column? {
   claim (result is none) == every column in 1..=69 { layout.fits(row, text, column) }
   claim if result is some(column) { not layout.fits(row, text, column) }
+  claim if result is some(column) {
+    every earlier in 1..column { layout.fits(row, text, earlier) }
+  }
 
   for column in 1..=line_width {
     if not layout.fits(row, text, column) { return column }
@@ -26,7 +36,9 @@ pub fn Line.of(row: Row, text: [u8]) -> Line? {
   claim (result is not none) == is_aligned(row, text)
   claim if result is some(line) { line.row == row and line.columns == text }
 
-  if text.size != line_width or first_misfit(row, text) is not none { return none }
+  if text.size != line_width { return none }
+  proof pattern_is_the_format(row, text)
+  if first_misfit(row, text) is not none { return none }
   Line { row, columns: text }
 }
 

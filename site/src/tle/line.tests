@@ -34,3 +34,39 @@ test "a blank may pad a number, but not interrupt it" {
   expect first_misfit(:two, second.replace("279.", "2 9.")) == 19
   expect first_misfit(:two, second.replace("08195", "8 195")) == 4
 }
+
+// Every number in these fills its field, so only its first digit can give way to a space.
+const full_first = "1 25544U 98067ABC 08264.51782528 -.00002182 +12345-6 -11606-4 0 12927"
+const full_second = "2 25544 151.6416 247.4627 0006703 130.5360 325.0288 15.72125391563537"
+
+table allowed(row: Row, column: Int) -> Str {
+  :one | 1                                    => "1"
+  :two | 1                                    => "2"
+  _    | 3                                    => " 0123456789ABCDEFGHJKLMNPQRSTUVWXYZ"
+  :one | 2 or 9 or 18 or 33 or 44 or 53 or 62 or 64 => " "
+  :one | 8                                    => "UCS"
+  :one | 10..=14 or 21 or 63 or 65            => " 0123456789"
+  :one | 15..=17                              => " ABCDEFGHIJKLMNOPQRSTUVWXYZ"
+  :one | 24 or 35                             => "."
+  :one | 34                                   => " +-0"
+  :one | 45 or 51 or 54 or 60                 => " +-"
+  :two | 2 or 8 or 17 or 26 or 34 or 43 or 52 => " "
+  :two | 9 or 18 or 35 or 44 or 53 or 64      => " 0123456789"
+  :two | 12 or 21 or 38 or 47 or 55           => "."
+  _    | _                                    => "0123456789"
+}
+
+test "each column takes just what the format allows, and is the one blamed for anything else" {
+  row = each(Row.one, Row.two)
+  for column in 1..=69 {
+    var text: List<u8> = if row == :one { full_first.bytes } else { full_second.bytes }
+    for byte in 0..=255 {
+      text[column - 1] = u8(byte)
+      if allowed(row, column).bytes.has(u8(byte)) {
+        expect Line.of(row, text) is not none
+      } else {
+        expect Line.of(row, text) is none and first_misfit(row, text) == column
+      }
+    }
+  }
+}

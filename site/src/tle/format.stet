@@ -1,0 +1,84 @@
+// The format, described a second time for the claims to judge the code by. It imports nothing and
+// spells out its own columns, so that a slip in the code can't change it too. Keep it that way.
+
+pub spec fn is_line_one(text: [u8]) -> Bool {
+  text.size == 69
+    and holds(text, 1, "1")
+    and (every gap in [2, 9, 18, 33, 44, 53, 62, 64] { holds(text, gap, " ") })
+    and has_catalog_number(text)
+    and holds(text, 8, "UCS")
+    // The launch's year and number, and then its piece.
+    and (every column in 10..=14 { has_digit(text, column) or holds(text, column, " ") })
+    and (every column in 15..=17 { has_capital(text, column) or holds(text, column, " ") })
+    // The epoch's year and day.
+    and has_digits(text, 19, 20)
+    and has_decimal(text, 21, point: 24, last: 32)
+    // The mean motion's two derivatives, and the drag term.
+    and holds(text, 34, " +-0")
+    and holds(text, 35, ".")
+    and has_digits(text, 36, 43)
+    and has_exponential(text, 45)
+    and has_exponential(text, 54)
+    // The ephemeris type, the set's number and the check digit.
+    and (has_digit(text, 63) or holds(text, 63, " "))
+    and has_padded_number(text, 65, 68)
+    and has_digit(text, 69)
+}
+
+pub spec fn is_line_two(text: [u8]) -> Bool {
+  text.size == 69
+    and holds(text, 1, "2")
+    and (every gap in [2, 8, 17, 26, 34, 43, 52] { holds(text, gap, " ") })
+    and has_catalog_number(text)
+    // The inclination, the node and the eccentricity.
+    and has_decimal(text, 9, point: 12, last: 16)
+    and has_decimal(text, 18, point: 21, last: 25)
+    and has_digits(text, 27, 33)
+    // The argument of perigee, the mean anomaly and the mean motion.
+    and has_decimal(text, 35, point: 38, last: 42)
+    and has_decimal(text, 44, point: 47, last: 51)
+    and has_decimal(text, 53, point: 55, last: 63)
+    // The revolution number and the check digit.
+    and has_padded_number(text, 64, 68)
+    and has_digit(text, 69)
+}
+
+spec fn has_catalog_number(text: [u8]) -> Bool {
+  has_padded_number(text, 3, 7)
+    or (has_capital(text, 3) and not holds(text, 3, "IO") and has_digits(text, 4, 7))
+}
+
+// As in "-11606-4".
+spec fn has_exponential(text: [u8], first: Int) -> Bool {
+  holds(text, first, " +-")
+    and has_digits(text, first + 1, first + 5)
+    and holds(text, first + 6, " +-")
+    and has_digit(text, first + 7)
+}
+
+spec fn has_decimal(text: [u8], first: Int, point: Int, last: Int) -> Bool {
+  has_padded_number(text, first, point - 1)
+    and holds(text, point, ".")
+    and has_digits(text, point + 1, last)
+}
+
+// Any number of spaces, and then at least one digit.
+spec fn has_padded_number(text: [u8], first: Int, last: Int) -> Bool {
+  has_digit(text, last) and every column in first..last {
+    holds(text, column, " ") or (has_digit(text, column) and has_digit(text, column + 1))
+  }
+}
+
+spec fn has_digits(text: [u8], first: Int, last: Int) -> Bool {
+  every column in first..=last { has_digit(text, column) }
+}
+
+spec fn has_digit(text: [u8], column: Int) -> Bool { '0' <= at(text, column) <= '9' }
+
+spec fn has_capital(text: [u8], column: Int) -> Bool { 'A' <= at(text, column) <= 'Z' }
+
+spec fn holds(text: [u8], column: Int, choices: [u8]) -> Bool { choices.has(at(text, column)) }
+
+spec fn at(text: [u8], column: Int) -> u8 {
+  if 1 <= column <= text.size { text[column - 1] } else { 0 }
+}
