@@ -4,6 +4,7 @@
 // The lowest point is a(1 − e) from the center, and Kepler's third law says that a³ = μ / n². So an
 // orbit is inside a sphere of radius R just when μ(1 − e)³ < R³n².
 import ../tle/element_set { Eccentricity, MeanMotion, eccentricity_units }
+import ../tle/format
 
 // A circle that skims the equator makes 17.04 revolutions a day. This is that number squared, in
 // billionths, and rounded down so that any doubt raises the flag.
@@ -11,11 +12,8 @@ const skimming_motion_squared = 290_485_188_750
 
 pub fn passes_inside_earth(eccentricity: Eccentricity, mean_motion: MeanMotion) -> Bool {
   // Every orbit that touches the Earth's 6,378.137 km is flagged, and none that clears it by 1 mm.
-  claim if reaches(eccentricity, mean_motion, 6_378_137_000, pi: 3_141_592_653_590) { result }
-  claim if result {
-    reaches(eccentricity, mean_motion, 6_378_137_001, pi: 3_141_592_653_589)
-  }
-
+  claim if touches_earth(eccentricity, mean_motion) { result }
+  claim if clears_earth(eccentricity, mean_motion) { not result }
   claim never panics
 
   gap = i128(eccentricity_units - eccentricity)
@@ -23,9 +21,17 @@ pub fn passes_inside_earth(eccentricity: Eccentricity, mean_motion: MeanMotion) 
   skimming_motion_squared * (gap * gap * gap) <= 100_000_000_000_000 * (motion * motion)
 }
 
+pub spec fn touches_earth(eccentricity: Int, mean_motion: Int) -> Bool {
+  reaches(eccentricity, mean_motion, 6_378_137_000, pi: 3_141_592_653_590)
+}
+
+pub spec fn clears_earth(eccentricity: Int, mean_motion: Int) -> Bool {
+  not reaches(eccentricity, mean_motion, 6_378_137_001, pi: 3_141_592_653_589)
+}
+
 // This is μ(1 − e)³ ≤ R³n² in millimeters and seconds, multiplied through by its denominators. No
 // whole number is π, so each claim gives it in trillionths, rounded against itself.
-pub spec fn reaches(eccentricity: Int, mean_motion: Int, radius: Int, pi: Int) -> Bool {
+spec fn reaches(eccentricity: Int, mean_motion: Int, radius: Int, pi: Int) -> Bool {
   trillion = 1_000_000_000_000
   gravity = 398_600_441_800 * trillion
   gap = 10_000_000 - eccentricity

@@ -2,7 +2,7 @@
 // and angles in degrees.
 import math { tau }
 import ../tle/element_set { ElementSet, eccentricity_units, mean_motion_units }
-import ../tle/line { digits }
+import ../tle/format
 import ./clearance
 import ./earth
 import ./plane { Plane, Point }
@@ -20,10 +20,14 @@ pub type Ellipse {
 }
 
 pub fn Ellipse.new(set: ElementSet) -> Ellipse {
-  claim result.passes_inside_earth == clearance.passes_inside_earth(
-    digits(set.two.columns[26..33]),
-    digits(set.two.columns[52..63]),
-  )
+  claim result.passes_inside_earth
+    == clearance.passes_inside_earth(set.eccentricity, set.mean_motion)
+
+  // These go from line 2's characters to the flag, and share nothing with the code in between.
+  spec shape = format.eccentricity(set.two.columns)
+  spec motion = format.mean_motion(set.two.columns)
+  claim if clearance.touches_earth(shape, motion) { result.passes_inside_earth }
+  claim if clearance.clears_earth(shape, motion) { not result.passes_inside_earth }
 
   period_seconds = earth.seconds_a_day * F64(mean_motion_units) / F64(set.mean_motion)
   Ellipse {

@@ -1,5 +1,6 @@
 // Two aligned lines that describe one satellite, with numbers that make sense.
 import time
+import ./format
 import ./layout { Field, Row }
 import ./line { Line, digits }
 
@@ -21,8 +22,8 @@ pub type ElementSet {
   pub readonly mean_motion: MeanMotion,
 }
   claim @one.row == :one and @two.row == :two
-  claim @eccentricity == digits(@two.columns[26..33])
-  claim @mean_motion == digits(@two.columns[52..63])
+  claim @eccentricity == format.eccentricity(@two.columns)
+  claim @mean_motion == format.mean_motion(@two.columns)
 
 pub fn ElementSet.new(one: Line, two: Line) -> ElementSet {
   require one.row == :one and two.row == :two

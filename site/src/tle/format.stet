@@ -43,6 +43,39 @@ pub spec fn is_line_two(text: [u8]) -> Bool {
     and has_digit(text, 69)
 }
 
+// Line 2's eccentricity, in ten-millionths.
+pub spec fn eccentricity(text: [u8]) -> Int {
+  1_000_000 * digit(text, 27)
+    + 100_000 * digit(text, 28)
+    + 10_000 * digit(text, 29)
+    + four_digits(text, 30)
+}
+
+// Line 2's mean motion, in hundred-millionths of a revolution a day. Column 55 is its point.
+pub spec fn mean_motion(text: [u8]) -> Int {
+  whole = 10 * digit(text, 53) + digit(text, 54)
+  100_000_000 * whole + 10_000 * four_digits(text, 56) + four_digits(text, 60)
+}
+
+// The number that any field's digits spell. Each is worth ten times the digit after it.
+pub spec fn spelled(text: [u8]) -> Int {
+  last = text.last() else return 0
+  before = spelled(text[..text.size - 1])
+  if '0' <= last <= '9' { 10 * before + Int(last) - 48 } else { before }
+}
+
+spec fn four_digits(text: [u8], first: Int) -> Int {
+  1000 * digit(text, first)
+    + 100 * digit(text, first + 1)
+    + 10 * digit(text, first + 2)
+    + digit(text, first + 3)
+}
+
+// A space that pads a number counts as zero.
+spec fn digit(text: [u8], column: Int) -> Int {
+  if has_digit(text, column) { Int(at(text, column)) - 48 } else { 0 }
+}
+
 spec fn has_catalog_number(text: [u8]) -> Bool {
   has_padded_number(text, 3, 7)
     or (has_capital(text, 3) and not holds(text, 3, "IO") and has_digits(text, 4, 7))

@@ -67,8 +67,12 @@ pub fn Line.check(self) -> Check {
 
 // The number that a field's digits spell, passing over its point, sign and padding.
 pub fn digits(text: [u8]) -> Int {
+  claim result == format.spelled(text)
+
   var number = 0
-  for character in text {
+  for done, character in text {
+    invariant number == format.spelled(text[..done])
+
     if character.is_digit() { number = number * 10 + Int(character - '0') }
   }
 

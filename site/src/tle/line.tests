@@ -70,3 +70,13 @@ test "each column takes just what the format allows, and is the one blamed for a
     }
   }
 }
+
+test digits {
+  "0000000"     => 0
+  "9999999"     => 9_999_999
+  " 0.00000001" => 1
+  "10.20304050" => 1_020_304_050
+  "99.99999999" => 9_999_999_999
+  "-.00002182"  => 2182
+  "     "       => 0
+}
