@@ -4,7 +4,6 @@
 // The lowest point is a(1 − e) from the center, and Kepler's third law says that a³ = μ / n². So an
 // orbit is inside a sphere of radius R just when μ(1 − e)³ < R³n².
 import ../tle/element_set { Eccentricity, MeanMotion, eccentricity_units }
-import ../tle/format
 
 // A circle that skims the equator makes 17.04 revolutions a day. This is that number squared, in
 // billionths, and rounded down so that any doubt raises the flag.

@@ -29,6 +29,9 @@ pub fn Ellipse.new(set: ElementSet) -> Ellipse {
   claim if clearance.touches_earth(shape, motion) { result.passes_inside_earth }
   claim if clearance.clears_earth(shape, motion) { not result.passes_inside_earth }
 
+  // A panic here would blank the page, flag and all.
+  claim never panics
+
   period_seconds = earth.seconds_a_day * F64(mean_motion_units) / F64(set.mean_motion)
   Ellipse {
     inclination: set.degrees(:inclination),

@@ -28,6 +28,8 @@ pub type ElementSet {
 pub fn ElementSet.new(one: Line, two: Line) -> ElementSet {
   require one.row == :one and two.row == :two
   claim if succeeds { result.one == one and result.two == two }
+  claim succeeds == format.makes_sense(one.columns, two.columns)
+  claim never panics
 
   if catalog_number(one) != catalog_number(two) { fail Nonsense.different_satellites }
   for field in Field.all {

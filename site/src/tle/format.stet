@@ -43,6 +43,18 @@ pub spec fn is_line_two(text: [u8]) -> Bool {
     and has_digit(text, 69)
 }
 
+// Whether two lines are about one satellite, and have no number that's out of its range.
+pub spec fn makes_sense(one: [u8], two: [u8]) -> Bool {
+  number(one, 3, 7) == number(two, 3, 7)
+    and (at(one, 3) == at(two, 3) or not (has_capital(one, 3) or has_capital(two, 3)))
+    and number(one, 21, 32) < 367_0000_0000
+    and number(two, 9, 16) <= 180_0000
+    and number(two, 18, 25) <= 360_0000
+    and number(two, 35, 42) <= 360_0000
+    and number(two, 44, 51) <= 360_0000
+    and mean_motion(two) > 0
+}
+
 // Line 2's eccentricity, in ten-millionths.
 pub spec fn eccentricity(text: [u8]) -> Int {
   1_000_000 * digit(text, 27)
@@ -62,6 +74,10 @@ pub spec fn spelled(text: [u8]) -> Int {
   last = text.last() else return 0
   before = spelled(text[..text.size - 1])
   if '0' <= last <= '9' { 10 * before + Int(last) - 48 } else { before }
+}
+
+spec fn number(text: [u8], first: Int, last: Int) -> Int {
+  if 1 <= first <= last <= text.size { spelled(text[first - 1..last]) } else { 0 }
 }
 
 spec fn four_digits(text: [u8], first: Int) -> Int {
