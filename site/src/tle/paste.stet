@@ -66,14 +66,20 @@ fn nonblank_lines(text: Str) -> List<PastedLine> {
 
 // Catalogs often put the satellite's name above its lines, and some number that line 0.
 fn take_name(edit lines: List<PastedLine>) -> Text? {
-  has_room = lines.size > 2 or (lines.size == 2 and lines[1].text.starts_with("1 "))
+  has_room = lines.size > 2
+    or (lines.size == 2 and (lines[1].text.starts_with("1 ") or looks_like_elements(lines[1].text)))
   if not has_room or looks_like_elements(lines[0].text) { return none }
   heading = lines.remove(0)
   heading.text.trim().trim_prefix("0 ")
 }
 
+// A whole line has at least 35 digits, whatever has happened to its spaces. One that's been cut off
+// still begins with its own number and the satellite's.
 fn looks_like_elements(text: Str) -> Bool {
-  text.size > line_width / 2 and (text.starts_with("1 ") or text.starts_with("2 "))
+  digit_count = text.bytes.count(character => character.is_digit())
+  unindented = text.trim_start()
+  is_numbered = unindented.starts_with("1 ") or unindented.starts_with("2 ")
+  digit_count >= 30 or (is_numbered and (digit_count >= 5 or text.size > line_width / 2))
 }
 
 pub fn decode_pair(first: PastedLine, second: PastedLine) -> ElementSet {
@@ -107,6 +113,10 @@ fn find_flaw(row: Row, text: Str) -> Flaw? {
   if text.size == line_width { return :misfit(column) }
 
   // A short line that still has a run of spaces was damaged in some other way.
-  if not text.contains("  ") { return :collapsed(column) }
-  if column > text.size { :cut_short } else { :missing_character(column) }
+  if text.contains("  ") {
+    return if column > text.size { :cut_short } else { :missing_character(column) }
+  }
+
+  // Collapsing can't change the line's number, or the space after it.
+  if column <= min(2, text.size) { :misfit(column) } else { :collapsed(column) }
 }

@@ -30,6 +30,53 @@ test "anything but one pair of lines is refused" {
   expect decode("ISS\n{first}\n{second}\nISS\n{first}\n{second}") fails :too_many(6)
 }
 
+test "a name above either line alone is one line, and not a damaged pair" {
+  alone = each(first, second, " {first}", " {second}", collapse(first), collapse(second))
+  expect decode("{each("ISS (ZARYA)", "0 ISS", "1998-067A")}\n{alone}") fails :one_line
+}
+
+test "a line of elements above a good pair isn't taken for its name, however it's damaged" {
+  stray = each(first, second)
+  damaged = each(
+    " {stray}",
+    "\t{stray}",
+    "\u{a0}{stray}",
+    "> {stray}",
+    "0 {stray}",
+    stray[1..],
+    stray[..8],
+    " {stray[..30]}",
+    collapse(stray),
+    stray.replace(" ", ""),
+    stray.replace(" ", "\t"),
+  )
+  expect decode("{damaged}\n{first}\n{second}") fails :too_many(3)
+}
+
+test "a name may have digits, and even begin with one" {
+  name = each(
+    "1KUNS-PF",
+    "1 HOPE",
+    "2023-054AB",
+    "COSMOS 2251 DEB (1993-036BKW, catalog number 37511)",
+    "Lacrosse 5      15.0  0.0  0.0  2.7 v   719 x 712",
+  )
+  expect decode("{each("", "  ", "0 ")}{name}\n{first}\n{second}").name == name
+}
+
+test "words in a line's place aren't said to have been collapsed" {
+  expect flaw_in_second("ISS (ZARYA)") == :misfit(1)
+  expect flaw_in_second("2023-054AB") == :misfit(2)
+  expect flaws("Dear Ann,\nhere they are") == [(Row.one, Flaw.misfit(1)), (Row.two, Flaw.misfit(1))]
+}
+
+test "a damaged line 1 above line 2 is reported, and not taken for a name" {
+  expect flaws(" {first}\n{second}") == [(Row.one, Flaw.indented)]
+  expect flaws("> {first}\n{second}") == [(Row.one, Flaw.too_long)]
+  expect flaws("{first[..20]}\n{second}") == [(Row.one, Flaw.cut_short)]
+  expect flaws("I{first[1..]}\n{second}") == [(Row.one, Flaw.misfit(1))]
+}
+
 test "collapsed spaces are reported where each line stops lining up" {
   expect flaws(collapse("{first}\n{second}"))
     == [(Row.one, Flaw.collapsed(17)), (Row.two, Flaw.collapsed(11))]

@@ -30,6 +30,19 @@ test "a character that only looks right is named too" {
   expect tab.texts(css(".misfit .column")) == ["60"]
 }
 
+test "a missing line and a stray one are each reported as that" {
+  first = Example.molniya.satellite().set.one.text()
+  tab = open_edited("{first}\n", "")
+  expect tab.texts(css(".verdict"))
+    == ["There’s only one line of elements. A set has two, which begin with 1 and 2."]
+  expect alerts(tab) == []
+
+  tab.type(box, Example.molniya.text().replace("MOLNIYA 2-14", " {first}"))
+  expect tab.texts(css(".verdict"))
+    == ["There are 3 lines. Paste one set at a time: two lines, and perhaps a name above them."]
+  expect tab.count(css(".restored")) == 0
+}
+
 test "an impossible number is refused" {
   tab = open_edited(" 64.1586", "264.1586")
   expect tab.is_visible("Inclination (line 2, columns 9–16) has to be from 0° to 180°.")
