@@ -1,6 +1,23 @@
 // The format, described a second time for the claims to judge the code by. It imports nothing and
 // spells out its own columns, so that a slip in the code can't change it too. Keep it that way.
 
+// The lines of a paste that count, each without the spaces after it.
+pub spec fn written_lines(text: Str) -> [Str] {
+  text.lines().filter(line => not line.is_blank()).map(line => line.trim_end())
+}
+
+pub spec fn is_set(one: [u8], two: [u8]) -> Bool {
+  is_line_one(one) and is_line_two(two) and makes_sense(one, two)
+}
+
+// A name that couldn't be taken for a line of elements.
+pub spec fn is_plain_name(line: Str) -> Bool {
+  unindented = line.trim_start()
+  digit_count(line) < 30 and not unindented.starts_with("1 ") and not unindented.starts_with("2 ")
+}
+
+pub spec fn digit_count(text: [u8]) -> Int { text.count(c => '0' <= c <= '9') }
+
 pub spec fn is_line_one(text: [u8]) -> Bool {
   text.size == 69
     and holds(text, 1, "1")

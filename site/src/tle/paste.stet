@@ -1,6 +1,7 @@
 // Finds the two lines in whatever was pasted, or says why they can't be read. Only blank lines and
 // the spaces after a line are passed over, since neither can move a column.
 import ./element_set { ElementSet, Nonsense }
+import ./format
 import ./layout { Column, Row, line_width }
 import ./line { Line }
 
@@ -35,6 +36,24 @@ pub type Problem =
 pub type Reading = decoded(Satellite) | refused(Problem)
 
 pub fn read(text: Str) -> Reading {
+  spec lines = format.written_lines(text)
+  spec count = lines.size
+
+  // Nothing is guessed around: what's decoded is the last two lines, in the columns they came in.
+  claim if result is :decoded(satellite) {
+    count == (if satellite.name is none { 2 } else { 3 })
+      and satellite.set.one.columns == lines[count - 2].bytes
+      and satellite.set.two.columns == lines[count - 1].bytes
+  }
+
+  // No line of elements is passed off as a name.
+  claim if result is :decoded(_) and count == 3 { format.digit_count(lines[0]) < 30 }
+
+  // A good set is never refused.
+  claim if count == 2 or (count == 3 and format.is_plain_name(lines[0])) {
+    (result is :decoded(_)) == format.is_set(lines[count - 2], lines[count - 1])
+  }
+
   satellite = decode(text) catch problem { return :refused(problem) }
   :decoded(satellite)
 }
@@ -55,8 +74,13 @@ pub fn decode(text: Str) -> Satellite {
 }
 
 fn nonblank_lines(text: Str) -> List<PastedLine> {
+  claim result.map(pasted => pasted.text[..]) == format.written_lines(text)
+
   var lines = List<PastedLine>()
   for index, written in text.lines() {
+    invariant lines.map(pasted => pasted.text[..])
+      == text.lines()[..index].filter(other => not other.is_blank()).map(other => other.trim_end())
+
     if written.is_blank() { continue }
     lines.push(PastedLine { place: index + 1, text: written.trim_end() })
   }
