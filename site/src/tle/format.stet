@@ -16,6 +16,45 @@ pub spec fn is_plain_name(line: Str) -> Bool {
   digit_count(line) < 30 and not unindented.starts_with("1 ") and not unindented.starts_with("2 ")
 }
 
+// What's left of line 1 or 2 once each run of spaces has become one space.
+pub spec fn is_collapsed(text: [u8], line_number: Int) -> Bool {
+  text.size < 69
+    and at(text, 1) == 48 + line_number
+    and holds(text, 2, " ")
+    and not text.contains("  ")
+    and every character in text { ' ' <= character <= '~' }
+}
+
+// So a line whose spaces alone were damaged has too many digits to be a name.
+pub proof fn lines_have_many_digits(text: [u8]) {
+  require is_line_one(text) or is_line_two(text)
+  claim digit_count(text) >= 30
+
+  if is_line_one(text) {
+    counts_run(text, 0, 19, 20)
+    counts_run(text, 20, 25, 32)
+    counts_run(text, 32, 36, 43)
+    counts_run(text, 43, 46, 50)
+    counts_run(text, 50, 55, 59)
+    counts_run(text, 59, 68, 69)
+  } else {
+    counts_run(text, 0, 13, 16)
+    counts_run(text, 16, 22, 25)
+    counts_run(text, 25, 27, 33)
+    counts_run(text, 33, 39, 42)
+    counts_run(text, 42, 48, 51)
+    counts_run(text, 51, 56, 63)
+  }
+}
+
+// A run of digits adds its length to those in the columns that are already `counted`.
+proof fn counts_run(text: [u8], counted: Int, first: Int, last: Int) {
+  require 0 <= counted < first <= last <= text.size and has_digits(text, first, last)
+  claim digit_count(text[..last]) >= digit_count(text[..counted]) + last - first + 1
+
+  if first < last { counts_run(text, counted, first, last - 1) }
+}
+
 pub spec fn digit_count(text: [u8]) -> Int { text.count(c => '0' <= c <= '9') }
 
 pub spec fn is_line_one(text: [u8]) -> Bool {

@@ -54,6 +54,34 @@ pub fn read(text: Str) -> Reading {
     (result is :decoded(_)) == format.is_set(lines[count - 2], lines[count - 1])
   }
 
+  // A name above a single line isn't blamed for being a damaged line.
+  claim if count == 2
+      and format.is_plain_name(lines[0])
+      and lines[1].size <= 69
+      and format.digit_count(lines[1]) >= 30 {
+    result == :refused(:one_line)
+  }
+
+  // A report names just the lines that don't fit.
+  claim if result is :refused(:bad_lines(reports)) {
+    count >= 2 and every row: Row {
+      reports.any(bad => bad.row == row) == not line.is_aligned(row, lines[count - 3 + row.number])
+    }
+  }
+
+  // Collapsed spaces are reported as that, in either line or both.
+  claim if (count == 2 or (count == 3 and format.is_plain_name(lines[0])))
+      and format.digit_count(lines[count - 2]) >= 30 {
+    every row: Row {
+      if format.is_collapsed(lines[count - 3 + row.number], row.number) {
+        result is :refused(:bad_lines(reports))
+          and reports.any(bad => bad.row == row and bad.flaw is :collapsed(_))
+      }
+    }
+  }
+
+  claim never panics
+
   satellite = decode(text) catch problem { return :refused(problem) }
   :decoded(satellite)
 }
@@ -97,7 +125,7 @@ fn take_name(edit lines: List<PastedLine>) -> Text? {
   heading.text.trim().trim_prefix("0 ")
 }
 
-// A whole line has at least 35 digits, whatever has happened to its spaces. One that's been cut off
+// A whole line has at least 30 digits, whatever has happened to its spaces. One that's been cut off
 // still begins with its own number and the satellite's.
 fn looks_like_elements(text: Str) -> Bool {
   digit_count = text.bytes.count(character => character.is_digit())
@@ -111,6 +139,7 @@ pub fn decode_pair(first: PastedLine, second: PastedLine) -> ElementSet {
   claim if succeeds { result.one.columns == first.text.bytes }
   claim if succeeds { result.two.columns == second.text.bytes }
   claim if first.text.size != 69 or second.text.size != 69 { fails :bad_lines(_) }
+  claim succeeds == format.is_set(first.text, second.text)
 
   (some(one), some(two)) = (Line.of(:one, first.text), Line.of(:two, second.text))
     else fail Problem.bad_lines(
@@ -126,6 +155,8 @@ fn diagnose(row: Row, pasted: PastedLine) -> BadLine? {
 
 fn find_flaw(row: Row, text: Str) -> Flaw? {
   claim if not line.is_aligned(row, text) { result is not none }
+  claim if line.is_aligned(row, text) { result is none }
+  claim if format.is_collapsed(text, row.number) { result is some(:collapsed(_)) }
 
   for index, character in text.char_list() {
     if character is not ' '..='~' { return :foreign(index + 1, character) }

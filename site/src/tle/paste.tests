@@ -87,6 +87,15 @@ test "every example is reported as collapsed once it has been" (example: Example
   expect not found.is_empty() and found.all(((_, flaw)) => flaw is :collapsed(_))
 }
 
+test "losing any one space is reported, against that line alone" (example: Example, row: Row) {
+  written = example.text().lines()[row.number]
+  for lost in 0..written.size {
+    if written[lost] != ' ' { continue }
+    found = flaws(example.text().replace(written, "{written[..lost]}{written[lost + 1..]}"))
+    expect found.map(flaw => flaw.0) == [row]
+  }
+}
+
 test "spaces that collapse only at the end of a line are still called collapsed" {
   late = "2 28057 108.4283 247.6961 0000884 188.1964 271.9322 14.35478080   550"
   expect flaw_in_second(collapse(late)) is some(:collapsed(_))
