@@ -14,6 +14,18 @@ pub table scale(field: Field) -> Scale? {
 }
 
 pub fn with_number(set: ElementSet, field: Field, number: Int) -> ElementSet? {
+  // A slider never hides a failed check or causes one, and touches nothing but its own field.
+  claim if result is some(changed) {
+    changed.one == set.one and set.two.check().passes() and changed.two.check().passes()
+  }
+
+  claim if result is some(changed) {
+    every column in 1..69 {
+      field.first <= column <= field.last
+        or changed.two.columns[column - 1] == set.two.columns[column - 1]
+    }
+  }
+
   if scale(field) is none { return none }
   two = try set.two.rewritten(field, spell(field, number))
   ElementSet(set.one, two) catch _ { return none }

@@ -16,6 +16,10 @@ pub spec fn digits_and_minuses(columns: [u8]) -> Int {
   columns.sum(c => if '0' <= c <= '9' { Int(c) - 48 } else { 0 }) + columns.count(c => c == '-')
 }
 
+pub spec fn ends_in_its_sum(line: [u8]) -> Bool {
+  line.size == 69 and Int(line[68]) - 48 == digits_and_minuses(line[..68]) % 10
+}
+
 pub fn digit_sum(columns: [u8]) -> Int {
   claim result == digits_and_minuses(columns)
 

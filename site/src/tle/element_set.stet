@@ -1,5 +1,6 @@
 // Two aligned lines that describe one satellite, with numbers that make sense.
 import time
+import ./checksum
 import ./format
 import ./layout { Field, Row }
 import ./line { Line, digits }
@@ -68,6 +69,8 @@ pub fn ElementSet.degrees(self, field: Field) -> F64 { F64(@number(field)) / F64
 // The lines whose check digit is wrong.
 pub fn ElementSet.failed_checks(self) -> List<Row> {
   claim every row: Row { result.has(row) == not @line(row).check().passes() }
+  claim result.has(:one) == not checksum.ends_in_its_sum(@one.columns)
+  claim result.has(:two) == not checksum.ends_in_its_sum(@two.columns)
 
   Row.all.filter(row => not @line(row).check().passes())
 }
