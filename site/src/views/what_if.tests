@@ -35,6 +35,17 @@ test "sliding the orbit into the Earth raises the flag, and undoing lowers it" {
   expect alerts(tab) == [] and tab.value(slider) == "687" and tab.is_visible("MOLNIYA 2-14")
 }
 
+test "speeding the orbit up raises the flag at the first notch that's underground" {
+  tab = open_tab("/")
+  tab.click("Space station")
+  tab.click("Mean motion")
+  tab.type(slider, "1702")
+  expect alerts(tab) == ["This orbit dips into the atmosphere, to 1.6 km, so it won’t last."]
+  tab.type(slider, "1703")
+  expect alerts(tab)
+    == ["This orbit passes inside the Earth. Its lowest point is 0.9 km underground."]
+}
+
 test "changes don't carry over to the next set" {
   tab = open_tab("/")
   tab.type(slider, "19")
