@@ -1,0 +1,63 @@
+// The check digits as they're shown: in a warning, on the ruler and in the inspector.
+import test_tabs { css, open_tab }
+import ../examples { Example }
+import ../tle/layout { Row }
+import ./helpers { alerts, box, open_edited }
+
+with test_tabs
+
+fn warning(line: Int, sum: Int, stated: Int) -> Text {
+  "Line {line} fails its check. Its digits and minus signs add up to {sum}, so it should end in "
+    + "{sum % 10}, not {stated}. Don’t trust the figures below."
+}
+
+test "of the ten digits that a line could end in, nine get a warning and a cross" {
+  (row, sum, marks) = each((Row.one, 143, "✗✓"), (Row.two, 226, "✓✗"))
+  text = Example.molniya.text()
+  line = text.lines()[row.number]
+  tab = open_tab("/")
+  for stated in 0..=9 {
+    tab.paste(box, text.replace(line, "{line[..68]}{stated}"))
+    if stated == sum % 10 {
+      expect alerts(tab) == [] and tab.texts(css(".check")).join("") == "✓✓"
+    } else {
+      expect alerts(tab) == [warning(row.number, sum, stated)]
+      expect tab.texts(css(".check")).join("") == marks and tab.texts(css(".check.failed")) == ["✗"]
+    }
+  }
+}
+
+test "a lost minus sign fails line 1" {
+  expect alerts(open_edited("11873-3", "11873+3")) == [warning(1, 142, 3)]
+}
+
+test "when both lines fail, each gets its own warning, and the flag shows too" {
+  tab = open_edited("06176", "06177")
+  tab.paste(box, tab.value(box).replace("6877146", "8000000"))
+  expect alerts(tab) == [
+    warning(1, 144, 3),
+    warning(2, 195, 6),
+    "This orbit passes inside the Earth. Its lowest point is 1,064.8 km underground.",
+  ]
+  expect tab.texts(css(".check")) == ["✗", "✗"]
+}
+
+test "a slider leaves line 1's warning up, and its wrong digit in what's copied" {
+  tab = open_edited("06176", "06177")
+  tab.type("Try another value", "19")
+  expect tab.is_visible("MOLNIYA 2-14, altered") and alerts(tab) == [warning(1, 144, 3)]
+  tab.click("Copy lines")
+  expect tab.copied() == """
+    1 08195U 75081A   06177.33215444  .00000099  00000-0  11873-3 0   813
+    2 08195   9.5000 279.0717 6877146 264.7651  20.2257  2.00491383225650
+
+    """
+}
+
+test "the inspector explains each line's own check" {
+  tab = open_edited("06176", "06177")
+  tab.click("Check digit, line 1, column 69")
+  expect tab.texts(css(".finding")) == ["The sum is 144, which ends in 4, but the line ends in 3."]
+  tab.click("Check digit, line 2, column 69")
+  expect tab.texts(css(".finding")) == ["The sum is 226, which ends in 6, as the line does."]
+}
