@@ -13,6 +13,8 @@ header p { font-size: 0.8rem; color: var(--dim) }
 
 @media (max-width: 560px) {
   .space { --label-size: 20px; flex-basis: 88vw }
-  .notice { inset-inline: 10px; width: auto }
   header { position: static; order: -1; flex-wrap: wrap; padding: 12px 10px 0 16px }
+
+  /* Here the header may wrap, so the flag hangs from its lower edge. */
+  .notice { position: relative; order: -1; top: 8px; left: 0; width: auto; height: 0; margin-inline: 10px }
 }

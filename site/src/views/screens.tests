@@ -1,0 +1,79 @@
+// A warning that's drawn can still be hidden by a style, so these look for each on many screens.
+import test_tabs { BoundingBox, BrowserTab, css, open_blank_tab }
+import ../examples { Example }
+import ./helpers { alerts, box }
+
+with test_tabs
+
+// There's a width on each side of every breakpoint in the styles, and a phone on its side.
+const screens: List<(Int, Int)> = [
+  (320, 568), (390, 844), (560, 800), (561, 800), (700, 900), (701, 900), (844, 390), (1000, 700),
+  (1001, 700), (1920, 1080),
+]
+
+fn open_with(text: Str) -> BrowserTab {
+  tab = open_blank_tab()
+  if each(false, true) { tab.add_touch_screen() }
+  tab.visit("/")
+  tab.paste(box, text)
+  tab
+}
+
+// Whether there's room for a line of text, and none of it is cut off.
+fn is_readable(text: BoundingBox, within: BoundingBox) -> Bool {
+  text.width >= 150.0
+    and text.height >= 20.0
+    and text.x >= within.x
+    and text.x + text.width <= within.x + within.width
+    and text.y >= within.y
+    and text.y + text.height <= within.y + within.height
+}
+
+test "the flag is whole on every screen, and clear of the name and the buttons" {
+  set_time_limit(120s)
+
+  name = each("MINOTAUR R/B", "MINOTAUR ROCKET BODY, FOURTH STAGE")
+  tab = open_with(Example.falling.text().replace("MINOTAUR R/B", name))
+  for (width, height) in screens {
+    tab.resize(width, height)
+    expect alerts(tab)
+      == ["This orbit passes inside the Earth. Its lowest point is 48.6 km underground."]
+    flag = tab.bounding_box(css(".flag"))
+    expect is_readable(flag, within: tab.bounding_box(css(".viewer")))
+    expect not flag.overlaps(tab.bounding_box(css(".viewer > header")))
+    expect not tab.overflows_horizontally(css("html"))
+  }
+}
+
+test "the flag doesn't move the slider that raised it" {
+  set_time_limit(120s)
+
+  tab = open_with(Example.molniya.text())
+  tab.click("Eccentricity")
+  for (width, height) in screens {
+    tab.resize(width, height)
+    tab.type("Try another value", "700")
+    before = tab.bounding_box(css(".viewer")).height
+    tab.type("Try another value", "800")
+    expect alerts(tab).size == 1 and tab.bounding_box(css(".viewer")).height == before
+  }
+}
+
+test "both lines' failed checks, or their collapsed spaces, are reported on every screen" {
+  set_time_limit(120s)
+
+  (text, report) = each(
+    (Example.molniya.text().replace("08195", "08196"), "fails its check"),
+    (Example.molniya.text().replace("   ", " ").replace("  ", " "), "have been collapsed"),
+  )
+  tab = open_with(text)
+  for (width, height) in screens {
+    tab.resize(width, height)
+    expect alerts(tab).map(alert => alert.contains(report)) == [true, true]
+    page = tab.bounding_box(css("main"))
+    expect tab.bounding_boxes(css("main [role=alert]"))
+        .map(alert => is_readable(alert, within: page))
+      == [true, true]
+    expect not tab.overflows_horizontally(css("html"))
+  }
+}
