@@ -1,0 +1,129 @@
+#!/usr/bin/env python3
+"""Tries the built page in Chromium, for what a page test can't do."""
+import contextlib
+import functools
+import http.server
+import json
+import math
+import os
+import shutil
+import signal
+import subprocess
+import sys
+import tempfile
+import threading
+import time
+
+CTRL, COMMAND = 2, 4
+TIME_LIMIT_SECONDS = 180
+
+
+class Tab:
+    """Speaks the DevTools protocol over a pair of pipes."""
+
+    def __init__(self, requests, replies):
+        self.requests, self.replies = requests, replies
+        self.unread, self.last_id, self.session = b"", 0, {}
+        target = self.call("Target.createTarget", url="about:blank")
+        self.session = self.call("Target.attachToTarget", flatten=True, **target)
+
+    def call(self, method, **params):
+        self.last_id += 1
+        request = {"id": self.last_id, "method": method, "params": params, **self.session}
+        self.requests.write(json.dumps(request).encode() + b"\0")
+        self.requests.flush()
+        while (reply := self.next_message()).get("id") != self.last_id:
+            pass
+        assert "error" not in reply, (method, reply)
+        return reply["result"]
+
+    def next_message(self):
+        while b"\0" not in self.unread:
+            more = self.replies.read1()
+            assert more, "Chromium has gone"
+            self.unread += more
+        message, self.unread = self.unread.split(b"\0", 1)
+        return json.loads(message)
+
+    def run(self, script):
+        reply = self.call("Runtime.evaluate", expression=script, returnByValue=True, awaitPromise=True)
+        assert "exceptionDetails" not in reply, (script, reply)
+        return reply["result"].get("value")
+
+    def settle(self):
+        self.run("new Promise(done => requestAnimationFrame(() => requestAnimationFrame(done)))")
+
+    def resize(self, width, height):
+        self.call("Emulation.setDeviceMetricsOverride", width=width, height=height, deviceScaleFactor=1, mobile=False)
+        self.settle()
+
+    def visit(self, address):
+        self.call("Page.navigate", url=address)
+        while not self.run("document.readyState == 'complete' && document.querySelector('.globe') != null"):
+            time.sleep(0.1)
+
+
+@contextlib.contextmanager
+def open_page(chromium):
+    class QuietFiles(http.server.SimpleHTTPRequestHandler):
+        def log_message(self, *_):
+            pass
+
+    files = functools.partial(QuietFiles, directory=os.environ["SITE"])
+    server = http.server.ThreadingHTTPServer(("127.0.0.1", 0), files)
+    threading.Thread(target=server.serve_forever, daemon=True).start()
+
+    profile = tempfile.mkdtemp()
+    flags = ["--headless", "--remote-debugging-pipe", "--disable-background-networking", f"--user-data-dir={profile}"]
+    if os.geteuid() == 0:
+        flags.append("--no-sandbox")  # Chromium has no sandbox for root. It opens only this page.
+
+    # Chromium reads requests from descriptor 3, and writes replies to 4.
+    command = ["sh", "-c", 'exec "$@" 3<&0 4>&1 </dev/null >/dev/null 2>&1', "sh", chromium, *flags]
+    browser = subprocess.Popen(command, stdin=subprocess.PIPE, stdout=subprocess.PIPE, start_new_session=True)
+    try:
+        tab = Tab(browser.stdin, browser.stdout)
+        tab.visit(f"http://127.0.0.1:{server.server_port}/")
+        yield tab
+    finally:
+        os.killpg(browser.pid, signal.SIGKILL)
+        browser.wait()
+        shutil.rmtree(profile, ignore_errors=True)
+
+
+def wheel_zooms(tab, key):
+    tab.resize(1280, 1000)
+    tab.run("[...document.querySelectorAll('button')].find(b => b.textContent == 'Reset view').click()")
+    tab.settle()
+    radius = "Number(document.querySelector('.globe').getAttribute('r'))"
+    unzoomed = tab.run(radius)
+    box = tab.run("document.querySelector('.space').getBoundingClientRect().toJSON()")
+    middle = {"x": box["x"] + box["width"] / 2, "y": box["y"] + box["height"] / 2}
+
+    def zoom_after(pixels_down, times=1):
+        for _ in range(times):
+            tab.run("void (wheeled = new Promise(done => addEventListener('wheel', done, { once: true })))")
+            tab.call("Input.dispatchMouseEvent", type="mouseWheel", deltaX=0, deltaY=pixels_down, modifiers=key, **middle)
+            assert tab.run("wheeled.then(event => event.defaultPrevented)"), "the browser would zoom or scroll too"
+        tab.settle()
+        return tab.run(radius) / unzoomed
+
+    assert zoom_after(-20) > 1, "the wheel doesn't zoom in"
+    assert math.isclose(zoom_after(20), 1), "the wheel doesn't zoom back out"
+    assert math.isclose(zoom_after(-500, times=20), 16), "the wheel doesn't stop at 16 times the size"
+    assert math.isclose(zoom_after(500, times=20), 0.5), "the wheel doesn't stop at half the size"
+
+
+def main():
+    names = [os.environ.get("CHROME_PATH"), os.environ.get("CHROME"), "chromium", "chromium-browser", "google-chrome"]
+    chromium = next((name for name in names if name and shutil.which(name)), None)
+    assert chromium, "Chromium isn't on PATH, or at CHROME_PATH"
+
+    signal.signal(signal.SIGALRM, lambda *_: sys.exit("out of time"))
+    signal.alarm(TIME_LIMIT_SECONDS)
+    with open_page(chromium) as tab:
+        wheel_zooms(tab, CTRL)
+        wheel_zooms(tab, COMMAND)
+
+
+main()
