@@ -6,6 +6,7 @@ import http.server
 import json
 import math
 import os
+import re
 import shutil
 import signal
 import subprocess
@@ -16,6 +17,12 @@ import time
 
 CTRL, COMMAND = 2, 4
 TIME_LIMIT_SECONDS = 180
+
+# This orbit passes inside the Earth, and both of its check digits are wrong.
+FALLING_AND_UNCHECKED = """
+1 28872U 05037B   05333.02012661  .25992681  00000-0  24476-3 0  1530
+2 28872  96.4736 157.9986 0303955 244.0492 110.6523 16.46015938 10700
+"""
 
 
 class Tab:
@@ -114,6 +121,26 @@ def wheel_zooms(tab, key):
     assert math.isclose(zoom_after(500, times=20), 0.5), "the wheel doesn't stop at half the size"
 
 
+def warnings_are_painted(tab, text, count):
+    """A warning that's transparent or covered looks the same once its ink is taken away."""
+    tab.run(f"lines.value = {json.dumps(text)}; lines.dispatchEvent(new Event('input', {{ bubbles: true }}))")
+    for width in [320, 600, 900, 1280]:
+        tab.resize(width, 400)
+        alerts = "document.querySelectorAll('main .alert')"
+        assert tab.run(f"{alerts}.length") == count
+        for index in range(count):
+            alert = f"{alerts}[{index}]"
+            tab.run(f"{alert}.scrollIntoView({{ block: 'center', behavior: 'instant' }})")
+            box = tab.run(f"{alert}.getBoundingClientRect().toJSON()")
+            clip = {"x": box["x"], "y": box["y"] + tab.run("scrollY"), "width": box["width"], "height": box["height"]}
+            pictures = []
+            for ink in ["transparent", ""]:
+                tab.run(f"{alert}.style.color = '{ink}'")
+                tab.settle()
+                pictures.append(tab.call("Page.captureScreenshot", clip={**clip, "scale": 1}))
+            assert pictures[0] != pictures[1], f"can't be seen at {width} pixels: {tab.run(alert + '.textContent')}"
+
+
 def main():
     names = [os.environ.get("CHROME_PATH"), os.environ.get("CHROME"), "chromium", "chromium-browser", "google-chrome"]
     chromium = next((name for name in names if name and shutil.which(name)), None)
@@ -124,6 +151,8 @@ def main():
     with open_page(chromium) as tab:
         wheel_zooms(tab, CTRL)
         wheel_zooms(tab, COMMAND)
+        warnings_are_painted(tab, FALLING_AND_UNCHECKED, count=3)
+        warnings_are_painted(tab, re.sub(" +", " ", FALLING_AND_UNCHECKED), count=2)
 
 
 main()
