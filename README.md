@@ -28,7 +28,7 @@ Every proof stops short of the screen. No claim covers the shared state, the vie
 
 **Fields are read by column, and collapsed spaces are reported.** These proofs are about `read`, which the page calls with all that's in the box. They pass over blank lines and trailing spaces.
 - Proved: what's decoded is the last two lines, unchanged. Above them there's at most a name, which has under 30 digits, and so can't be a whole line of elements, however it's spaced.
-- Proved: two lines, alone or under a plain name, are decoded just when all 69 columns of each fit the format, they're about one satellite, and their numbers are in range. A plain name has under 30 digits, and doesn't begin with a 1 or a 2 and then a space.
+- Proved: two lines, alone or under a plain name, are decoded just when all 69 columns of each fit the format, they're about one satellite, and their numbers are in range. A plain name has under 30 digits, and doesn't begin, after any indent, with a 1 or a 2 and a space.
 - Proved: in such a pair, a line is reported as collapsed if it's short, is printable ASCII, begins with its own number and a space, and has no run of spaces. That's so long as line 1 still has 30 digits, as it does if it lost only spaces.
 - Proved: a report of damaged lines names just those that don't fit, and a plain name above one whole line is reported as a single line. Reading never panics, and no two fields share a column.
 - Only tested: naming other damage and its column, telling a name from a line that has lost digits, and the values on the ruler. For the angles and the epoch, the number that some digits spell is proved, but choosing their columns and scaling them isn't.
