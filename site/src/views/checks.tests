@@ -61,3 +61,12 @@ test "the inspector explains each line's own check" {
   tab.click("Check digit, line 2, column 69")
   expect tab.texts(css(".finding")) == ["The sum is 226, which ends in 6, as the line does."]
 }
+
+test "a wrong digit in a catalog number fails its check, and isn't blamed on a second satellite" {
+  tab = open_edited("2 08195", "2 08196")
+  expect alerts(tab) == [
+    "Line 2 fails its check. Its digits and minus signs add up to 227, so it should end in 7, not 6.",
+  ]
+  expect tab.texts(css(".verdict"))
+    == ["The catalog numbers in columns 3–7 differ, but the lines of a set have to share one."]
+}
