@@ -70,3 +70,19 @@ test "a wrong digit in a catalog number fails its check, and isn't blamed on a s
   expect tab.texts(css(".verdict"))
     == ["The catalog numbers in columns 3–7 differ, but the lines of a set have to share one."]
 }
+
+// Adding 5 takes a number's first digit out of range, and leaves most others in it.
+test "a wrong digit in any column is reported against its own line, and not the other" {
+  set_time_limit(120s)
+
+  row = each(Row.one, Row.two)
+  text = Example.molniya.text()
+  line = text.lines()[row.number]
+  tab = open_tab("/")
+  for at, character in line.bytes {
+    digit = character.to_digit(10) else continue
+    tab.type(box, text.replace(line, "{line[..at]}{(digit + 5) % 10}{line[at + 1..]}"))
+    blamed = alerts(tab).filter(alert => alert.starts_with("Line ")).map(alert => Text(alert[..6]))
+    expect blamed == ["Line {row.number}"]
+  }
+}
