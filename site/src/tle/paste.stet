@@ -1,5 +1,6 @@
 // Finds the two lines in whatever was pasted, or says why they can't be read. Only blank lines and
 // the spaces after a line are passed over, since neither can move a column.
+import ./checksum
 import ./element_set { ElementSet, Nonsense }
 import ./format
 import ./layout { Column, Row, line_width }
@@ -31,7 +32,7 @@ pub type Problem =
   | too_many(Int)
   | swapped
   | bad_lines(List<BadLine>)
-  | nonsense(Nonsense)
+  | nonsense(Nonsense, failing: List<Line>)  // A line that fails its check is the likely cause.
 
 pub type Reading = decoded(Satellite) | refused(Problem)
 
@@ -77,6 +78,20 @@ pub fn read(text: Str) -> Reading {
         result is :refused(:bad_lines(reports))
           and reports.any(bad => bad.row == row and bad.flaw is :collapsed(_))
       }
+    }
+  }
+
+  // A wrong digit can't hide its failed check by making nonsense of the set.
+  claim if (count == 2 or (count == 3 and format.is_plain_name(lines[0])))
+      and format.is_line_one(lines[count - 2])
+      and format.is_line_two(lines[count - 1]) {
+    result is :decoded(_) | :refused(:nonsense(_, _))
+  }
+
+  claim if result is :refused(:nonsense(_, failing)) {
+    count >= 2 and every row: Row {
+      failing.any(failed => failed.row == row)
+        == not checksum.ends_in_its_sum(lines[count - 3 + row.number])
     }
   }
 
@@ -146,7 +161,9 @@ pub fn decode_pair(first: PastedLine, second: PastedLine) -> ElementSet {
       [diagnose(:one, first), diagnose(:two, second)].filter_map(bad => bad)
     )
 
-  ElementSet(one, two) catch nonsense { fail Problem.nonsense(nonsense) }
+  ElementSet(one, two) catch nonsense {
+    fail Problem.nonsense(nonsense, [one, two].filter(aligned => not aligned.check().passes()))
+  }
 }
 
 fn diagnose(row: Row, pasted: PastedLine) -> BadLine? {

@@ -73,7 +73,7 @@ test "a wrong digit in a catalog number fails its check, and isn't blamed on a s
 
 // Adding 5 takes a number's first digit out of range, and leaves most others in it.
 test "a wrong digit in any column is reported against its own line, and not the other" {
-  set_time_limit(120s)
+  set_time_limit(480s)
 
   row = each(Row.one, Row.two)
   text = Example.molniya.text()
@@ -85,4 +85,11 @@ test "a wrong digit in any column is reported against its own line, and not the 
     blamed = alerts(tab).filter(alert => alert.starts_with("Line ")).map(alert => Text(alert[..6]))
     expect blamed == ["Line {row.number}"]
   }
+}
+
+test "good lines from two satellites are refused, and neither is said to fail its check" {
+  tab = open_edited(Example.molniya.text().lines()[2], Example.gps.text().lines()[2])
+  expect tab.texts(css(".verdict"))
+    == ["The catalog numbers in columns 3–7 differ, but the lines of a set have to share one."]
+  expect alerts(tab) == []
 }

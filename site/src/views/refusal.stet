@@ -12,5 +12,10 @@ pub view Refusal(problem: Problem) {
         <Ruler row={bad.row} text={bad.pasted.text} set={none}/>
       }
     }
+    if problem is :nonsense(_, failing) {
+      for line in failing key line.row {
+        <p class="alert danger" role="alert">{problems.describe_failed_check(line)}</p>
+      }
+    }
   </section>
 }

@@ -7,7 +7,9 @@ import ../words/problems
 
 pub view FailedChecks(set: ElementSet) {
   for row in set.failed_checks() {
-    <p class="alert danger" role="alert">{problems.describe_failed_check(set.line(row))}</p>
+    <p class="alert danger" role="alert">
+      "{problems.describe_failed_check(set.line(row))} Don’t trust the figures below."
+    </p>
   }
 }
 

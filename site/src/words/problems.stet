@@ -14,9 +14,9 @@ pub fn describe(problem: Problem) -> Text {
     :swapped => "The lines are the wrong way round. The one that begins with 1 goes first."
     :bad_lines(_) =>
       "Fields are read by column, so nothing is decoded until both lines fit the ruler."
-    :nonsense(:different_satellites) =>
-      "The catalog numbers in columns 3–7 differ, so these lines are about two satellites."
-    :nonsense(:out_of_range(field)) =>
+    :nonsense(:different_satellites, _) =>
+      "The catalog numbers in columns 3–7 differ, but the lines of a set have to share one."
+    :nonsense(:out_of_range(field), _) =>
       "{names.title(field)} ({names.place(field)}) has to be {range(field)}."
   }
 }
@@ -53,7 +53,7 @@ pub fn describe_line(bad: BadLine) -> Text {
 pub fn describe_failed_check(line: Line) -> Text {
   check = line.check()
   "Line {line.row.number} fails its check. Its digits and minus signs add up to {check.sum}, so it "
-    + "should end in {check.computed()}, not {check.stated}. Don’t trust the figures below."
+    + "should end in {check.computed()}, not {check.stated}."
 }
 
 fn foreign(character: Char) -> Text {
