@@ -89,3 +89,12 @@ test "the page survives being used at random" {
   tab.set_frame_rate(4)
   tab.run_random_steps(60)
 }
+
+test "a stray paste doesn't lose lines that were edited by hand" {
+  edited = Example.molniya.text().replace("MOLNIYA 2-14", "MY OWN")
+  tab = open_tab("/")
+  tab.type("Two-line element set", edited)
+  tab.paste(css("h1"), "hello")
+  tab.click("Bring them back")
+  expect tab.value("Two-line element set") == edited
+}
