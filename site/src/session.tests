@@ -1,0 +1,51 @@
+import test_tabs { BrowserTab, css, open_tab }
+import ./views/helpers { box }
+
+with test_tabs
+
+type Work = name_alone | edited_lines | slider | edited_lines_and_slider
+type Upset = word_on_page | line_on_page | set_on_page | set_in_box | example | clear
+
+fn make(tab: BrowserTab, work: Work) {
+  if work == :name_alone { tab.type(box, "MY OWN\n") }
+  if work is :edited_lines | :edited_lines_and_slider {
+    tab.type(box, Example.station.text().replace("51.6416", "51.6461"))
+  }
+
+  if work is :slider | :edited_lines_and_slider { tab.type("Try another value", "19") }
+}
+
+fn cause(tab: BrowserTab, upset: Upset) {
+  other = Example.gps.text()
+  match upset {
+    :word_on_page => tab.paste(css("h1"), "hello")
+    :line_on_page => tab.paste(css("h1"), other.lines()[2])
+    :set_on_page => tab.paste(css("h1"), other)
+    :set_in_box => tab.paste(box, other)
+    :example => tab.click("GPS")
+    :clear => tab.click("Clear")
+  }
+}
+
+fn shown(tab: BrowserTab) -> List<Text> { [tab.value(box)] + tab.texts(css(".ruler .restored")) }
+
+test "whatever someone has made can be brought back, however it was replaced" {
+  set_time_limit(120s)
+
+  tab = open_tab("/")
+  make(tab, Work.all[each(0..Work.all.size)])
+  before = shown(tab)
+  cause(tab, Upset.all[each(0..Upset.all.size)])
+  expect shown(tab) != before
+  tab.click("Bring them back")
+  expect shown(tab) == before
+}
+
+test "a slider's changes can be brought back after a key is typed in the box" {
+  tab = open_tab("/")
+  make(tab, :slider)
+  before = shown(tab)
+  tab.type(box, "A{tab.value(box)}")
+  tab.click("Bring them back")
+  expect shown(tab) == before
+}
