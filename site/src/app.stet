@@ -19,7 +19,7 @@ import ./views/whereabouts { Whereabouts }
 fn take_paste(event: TextEvent) {
   if event.text.is_blank() or (event.in_text_field and not event.text.trim().has('\n')) { return }
   event.prevent_default()
-  session.enter(event.text)
+  session.replace(event.text)
 }
 
 view Page() {

@@ -1,4 +1,5 @@
 // What has been pasted, and what's being tried with it.
+import widgets/toasts
 import ./clock
 import ./examples { Example }
 import ./tle/adjust
@@ -14,9 +15,30 @@ pub var altered: ElementSet? = none
 
 pub live reading = paste.read(@pasted)
 
+// The browser can undo what's typed, but it knows nothing of the sliders.
 pub fn enter(text: Str) {
+  if @altered is not none { offer_back(@pasted, @altered) }
+  show(text, none)
+}
+
+// The browser can't undo this at all, since it's the page that fills the box.
+pub fn replace(text: Str) {
+  is_own_text = not @pasted.is_blank() and Example.all.all(example => example.text() != @pasted)
+  if @altered is not none or (is_own_text and text != @pasted) { offer_back(@pasted, @altered) }
+  show(text, none)
+}
+
+action offer_back(text: Text, changed: ElementSet?) {
+  overlap if running
+
+  if await toasts.show_with_button("Your last lines were put aside.", "Bring them back") {
+    show(text, changed)
+  }
+}
+
+fn show(text: Str, changed: ElementSet?) {
   @pasted = text
-  @altered = none
+  @altered = changed
   clock.stop_at(0.0)
 }
 

@@ -49,3 +49,28 @@ test "a slider's changes can be brought back after a key is typed in the box" {
   tab.click("Bring them back")
   expect shown(tab) == before
 }
+
+test "a second mistake doesn't take away the way back from the first" {
+  tab = open_tab("/")
+  make(tab, :edited_lines_and_slider)
+  before = shown(tab)
+  cause(tab, :word_on_page)
+  cause(tab, :example)
+
+  // F8 goes to the newest toast's button.
+  tab.press("F8")
+  tab.press("enter")
+  expect tab.value(box) == "hello"
+  tab.click("Bring them back")
+  expect shown(tab) == before
+}
+
+test "nothing is offered back if nothing was lost" {
+  tab = open_tab("/")
+  for upset in [Upset.example, Upset.clear, Upset.word_on_page, Upset.word_on_page] {
+    cause(tab, upset)
+  }
+
+  make(tab, :edited_lines)
+  expect not tab.is_visible("Bring them back")
+}

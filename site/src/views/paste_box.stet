@@ -3,7 +3,7 @@ import ../examples { Example }
 import ../session
 
 fn clear() {
-  session.enter("")
+  session.replace("")
   Window.focus("lines")
 }
 
@@ -25,7 +25,7 @@ pub view PasteBox() {
         <button
           class="small ghost"
           aria-pressed={session.pasted == example.text()}
-          on.click={session.enter(example.text())}
+          on.click={session.replace(example.text())}
         >
           {example.label}
         </button>
