@@ -98,3 +98,9 @@ test "a stray paste doesn't lose lines that were edited by hand" {
   tab.click("Bring them back")
   expect tab.value("Two-line element set") == edited
 }
+
+test "lines that end in a carriage return alone are read as the box shows them" {
+  tab = open_tab("/")
+  tab.paste(css("h1"), Example.gps.text().replace("\n", "\r"))
+  expect tab.texts(css(".verdict")) == [] and tab.is_visible("NAVSTAR 53")
+}
