@@ -104,3 +104,20 @@ test "lines that end in a carriage return alone are read as the box shows them" 
   tab.paste(css("h1"), Example.gps.text().replace("\n", "\r"))
   expect tab.texts(css(".verdict")) == [] and tab.is_visible("NAVSTAR 53")
 }
+
+test "a set is pasted the same anywhere on the page, however its lines end" {
+  set_time_limit(120s)
+
+  endings: List<Text> = ["\n", "\r\n", "\r"]
+  lines = Example.gps.text().lines()
+  target = each(css("h1"), css("textarea"))
+  tab = open_tab("/")
+  for first in endings {
+    for second in endings {
+      tab.click("Molniya")
+      tab.paste(target, "{lines[0]}{first}{lines[1]}{second}{lines[2]}")
+      expect tab.texts(css(".viewer h2")) == ["NAVSTAR 53"]
+      expect tab.value("Two-line element set") == Example.gps.text()
+    }
+  }
+}
