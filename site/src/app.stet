@@ -17,9 +17,11 @@ import ./views/whereabouts { Whereabouts }
 
 // Several lines replace what's in the box, wherever they're pasted. Less than that is an edit.
 fn take_paste(event: TextEvent) {
-  if event.text.is_blank() or (event.in_text_field and not event.text.trim().has('\n')) { return }
+  // The box shows every line ending as a line feed, and what's read has to match it.
+  text = event.text.replace("\r\n", "\n").replace("\r", "\n")
+  if text.is_blank() or (event.in_text_field and not text.trim().has('\n')) { return }
   event.prevent_default()
-  session.replace(event.text)
+  session.replace(text)
 }
 
 view Page() {
