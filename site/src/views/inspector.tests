@@ -1,4 +1,5 @@
 import test_tabs { css, open_tab }
+import ./helpers { open_edited }
 
 with test_tabs
 
@@ -38,4 +39,11 @@ test "a symbol's button selects its field on the ruler" {
   tab.click("Argument of perigee")
   expect tab.attribute(css(".field[aria-pressed=true]"), "data-field") == "perigee"
   expect tab.texts(css(".reading > span")) == ["264.7651", "→", "264.7651°"]
+}
+
+test "a launch that's padded with spaces, as in older sets, is still given in full" {
+  tab = open_edited("75081A  ", "75 81  A")
+  tab.click(css("[data-field=launch]"))
+  expect tab.texts(css(".finding")) == ["It’s piece A of launch 81 of 1975."]
+  expect tab.texts(css(".reading .restored")) == ["1975-081A"]
 }
