@@ -1,5 +1,6 @@
 // Puts back what the format leaves out to save columns: points, powers of ten, centuries and units.
 import ./element_set { ElementSet }
+import ./launch { Launch }
 import ./layout { Field }
 import ./line { digits }
 
@@ -11,7 +12,7 @@ pub fn restore(set: ElementSet, field: Field) -> List<Piece> {
   text = set.written(field)
   match field {
     :catalog_one | :catalog_two => [given("{element_set.catalog_number(set.one)}")]
-    :launch => restore_launch(text)
+    :launch => restore_launch(set)
     :epoch_year => restore_year(text)
     :first_derivative => [given(minus(text[0])), implied("0"), given(text[1..])]
     :second_derivative | :drag => restore_exponent(text)
@@ -30,10 +31,11 @@ fn restore_year(text: Str) -> List<Piece> {
   [implied("{element_set.full_year(digits(text)) / 100}"), given(text)]
 }
 
-// An object whose launch isn't known has this field blank, or partly so.
-fn restore_launch(text: Str) -> List<Piece> {
-  if text[..5].has(' ') { return [given(text.trim())] }
-  restore_year(text[..2]) + [implied("-"), given(text[2..].trim())]
+fn restore_launch(set: ElementSet) -> List<Piece> {
+  text = set.written(:launch)
+  known = Launch.of(set) else return [given(text.trim())]
+  zeros = "0".repeat(text[2..5].count(" "))
+  restore_year(text[..2]) + [implied("-{zeros}"), given(text[2..5].trim() + known.piece)]
 }
 
 // "-11606-4" is a sign, five digits after an implied point, and a power of ten.

@@ -25,5 +25,6 @@ test "centuries are restored, but a launch that isn't given isn't made up" {
   expect marked(:epoch_year, "08") == "[20]08"
   expect marked(:launch, "57001B  ") == "[19]57[-]001B"
   expect marked(:launch, "56001ABC") == "[20]56[-]001ABC"
+  expect marked(:launch, "57  1  B") == "[19]57[-00]1B"
   expect marked(:launch, "        ") == ""
 }

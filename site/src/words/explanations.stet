@@ -2,8 +2,9 @@
 import ../orbit/ellipse { Ellipse }
 import ../orbit/plane
 import ../tle/element_set { ElementSet }
+import ../tle/launch { Launch }
 import ../tle/layout { Field }
-import ../tle/line { Line, digits }
+import ../tle/line { Line }
 import ./figures { decimal, degrees, kilometers }
 
 pub fn role(field: Field) -> Text {
@@ -48,10 +49,9 @@ pub fn role(field: Field) -> Text {
 
 pub fn finding(set: ElementSet, field: Field) -> Text? {
   orbit = Ellipse(set)
-  written = set.written(field)
   match field {
-    :classification => secrecy(written)
-    :launch => launch(written)
+    :classification => secrecy(set.written(field))
+    :launch => origin(set)
     :epoch_year => "Years from 57 to 99 are in the 1900s, and the rest are in the 2000s."
     :epoch_day => "That’s {figures.utc(orbit.epoch)}."
     :check_one | :check_two => check(set.line(field.row))
@@ -70,10 +70,12 @@ table secrecy(written: Str) -> Str {
   else => "It’s marked secret."
 }
 
-fn launch(written: Str) -> Text {
-  if written[..6].has(' ') { return "Its launch isn’t given in full." }
-  year = element_set.full_year(digits(written[..2]))
-  "It’s piece {written[5..].trim()} of launch {digits(written[2..5])} of {year}."
+fn origin(set: ElementSet) -> Text {
+  match Launch.of(set) {
+    some(known) if not known.piece.is_empty() =>
+      "It’s piece {known.piece} of launch {known.number} of {known.year}."
+    else => "Its launch isn’t given in full."
+  }
 }
 
 fn check(of: Line) -> Text {
