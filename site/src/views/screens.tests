@@ -77,3 +77,18 @@ test "both lines' failed checks, or their collapsed spaces, are reported on ever
     expect not tab.overflows_horizontally(css("html"))
   }
 }
+
+test "on a small phone, the mean motion doesn't run into the revolution number" {
+  tab = open_with(Example.station.text())
+  tab.resize(each(320, 360), 640)
+  expect not tab.bounding_box(css("[data-field=mean_motion] .restored"))
+    .overlaps(tab.bounding_box(css("[data-field=revolutions] .restored")))
+}
+
+test "in a narrow window, the selected angle's label is inside the picture" {
+  tab = open_with(Example.station.text())
+  tab.resize(1001, 700)
+  tab.click("Right ascension of the node")
+  (label, frame) = (tab.bounding_box(css(".label.lit")), tab.bounding_box(css(".space")))
+  expect label.x >= frame.x and label.x + label.width <= frame.x + frame.width
+}
