@@ -24,6 +24,39 @@ FALLING_AND_UNCHECKED = """
 2 28872  96.4736 157.9986 0303955 244.0492 110.6523 16.46015938 10700
 """
 
+# Every field is full, so each value is as wide as it can be.
+WIDEST = """
+A NAME THAT IS FAR TOO LONG TO FIT BESIDE THE BUTTONS
+1 Z9999U 98067ABC 08264.51782528 -.00002182 -12345-6 -11606-4 0 12926
+2 Z9999 151.6416 247.4627 0006703 130.5360 325.0288 15.72125391563534
+"""
+
+# Lists text that's printed over other text, or that leaves its panel or is cut off. That passes over
+# what scrolls, the drawings, and the satellite's name, which may end in an ellipsis.
+UNREADABLE_TEXT = """(() => {
+  const pieces = [], faults = [];
+  const nodes = document.createTreeWalker(document.querySelector('main'), NodeFilter.SHOW_TEXT);
+  for (let node; node = nodes.nextNode(); ) {
+    const panel = node.parentElement.closest('.panel');
+    if (!panel || !node.data.trim() || node.parentElement.closest('svg, .guesses')) continue;
+    const range = new Range();
+    range.selectNode(node);
+    if (node.data.startsWith('A NAME')) range.setStart(node, node.data.indexOf('BUTTONS') + 7);
+    const frame = (node.parentElement.closest('h2') ?? panel).getBoundingClientRect();
+    for (const box of range.getClientRects()) {
+      if (box.width == 0) continue;
+      if (box.left < frame.left - 1 || box.right > frame.right + 1) faults.push(`cut off: ${range}`);
+      for (const [text, other] of pieces) {
+        const across = Math.min(box.right, other.right) - Math.max(box.left, other.left);
+        const down = Math.min(box.bottom, other.bottom) - Math.max(box.top, other.top);
+        if (across > 1 && down > box.height / 2) faults.push(`overlap: ${text} | ${range}`);
+      }
+      pieces.push([`${range}`, box]);
+    }
+  }
+  return faults;
+})()"""
+
 
 class Tab:
     """Speaks the DevTools protocol over a pair of pipes."""
@@ -63,6 +96,18 @@ class Tab:
     def resize(self, width, height):
         self.call("Emulation.setDeviceMetricsOverride", width=width, height=height, deviceScaleFactor=1, mobile=False)
         self.settle()
+
+    def type(self, selector, text):
+        field = f"document.querySelector('{selector}')"
+        self.run(f"{field}.value = {json.dumps(text)}; {field}.dispatchEvent(new Event('input', {{ bubbles: true }}))")
+        self.settle()
+
+    def click(self, selector):
+        self.run(f"document.querySelector('{selector}').click()")
+        self.settle()
+
+    def box(self, selector):
+        return self.run(f"document.querySelector('{selector}').getBoundingClientRect().toJSON()")
 
     def visit(self, address):
         self.call("Page.navigate", url=address)
@@ -104,7 +149,7 @@ def wheel_zooms(tab, key):
     tab.settle()
     radius = "Number(document.querySelector('.globe').getAttribute('r'))"
     unzoomed = tab.run(radius)
-    box = tab.run("document.querySelector('.space').getBoundingClientRect().toJSON()")
+    box = tab.box(".space")
     middle = {"x": box["x"] + box["width"] / 2, "y": box["y"] + box["height"] / 2}
 
     def zoom_after(pixels_down, times=1):
@@ -123,7 +168,7 @@ def wheel_zooms(tab, key):
 
 def warnings_are_painted(tab, text, count):
     """A warning that's transparent or covered looks the same once its ink is taken away."""
-    tab.run(f"lines.value = {json.dumps(text)}; lines.dispatchEvent(new Event('input', {{ bubbles: true }}))")
+    tab.type("textarea", text)
     for width in [320, 600, 900, 1280]:
         tab.resize(width, 400)
         alerts = "document.querySelectorAll('main .alert')"
@@ -141,6 +186,34 @@ def warnings_are_painted(tab, text, count):
             assert pictures[0] != pictures[1], f"can't be seen at {width} pixels: {tab.run(alert + '.textContent')}"
 
 
+def text_is_readable(tab):
+    tab.type("textarea", WIDEST)
+    tab.click("[data-field=node]")
+    tab.type(".what-if input", "700")
+    assert tab.run("document.querySelector('.viewer h2').textContent").endswith(", altered")
+    faults = {}
+    for width in [*range(320, 420, 10), *range(420, 1400, 70), 561, 701, 1001]:
+        tab.resize(width, 800)
+        faults[width] = tab.run(UNREADABLE_TEXT)
+    assert not any(faults.values()), {width: found for width, found in faults.items() if found}
+
+
+def selected_angle_is_readable(tab):
+    """A low orbit fills the picture, and turning it takes the label to each side."""
+    tab.type("textarea", WIDEST)
+    tab.run("document.querySelector('.space').focus()")
+    for width in [320, 561, 701, 850, 1001, 1150, 1280, 1400]:
+        tab.resize(width, 800)
+        for field in ["inclination", "node", "perigee", "mean_anomaly", "epoch_day"]:
+            tab.click(f"[data-field={field}]")
+            for _ in range(9):
+                for _ in range(4):
+                    tab.call("Input.dispatchKeyEvent", type="keyDown", key="ArrowLeft")
+                tab.settle()
+                label, frame = tab.box(".label.lit"), tab.box(".space")
+                assert frame["left"] <= label["left"] and label["right"] <= frame["right"], (field, width)
+
+
 def main():
     names = [os.environ.get("CHROME_PATH"), os.environ.get("CHROME"), "chromium", "chromium-browser", "google-chrome"]
     chromium = next((name for name in names if name and shutil.which(name)), None)
@@ -153,6 +226,8 @@ def main():
         wheel_zooms(tab, COMMAND)
         warnings_are_painted(tab, FALLING_AND_UNCHECKED, count=3)
         warnings_are_painted(tab, re.sub(" +", " ", FALLING_AND_UNCHECKED), count=2)
+        text_is_readable(tab)
+        selected_angle_is_readable(tab)
 
 
 main()
