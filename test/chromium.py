@@ -190,7 +190,7 @@ def text_is_readable(tab):
     tab.type("textarea", WIDEST)
     tab.click("[data-field=node]")
     tab.type(".what-if input", "700")
-    assert tab.run("document.querySelector('.viewer h2').textContent").endswith(", altered")
+    assert tab.run("document.querySelector('.viewer h2').textContent").endswith("(altered)")
     faults = {}
     for width in [*range(320, 420, 10), *range(420, 1400, 70), 561, 701, 1001]:
         tab.resize(width, 800)

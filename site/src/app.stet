@@ -49,7 +49,6 @@ view Decoded(satellite: Satellite) {
   live set = session.altered else satellite.set
   live orbit = Ellipse(@set)
   live position = Position(@orbit, clock.laps)
-  live name = satellite.title() + (if session.altered is none { "" } else { ", altered" })
 
   <section class="panel rulers" aria-label="The lines, column by column">
     for row in Row.all {
@@ -58,7 +57,12 @@ view Decoded(satellite: Satellite) {
   </section>
   <FailedChecks set={@set}/>
   <div class="stage">
-    <Viewer name={@name} as_pasted={Ellipse(satellite.set)} orbit={@orbit} position={@position}/>
+    <Viewer
+      name={satellite.title()}
+      as_pasted={Ellipse(satellite.set)}
+      orbit={@orbit}
+      position={@position}
+    />
     <div class="beside">
       <Inspector set={@set} field={session.selected}/>
       <Summary orbit={@orbit}/>

@@ -45,7 +45,8 @@ test "when both lines fail, each gets its own warning, and the flag shows too" {
 test "a slider leaves line 1's warning up, and its wrong digit in what's copied" {
   tab = open_edited("06176", "06177")
   tab.type("Try another value", "19")
-  expect tab.is_visible("MOLNIYA 2-14, altered") and alerts(tab) == [warning(1, 144, 3)]
+  expect tab.texts(css(".viewer h2")) == ["MOLNIYA 2-14 (altered)"]
+    and alerts(tab) == [warning(1, 144, 3)]
   tab.click("Copy lines")
   expect tab.copied() == """
     1 08195U 75081A   06177.33215444  .00000099  00000-0  11873-3 0   813

@@ -29,8 +29,11 @@
 .guide.curve.seen { opacity: 0.55; stroke-dasharray: 5 5 }
 .guide.area { fill-opacity: 0.05 }
 
-/* A phone has no room beside the orbit, so its labels move inward. */
+/* A narrow picture has no room beside the orbit, so its labels move inward. */
 @media (max-width: 700px) {
   .label { translate: 0 }
+}
+
+@container (max-aspect-ratio: 1.57) {
   .lit.label { translate: calc(var(--stand-off) * -0.8) -0.9em }
 }

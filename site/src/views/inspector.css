@@ -1,6 +1,6 @@
 .inspector { display: flex; flex-direction: column; gap: 9px; min-height: 385px }
-.elements { display: grid; grid-template-columns: repeat(6, 1fr); gap: 6px }
-.elements button { font: italic 600 1.1rem Georgia, serif; color: var(--tone); background: color-mix(in srgb, var(--tone) 13%, transparent) }
+.elements { display: grid; grid-template-columns: repeat(6, minmax(0, 1fr)); gap: 6px }
+.elements button { padding-inline: 0; font: italic 600 1.1rem Georgia, serif; color: var(--tone); background: color-mix(in srgb, var(--tone) 13%, transparent) }
 .elements button[aria-pressed=true] { color: var(--night); background: var(--tone) }
 
 hgroup { display: flex; flex-wrap: wrap; justify-content: space-between; align-items: baseline; column-gap: 8px }

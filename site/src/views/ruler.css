@@ -1,5 +1,6 @@
-/* All 69 columns share the width if they can. On a narrow screen the line wraps between fields. */
-.ruler { --cell: max(100cqw / 69.05, min(13.5px, 100cqw / 25.05)); display: flex; flex-wrap: wrap; row-gap: 10px }
+/* All 69 columns share the width if they can. On a narrow screen the line wraps between fields,
+   and a column stays wide enough for the names and values beneath it. */
+.ruler { --cell: max(100cqw / 69.05, clamp(12.5px, 100cqw / 25.05, 13.5px)); display: flex; flex-wrap: wrap; row-gap: 10px }
 .segment { display: flex; align-items: start }
 
 .field { display: flex; flex-direction: column; align-items: center; gap: 0; padding: 0; min-width: 0; width: auto; opacity: 1; background: none }

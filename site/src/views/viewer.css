@@ -1,10 +1,11 @@
 .panel.viewer { position: relative; display: flex; flex-direction: column; padding: 0; overflow: hidden; background: radial-gradient(circle at 50% 46%, #101c38, #05080f 75%) }
-.space { --label-size: 14px; flex: 1 0 500px; width: 100%; height: 0; touch-action: none; user-select: none; cursor: grab; outline-offset: -3px }
+.space { --label-size: 14px; container-type: size; flex: 1 0 500px; width: 100%; height: 0; touch-action: none; user-select: none; cursor: grab; outline-offset: -3px }
 .space:active { cursor: grabbing }
 
 header { position: absolute; inset: 14px 12px auto 22px; display: flex; justify-content: space-between; align-items: start; gap: 8px; pointer-events: none }
 hgroup { min-width: 0 }
-h2 { overflow: hidden; text-overflow: ellipsis; white-space: nowrap }
+h2 { display: flex; gap: 0.3em; white-space: nowrap }
+.name { overflow: hidden; text-overflow: ellipsis }
 header p { font-size: 0.8rem; color: var(--dim) }
 .tools { display: flex; flex: none; pointer-events: auto }
 

@@ -90,7 +90,12 @@ pub view Viewer(name: Str, as_pasted: Ellipse, orbit: Ellipse, position: Positio
       <Drawing orbit={orbit} position={position} selected={session.selected} lens={@lens}/>
     </svg>
     <header>
-      <hgroup><h2>{name}</h2><p>"Drag to turn"</p></hgroup>
+      <hgroup>
+        <h2>
+          <span class="name">{name}</span> if session.altered is not none { "(altered)" }
+        </h2>
+        <p>"Drag to turn"</p>
+      </hgroup>
       <div class="tools">
         <button
           class="small ghost"

@@ -14,7 +14,7 @@ test "changes to several fields add up, get a new check digit, and leave the pas
   expect tab.value(slider) == "200"
   tab.type(slider, "100")
   expect tab.texts(css(".summary .figure"))[0] == "24 h 0 min 0 s"
-  expect tab.is_visible("MOLNIYA 2-14, altered") and alerts(tab) == []
+  expect tab.texts(css(".viewer h2")) == ["MOLNIYA 2-14 (altered)"] and alerts(tab) == []
   expect tab.value(box) == Example.molniya.text()
 
   tab.click("Copy lines")
@@ -32,7 +32,9 @@ test "sliding the orbit into the Earth raises the flag, and undoing lowers it" {
   expect alerts(tab)
     == ["This orbit passes inside the Earth. Its lowest point is 1,064.8 km underground."]
   tab.click("Undo changes")
-  expect alerts(tab) == [] and tab.value(slider) == "687" and tab.is_visible("MOLNIYA 2-14")
+  expect alerts(tab) == []
+    and tab.value(slider) == "687"
+    and tab.texts(css(".viewer h2")) == ["MOLNIYA 2-14"]
 }
 
 test "speeding the orbit up raises the flag at the first notch that's underground" {

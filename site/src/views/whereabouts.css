@@ -6,7 +6,7 @@
 .eccentric { color: var(--eccentric) }
 .true { color: var(--implied) }
 
-.anomalies { display: grid; grid-template-columns: repeat(3, 1fr); margin: 0 }
+.anomalies { display: grid; grid-template-columns: repeat(auto-fit, minmax(6.7rem, 1fr)); margin: 0 }
 dd { margin: 0; font-size: 1.2rem; font-weight: 600; font-variant-numeric: tabular-nums }
 
 /* The number of guesses changes as the satellite moves, and the page shouldn't jump with it. */
