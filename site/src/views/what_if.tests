@@ -58,3 +58,7 @@ test "changes don't carry over to the next set" {
 test "the slider can't be used to cover up a failed check" {
   expect open_edited("64.1586", "64.1589").is_disabled(slider)
 }
+
+test "a screen reader is given the angle, and not the number of the slider's notch" {
+  expect open_tab("/").attribute(slider, "aria-valuetext") == "64.1586°"
+}
