@@ -121,3 +121,20 @@ test "a set is pasted the same anywhere on the page, however its lines end" {
     }
   }
 }
+
+test "each slider is read out as the value that's shown beside it" {
+  set_time_limit(120s)
+
+  tab = open_tab("/")
+  for field in Field.all {
+    tab.click(css("[data-field={field.name}]"))
+    if tab.count(css(".what-if")) == 0 { continue }
+    tab.type("Try another value", "123")
+    expect tab.attribute("Try another value", "aria-valuetext")
+      == tab.texts(css(".reading .restored"))[0]
+  }
+
+  tab.type("Time since the epoch", "90")
+  expect tab.attribute("Time since the epoch", "aria-valuetext") == tab.texts(css(".when"))[0]
+  expect tab.count(css("[type=range]:not([aria-valuetext])")) == 0
+}
