@@ -16,6 +16,7 @@ pub view Timeline(orbit: Ellipse) {
     <input
       type="range"
       aria-label="Time since the epoch"
+      aria-valuetext={when(orbit, clock.laps)}
       min="0"
       max={notches}
       value={(clock.laps * F64(notches)).round().to_int_clamped(0, notches)}

@@ -4,6 +4,7 @@ import ../session
 import ../tle/adjust { Scale }
 import ../tle/element_set { ElementSet }
 import ../tle/layout { Field }
+import ../tle/restore
 
 action copy_lines(text: Text) {
   queue if running
@@ -24,6 +25,7 @@ pub view WhatIf(set: ElementSet, field: Field, scale: Scale) {
       <input
         type="range"
         key={field}
+        aria-valuetext={restore.restored_text(set, field)}
         min={scale.first}
         max={scale.last}
         disabled={not @is_checked}
