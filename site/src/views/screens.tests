@@ -92,3 +92,19 @@ test "in a narrow window, the selected angle's label is inside the picture" {
   (label, frame) = (tab.bounding_box(css(".label.lit")), tab.bounding_box(css(".space")))
   expect label.x >= frame.x and label.x + label.width <= frame.x + frame.width
 }
+
+// Whether there's a flag in the window, with the slider in the middle of it.
+fn is_flag_near_slider(tab: BrowserTab, height: Int) -> Bool {
+  slider = tab.bounding_box("Try another value")
+  reach = F64(height) / 2.0
+  tab.bounding_boxes(css(".flag.danger, .underground"))
+    .any(flag => flag.y >= slider.y - reach and flag.y + flag.height <= slider.y + reach)
+}
+
+test "on a phone, someone who slides the orbit into the Earth can see that they have" {
+  tab = open_with(Example.molniya.text())
+  tab.resize(390, 844)
+  tab.click("Eccentricity")
+  tab.type("Try another value", "800")
+  expect is_flag_near_slider(tab, 844)
+}
