@@ -95,9 +95,11 @@ test "in a narrow window, the selected angle's label is inside the picture" {
 
 // Whether there's a flag in the window, with the slider in the middle of it.
 fn is_flag_near_slider(tab: BrowserTab, height: Int) -> Bool {
+  flags = css(".flag.danger, .underground")
+  if tab.count(flags) == 0 { return false }
   slider = tab.bounding_box("Try another value")
   reach = F64(height) / 2.0
-  tab.bounding_boxes(css(".flag.danger, .underground"))
+  tab.bounding_boxes(flags)
     .any(flag => flag.y >= slider.y - reach and flag.y + flag.height <= slider.y + reach)
 }
 
@@ -107,4 +109,19 @@ test "on a phone, someone who slides the orbit into the Earth can see that they 
   tab.click("Eccentricity")
   tab.type("Try another value", "800")
   expect is_flag_near_slider(tab, 844)
+}
+
+test "on every screen, a flag is in sight of the slider just when the orbit is inside the Earth" {
+  set_time_limit(240s)
+
+  (field, clear, inside) = each(("Eccentricity", "759", "760"), ("Mean motion", "297", "298"))
+  tab = open_with(Example.molniya.text())
+  tab.click(field)
+  for (width, height) in screens {
+    tab.resize(width, height)
+    tab.type("Try another value", clear)
+    expect not is_flag_near_slider(tab, height)
+    tab.type("Try another value", inside)
+    expect is_flag_near_slider(tab, height)
+  }
 }
