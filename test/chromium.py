@@ -188,7 +188,7 @@ def warnings_are_painted(tab, text, count):
 
 def text_is_readable(tab):
     tab.type("textarea", WIDEST)
-    tab.click("[data-field=node]")
+    tab.click("[data-field=eccentricity]")
     tab.type(".what-if input", "700")
     assert tab.run("document.querySelector('.viewer h2').textContent").endswith("(altered)")
     faults = {}

@@ -1,5 +1,6 @@
 // A slider that tries other values in a field.
 import widgets/toasts
+import ../orbit/ellipse { Ellipse }
 import ../session
 import ../tle/adjust { Scale }
 import ../tle/element_set { ElementSet }
@@ -33,6 +34,9 @@ pub view WhatIf(set: ElementSet, field: Field, scale: Scale) {
         on.input={session.alter(field, value * scale.step)}
       />
     </label>
+
+    // The picture's flag may have scrolled out of sight.
+    if Ellipse(set).passes_inside_earth { <strong class="underground">"Inside the Earth"</strong> }
     if @is_checked {
       <div class="row">
         <button class="small" disabled={session.altered is none} on.click={session.undo_changes()}>
