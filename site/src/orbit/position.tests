@@ -29,3 +29,15 @@ test "XM-3 stays over its slot, at 85° west" {
 test "a whole lap comes back to the same point" (example: Example) {
   expect (locate(example, laps: 1.0).point - locate(example).point).length() < 1e-6
 }
+
+// These are from SGP4's formulas for low orbits, written out in Python without its documents to
+// hand.
+test "at the epoch, a low orbit's position is within 20 km of SGP4's" {
+  (example, expected) = each(
+    (Example.vanguard, vec3(7022.465, -1400.083, 0.040)),
+    (Example.polar, vec3(-2715.282, -6619.264, -0.013)),
+    (Example.falling, vec3(-6131.827, 2446.528, -253.642)),
+    (Example.station, vec3(4083.902, -993.632, 5243.604)),
+  )
+  expect (locate(example).point - expected).length() < 20.0
+}
