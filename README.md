@@ -7,6 +7,7 @@ Paste a set anywhere on the page, or choose an example. A ruler numbers every co
 - **Select a field** to have it explained. The six that make the orbit, and the epoch, light up in the picture.
 - **Drag the picture** to turn it, or use the arrow keys. Pinch, Ctrl and the wheel, or + and − zoom it. *Face on* shows the selected angle at its true size.
 - **Try another value** with the slider. That rewrites the line on the ruler, check digit and all, and leaves what you pasted alone.
+- **Bring them back,** in a toast, undoes a paste, an example or Clear that replaced your own lines, and anything that dropped a slider's changes. It's offered for ten seconds.
 - **Fly a lap** to watch the satellite and its anomalies move.
 
 It's written in Stet, whose pages are experimental, and has only been tried in Chromium. It has no server, and saves nothing.
@@ -15,39 +16,47 @@ It's written in Stet, whose pages are experimental, and has only been tried in C
     stet prove --thorough           # proves its claims
     stet test --thorough --scripts  # runs its tests
 
+## Questions for the owner
+
+The spec doesn't settle these. Each gives what's built, and then the alternative.
+- **Should work outlast a reload?** Edited lines and a slider's changes are lost. The page could keep them in the browser.
+- **Should the flag follow SGP4, or the Earth's flattening?** It follows a fixed ellipse and a sphere, so an orbit that clears the sphere by under 10 km may be underground in SGP4 and get only the milder warning. One that's flagged near a pole may clear the real ground.
+- **Should looser sets be read?** It refuses a blank drag term, second derivative, set number or revolution number, a missing check digit, and a two-digit exponent such as `87000-10`. Some publishers may write those, and they could be read by column too.
+- **Should a lost digit be told from collapsed spaces in every line?** In a line with no run of spaces, both are reported as seeming collapsed, and a claim requires that. Telling them apart would mean narrowing the claim.
+
 ## The rules that it keeps
 
 The claims judge the code by tle/format.stet, a second description of the format that shares nothing with it. Both were written without the format's own documents to hand, so a mistake that's in both would pass.
 
-Every proof stops short of the screen. No claim covers the shared state, the views, their wording or their styles, so it's only tested that the page shows each result. The flag, a failed check and a report of collapsed spaces are each looked for at ten screen sizes, with a mouse and with a touch screen. At four widths, screenshots show that none is transparent or wholly covered.
+Every proof stops short of the screen. No claim covers the shared state, the views, their wording or their styles, so it's only tested that the page shows each result. The flag, a failed check and a report of collapsed spaces are each looked for at ten screen sizes, with a mouse and with a touch screen. At four widths, screenshots show that none is transparent or wholly covered. At 27 widths, the panels are searched for text that's overprinted or cut off.
 
-**A line's check digit is its digit sum modulo ten, with minus signs counting as one.** A line that fails is still decoded, under a warning, since it may have been edited by hand.
-- Proved: a line is listed as failing just when its last column isn't that sum of the other 68, and one wrong digit always changes the sum's last digit.
+**A line's check digit is its digit sum modulo ten, with minus signs counting as one.** A line that fails is still decoded, under a warning, since it may have been edited by hand. If the pair is refused for its numbers, the warning is shown with the refusal. No check is made until both lines fit their columns.
+- Proved: once both lines fit, a line is listed as failing just when its last column isn't the last digit of that sum of the other 68, whether the pair is decoded or refused. One wrong digit always changes the sum's last digit.
 - Proved: a slider's change touches only its field's columns and the check digit of line 2, gives a line that passes, and is refused if line 2 had failed.
-- Only tested: that the warning and the ruler's cross are shown, for either line or both, and that the slider writes the right number, at every notch.
+- Only tested: that the warning and the ruler's cross are shown, for either line or both, and that the slider works at all, and writes the right number at every notch.
 
 **Fields are read by column, and collapsed spaces are reported.** These proofs are about `read`, which the page calls with all that's in the box. They pass over blank lines and trailing spaces.
 - Proved: what's decoded is the last two lines, unchanged. Above them there's at most a name, which has under 30 digits, and so can't be a whole line of elements, however it's spaced.
 - Proved: two lines, alone or under a plain name, are decoded just when all 69 columns of each fit the format, they're about one satellite, and their numbers are in range. A plain name has under 30 digits, and doesn't begin, after any indent, with a 1 or a 2 and a space.
-- Proved: in such a pair, a line is reported as collapsed if it's short, is printable ASCII, begins with its own number and a space, and has no run of spaces. That's so long as line 1 still has 30 digits, as it does if it lost only spaces.
+- Proved: in such a pair, a line is reported as collapsed if it's short, is printable ASCII, begins with its own number and a space, and has no run of spaces. That's so long as line 1 still has 30 digits, as it does if it lost only spaces. So a line that never had a run of spaces, and has lost a digit, is said to seem collapsed too.
 - Proved: a report of damaged lines names just those that don't fit, and a plain name above one whole line is reported as a single line. Reading never panics, and no two fields share a column.
-- Only tested: naming other damage and its column, telling a name from a line that has lost digits, and the values on the ruler. For the angles and the epoch, the number that some digits spell is proved, but choosing their columns and scaling them isn't.
+- Only tested: which reason is given for any other refusal, naming other damage and its column, telling a name from a line that has lost digits, and the values on the ruler. For the angles and the epoch, the number that some digits spell is proved, but choosing their columns and scaling them isn't.
 
 **An orbit that passes inside the Earth is always flagged,** even if a check fails or a slider took it there.
 - Proved: for every set that can be decoded, an ellipse that comes within 6,378.137 km of the center is flagged, and one that clears that by more than a millimeter isn't. The proof runs from the characters in columns 27–33 and 53–63 of line 2, in whole numbers. Working out the ellipse and its flag never panics.
-- Only tested: that the flag is shown, from under a millimeter deep to wholly inside the Earth, that it stays up while the page is used, and that it agrees with the lowest altitude.
+- Only tested: that the flag is shown, from under a millimeter deep to wholly inside the Earth, that it stays up while the page is used, that it's repeated beside the slider, and that it agrees with the lowest altitude. A panic in solving Kepler's equation would hide the flag, and it's only tested that Newton's method always settles.
 
-Dragging, pinching, the wheel and the keys are only tested. Ctrl and the wheel, and the screenshots, are in test/chromium.py, which needs Python 3 and Chromium.
+Pasting, bringing lines back, dragging, pinching, the wheel and the keys are only tested. Ctrl and the wheel, the screenshots and the search for unreadable text are in test/chromium.py, which needs Python 3 and Chromium.
 
-Everything in floating point is only tested: the period, the altitudes, Kepler's equation, the position and the drawing. Most of the expected figures come from a separate calculation of the same model. Nothing has been tested against SGP4.
+Everything in floating point is only tested: the period, the altitudes, Kepler's equation, the position and the drawing. Most of the expected figures come from a separate calculation of the same model. Four low orbits' positions at the epoch are within 20 km of SGP4's, as worked out from its formulas without their documents to hand. No high orbit has been compared.
 
 ## What it assumes
 
-- The orbit is a fixed two-body ellipse, and the Earth is a sphere with WGS 84's equatorial radius. Element sets are fitted for SGP4, so positions are approximate. Latitudes are geocentric, and near a pole the real ground is up to 21 km below the sphere. An orbit that dips under 100 km gets a warning of its own.
+- The orbit is a fixed two-body ellipse, and the Earth is a sphere with WGS 84's equatorial radius. Element sets are fitted for SGP4, so positions are approximate. Latitudes are geocentric, and near a pole the real ground is up to 21 km below the sphere. For a low orbit, SGP4's lowest point may be 10 km above or below this one. An orbit that dips under 100 km gets a warning of its own.
 - It reads one set at a time, with or without a name. Blank lines and trailing spaces are ignored, but a leading space is reported.
 - A line is never taken for a name if it has 30 digits. Nor is one that begins, after any indent, with a 1 or a 2 and a space, and has five digits or is over half a line long. Above a pair, it's reported as a line too many.
-- Years from 57 are in the 1900s. Day 0, and day 366 of a common year, roll into the year beside them. Catalog numbers may begin with a letter.
-- It refuses lines about two satellites, an inclination over 180°, another angle over 360°, a day from 367 on, and a mean motion of zero.
+- Years from 57 are in the 1900s. Day 0, and day 366 of a common year, roll into the year beside them. Catalog numbers may begin with a letter, and a launch may be padded with spaces.
+- It refuses lines whose catalog numbers differ, an inclination over 180°, another angle over 360°, a day from 367 on, and a mean motion of zero.
 - The examples are old sets, and no use for tracking. The coasts are a rough sketch.
 
 ## The code

@@ -16,7 +16,8 @@ pub spec fn is_plain_name(line: Str) -> Bool {
   digit_count(line) < 30 and not unindented.starts_with("1 ") and not unindented.starts_with("2 ")
 }
 
-// What's left of line 1 or 2 once each run of spaces has become one space.
+// This is true of line 1 or 2 once each of its runs of spaces has become one space. It's
+// also true of a line that never had a run, and has lost something else.
 pub spec fn is_collapsed(text: [u8], line_number: Int) -> Bool {
   text.size < 69
     and at(text, 1) == 48 + line_number
