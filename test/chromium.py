@@ -201,16 +201,18 @@ def text_is_readable(tab):
 def selected_angle_is_readable(tab):
     """A low orbit fills the picture, and turning it takes the label to each side."""
     tab.type("textarea", WIDEST)
-    tab.run("document.querySelector('.space').focus()")
+    left = "new KeyboardEvent('keydown', { key: 'ArrowLeft', bubbles: true })"
+    turn = f"for (let press = 0; press < 4; press++) document.querySelector('.space').dispatchEvent({left})"
     for width in [320, 561, 701, 850, 1001, 1150, 1280, 1400]:
         tab.resize(width, 800)
         for field in ["inclination", "node", "perigee", "mean_anomaly", "epoch_day"]:
             tab.click(f"[data-field={field}]")
             for _ in range(9):
-                for _ in range(4):
-                    tab.call("Input.dispatchKeyEvent", type="keyDown", key="ArrowLeft")
-                tab.settle()
-                label, frame = tab.box(".label.lit"), tab.box(".space")
+                before = tab.box(".label.lit")
+                tab.run(turn)
+                while (label := tab.box(".label.lit")) == before:
+                    tab.settle()
+                frame = tab.box(".space")
                 assert frame["left"] <= label["left"] and label["right"] <= frame["right"], (field, width)
 
 
