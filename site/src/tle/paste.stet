@@ -155,6 +155,9 @@ pub fn decode_pair(first: PastedLine, second: PastedLine) -> ElementSet {
   claim if succeeds { result.two.columns == second.text.bytes }
   claim if first.text.size != 69 or second.text.size != 69 { fails :bad_lines(_) }
   claim succeeds == format.is_set(first.text, second.text)
+  claim if format.is_line_one(first.text) and format.is_line_two(second.text) {
+    succeeds or fails :nonsense(_, _)
+  }
 
   (some(one), some(two)) = (Line.of(:one, first.text), Line.of(:two, second.text))
     else fail Problem.bad_lines(
