@@ -16,13 +16,12 @@ It's written in Stet, whose pages are experimental, and has only been tried in C
     stet prove --thorough           # proves its claims
     stet test --thorough --scripts  # runs its tests
 
-## Questions for the owner
+## Limits
 
-The spec doesn't settle these. Each gives what's built, and then the alternative.
-- **Should work outlast a reload?** Edited lines and a slider's changes are lost. The page could keep them in the browser.
-- **Should the flag follow SGP4, or the Earth's flattening?** It follows a fixed ellipse and a sphere, so an orbit that clears the sphere by under 10 km may be underground in SGP4 and get only the milder warning. One that's flagged near a pole may clear the real ground.
-- **Should looser sets be read?** It refuses a blank drag term, second derivative, set number or revolution number, a missing check digit, and a two-digit exponent such as `87000-10`. Some publishers may write those, and they could be read by column too.
-- **Should a lost digit be told from collapsed spaces in every line?** In a line with no run of spaces, both are reported as seeming collapsed, and a claim requires that. Telling them apart would mean narrowing the claim.
+- **The flag follows a fixed ellipse and a sphere,** and not SGP4 or the Earth's flattening. So an orbit that clears the sphere by under 10 km may be underground in SGP4 and get only the milder warning. One that's flagged near a pole may clear the real ground.
+- **Nothing outlasts a reload.** Edited lines and a slider's changes are lost.
+- **A short line with no run of spaces may be said to seem collapsed,** even if what it lost was a digit.
+- **A line with no check digit is refused.**
 
 ## The rules that it keeps
 
