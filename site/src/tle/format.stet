@@ -74,11 +74,11 @@ pub spec fn is_line_one(text: [u8]) -> Bool {
     and holds(text, 34, " +-0")
     and holds(text, 35, ".")
     and has_digits(text, 36, 43)
-    and has_exponential(text, 45)
-    and has_exponential(text, 54)
+    and (has_exponential(text, 45) or has_long_exponential(text, 45) or has_spaces(text, 45, 52))
+    and (has_exponential(text, 54) or has_long_exponential(text, 54) or has_spaces(text, 54, 61))
     // The ephemeris type, the set's number and the check digit.
     and (has_digit(text, 63) or holds(text, 63, " "))
-    and has_padded_number(text, 65, 68)
+    and (has_padded_number(text, 65, 68) or has_spaces(text, 65, 68))
     and has_digit(text, 69)
 }
 
@@ -96,7 +96,7 @@ pub spec fn is_line_two(text: [u8]) -> Bool {
     and has_decimal(text, 44, point: 47, last: 51)
     and has_decimal(text, 53, point: 55, last: 63)
     // The revolution number and the check digit.
-    and has_padded_number(text, 64, 68)
+    and (has_padded_number(text, 64, 68) or has_spaces(text, 64, 68))
     and has_digit(text, 69)
 }
 
@@ -162,6 +162,13 @@ spec fn has_exponential(text: [u8], first: Int) -> Bool {
     and has_digit(text, first + 7)
 }
 
+// As in "87000-10".
+spec fn has_long_exponential(text: [u8], first: Int) -> Bool {
+  has_digits(text, first, first + 4)
+    and holds(text, first + 5, "-")
+    and has_digits(text, first + 6, first + 7)
+}
+
 spec fn has_decimal(text: [u8], first: Int, point: Int, last: Int) -> Bool {
   has_padded_number(text, first, point - 1)
     and holds(text, point, ".")
@@ -177,6 +184,10 @@ spec fn has_padded_number(text: [u8], first: Int, last: Int) -> Bool {
 
 spec fn has_digits(text: [u8], first: Int, last: Int) -> Bool {
   every column in first..=last { has_digit(text, column) }
+}
+
+spec fn has_spaces(text: [u8], first: Int, last: Int) -> Bool {
+  every column in first..=last { holds(text, column, " ") }
 }
 
 spec fn has_digit(text: [u8], column: Int) -> Bool { '0' <= at(text, column) <= '9' }
