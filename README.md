@@ -53,6 +53,7 @@ Everything in floating point is only tested: the period, the altitudes, Kepler's
 
 - The orbit is a fixed two-body ellipse, and the Earth is a sphere with WGS 84's equatorial radius. Element sets are fitted for SGP4, so positions are approximate. Latitudes are geocentric, and near a pole the real ground is up to 21 km below the sphere. For a low orbit, SGP4's lowest point may be 10 km above or below this one. An orbit that dips under 100 km gets a warning of its own.
 - It reads one set at a time, with or without a name. Blank lines and trailing spaces are ignored, but a leading space is reported.
+- The second derivative, the drag term, the set number and the revolution number may each be wholly blank, and are then shown as "not given". The first two may also be five digits, a minus sign and a two-digit exponent, as in `87000-10`. A field that's only partly in one of those forms is judged by its usual one.
 - A line is never taken for a name if it has 30 digits. Nor is one that begins, after any indent, with a 1 or a 2 and a space, and has five digits or is over half a line long. Above a pair, it's reported as a line too many.
 - Years from 57 are in the 1900s. Day 0, and day 366 of a common year, roll into the year beside them. Catalog numbers may begin with a letter, and a launch may be padded with spaces.
 - It refuses lines whose catalog numbers differ, an inclination over 180°, another angle over 360°, a day from 367 on, and a mean motion of zero.

@@ -31,6 +31,12 @@ A NAME THAT IS FAR TOO LONG TO FIT BESIDE THE BUTTONS
 2 Z9999 151.6416 247.4627 0006703 130.5360 325.0288 15.72125391563534
 """
 
+# "not given" is wider than any number that the narrowest of these fields could hold.
+SPARSE = """
+1 Z9999U 98067ABC 08264.51782528 -.00002182 12345-67          0     8
+2 Z9999 151.6416 247.4627 0006703 130.5360 325.0288 15.72125391     2
+"""
+
 # Lists text that's printed over other text, or that leaves its panel or is cut off. That passes over
 # what scrolls, the drawings, and the satellite's name, which may end in an ellipsis.
 UNREADABLE_TEXT = """(() => {
@@ -186,8 +192,8 @@ def warnings_are_painted(tab, text, count):
             assert pictures[0] != pictures[1], f"can't be seen at {width} pixels: {tab.run(alert + '.textContent')}"
 
 
-def text_is_readable(tab):
-    tab.type("textarea", WIDEST)
+def text_is_readable(tab, text):
+    tab.type("textarea", text)
     tab.click("[data-field=eccentricity]")
     tab.type(".what-if input", "700")
     assert tab.run("document.querySelector('.viewer h2').textContent").endswith("(altered)")
@@ -228,7 +234,8 @@ def main():
         wheel_zooms(tab, COMMAND)
         warnings_are_painted(tab, FALLING_AND_UNCHECKED, count=3)
         warnings_are_painted(tab, re.sub(" +", " ", FALLING_AND_UNCHECKED), count=2)
-        text_is_readable(tab)
+        text_is_readable(tab, WIDEST)
+        text_is_readable(tab, SPARSE)
         selected_angle_is_readable(tab)
 
 

@@ -62,6 +62,11 @@ pub fn ElementSet.written(self, field: Field) -> Text {
   @line(field.row).written(field).utf8_lossy()
 }
 
+// Whether this is a number that the set leaves out, which isn't the same as its being zero.
+pub fn ElementSet.omits(self, field: Field) -> Bool {
+  field is :second_derivative | :drag | :set_number | :revolutions and @written(field).is_blank()
+}
+
 pub fn ElementSet.number(self, field: Field) -> Int { digits(@line(field.row).written(field)) }
 
 pub fn ElementSet.degrees(self, field: Field) -> F64 { F64(@number(field)) / F64(angle_units) }

@@ -45,6 +45,31 @@ claim every a: Field {
   }
 }
 
+// A field may be written wholly in one of these forms, in place of the one in its row's pattern. A 9
+// is any digit, and other characters stand for themselves.
+table OtherForm          | field: Field       | pattern: Str {
+  no_second_derivative   | :second_derivative | "        "
+  no_drag                | :drag              | "        "
+  no_set_number          | :set_number        | "    "
+  no_revolutions         | :revolutions       | "     "
+  long_second_derivative | :second_derivative | "99999-99"
+  long_drag              | :drag              | "99999-99"
+}
+
+fn OtherForm.covers(self, row: Row, column: Column) -> Bool {
+  @field.row == row and @field.first <= column <= @field.last
+}
+
+// Whether the field is written this way, for as far as the text goes.
+fn OtherForm.is_used_in(self, text: [u8]) -> Bool {
+  for column in @field.first..=min(@field.last, text.size) {
+    (found, symbol) = (text[column - 1], @pattern[column - @field.first])
+    if not (if symbol == '9' { found.is_digit() } else { found == symbol }) { return false }
+  }
+
+  true
+}
+
 pub type Slot =
   | exactly(u8)
   | digit
@@ -74,6 +99,7 @@ pub fn slot(row: Row, column: Column) -> Slot {
 // Whether the text reaches this column, and has something there that belongs.
 pub fn fits(row: Row, text: [u8], column: Column) -> Bool {
   found = text.get(column - 1) else return false
+  if OtherForm.all.any(form => form.covers(row, column) and form.is_used_in(text)) { return true }
   match slot(row, column) {
     :exactly(wanted) => found == wanted
     :digit => found.is_digit()

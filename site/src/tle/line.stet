@@ -12,7 +12,7 @@ pub spec fn is_aligned(row: Row, text: [u8]) -> Bool {
 }
 
 // The pattern takes every line that the format allows, and no other.
-proof fn pattern_is_the_format(row: Row, text: [u8]) {
+pub proof fn pattern_is_the_format(row: Row, text: [u8]) {
   require text.size == 69
   claim is_aligned(row, text) == every column in 1..=69 { layout.fits(row, text, column) }
 }

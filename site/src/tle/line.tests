@@ -80,3 +80,41 @@ test digits {
   "-.00002182"  => 2182
   "     "       => 0
 }
+
+// Where a full line stops fitting, once this is written in one of its fields.
+fn misfit_with(field: Field, written: [u8]) -> Int? {
+  full = if field.row == :one { full_first } else { full_second }
+  first_misfit(field.row, concat([full[..field.first - 1], written, full[field.last..]]))
+}
+
+test "a field that's only partly blank is blamed for its first space that's out of place" {
+  (field, written) = each(
+    (Field.second_derivative, "-11606-4"),
+    (Field.drag, "-11606-4"),
+    (Field.set_number, "1292"),
+    (Field.revolutions, "56353"),
+  )
+  expect misfit_with(field, " ".repeat(written.size)) is none
+  for blanks in 0..(1 << written.size) - 1 {
+    text =
+      List.filled_by(written.size, at => if (blanks >> at) & 1 == 1 { ' ' } else { written[at] })
+    stray = List.filled_by(text.size, at => at).find_where(at => {
+      is_padding = text.size < 8 and at < text.size - 1 and text[..at].trim().is_empty()
+      text[at] == ' ' and written[at] != '-' and not is_padding
+    })
+
+    expect misfit_with(field, text) == stray.map(at => field.first + at)
+  }
+}
+
+test "a two-digit exponent needs five digits before it, and a minus sign" {
+  field = each(Field.second_derivative, Field.drag)
+  expect misfit_with(field, "87000-10") is none
+  for written in [
+    "87000+10", "87000 10", "87000010", "87 00-10", "87000- 1", "87000-1 ", "870000-1",
+  ] {
+    expect misfit_with(field, written) == field.first
+  }
+
+  expect misfit_with(field, each(" 7000-10", "-7000-10")) == field.first + 5
+}

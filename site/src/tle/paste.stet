@@ -184,6 +184,7 @@ fn find_flaw(row: Row, text: Str) -> Flaw? {
 
   if text.starts_with(" ") { return :indented }
   if text.size > line_width { return :too_long }
+  proof if text.size == line_width { line.pattern_is_the_format(row, text) }
   column = try line.first_misfit(row, text)
   if text.size == line_width { return :misfit(column) }
 

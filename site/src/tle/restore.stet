@@ -9,6 +9,7 @@ pub data Piece { text: Text, is_implied: Bool }
 const superscripts: List<Text> = ["⁰", "¹", "²", "³", "⁴", "⁵", "⁶", "⁷", "⁸", "⁹"]
 
 pub fn restore(set: ElementSet, field: Field) -> List<Piece> {
+  if set.omits(field) { return [given("not given")] }
   text = set.written(field)
   match field {
     :catalog_one | :catalog_two => [given("{element_set.catalog_number(set.one)}")]
@@ -38,10 +39,17 @@ fn restore_launch(set: ElementSet) -> List<Piece> {
   restore_year(text[..2]) + [implied("-{zeros}"), given(text[2..5].trim() + known.piece)]
 }
 
-// "-11606-4" is a sign, five digits after an implied point, and a power of ten.
+// "-11606-4" is a sign, five digits after an implied point, and a power of ten. "87000-10" gives up
+// the first sign to make room for a longer power.
 fn restore_exponent(text: Str) -> List<Piece> {
-  power = (if text[6] == '-' { "⁻" } else { "" }) + superscripts[digits(text[7..])]
-  [given(minus(text[0])), implied("0."), given(text[1..6]), implied("×10"), given(power)]
+  unsigned = if text[0].is_digit() { text } else { text[1..] }
+  power = superscript(unsigned[5..])
+  [given(minus(text[0])), implied("0."), given(unsigned[..5]), implied("×10"), given(power)]
+}
+
+fn superscript(power: Str) -> Text {
+  sign = if power[0] == '-' { "⁻" } else { "" }
+  sign + "{digits(power)}".bytes.map(digit => superscripts[Int(digit - '0')]).join("")
 }
 
 fn minus(sign: u8) -> Text {

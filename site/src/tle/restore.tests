@@ -28,3 +28,31 @@ test "centuries are restored, but a launch that isn't given isn't made up" {
   expect marked(:launch, "57  1  B") == "[19]57[-00]1B"
   expect marked(:launch, "        ") == ""
 }
+
+type Mantissa = Int where 0 <= it <= 99_999
+
+test "a two-digit exponent is restored in either field" (mantissa: Mantissa) {
+  field = each(Field.second_derivative, Field.drag)
+  five = mantissa.zero_pad(5)
+  for (written, power) in [
+    ("01", "⁻¹"), ("05", "⁻⁵"), ("10", "⁻¹⁰"), ("23", "⁻²³"), ("99", "⁻⁹⁹"),
+  ] {
+    expect marked(field, "{five}-{written}") == "[0.]{five}[×10]{power}"
+  }
+}
+
+test "no field that can be blank is then shown as a number" {
+  for field in Field.all {
+    shown = marked(field, " ".repeat(field.width())) catch _ { "refused" }
+    expect shown == match field {
+      :second_derivative | :drag | :set_number | :revolutions => "not given"
+      :launch | :model => ""
+      else => "refused"
+    }
+  }
+}
+
+test "a zero isn't taken for a blank" {
+  expect marked(:drag, " 00000 0") == "[0.]00000[×10]⁰"
+  expect marked(:set_number, "   0") == "0" and marked(:revolutions, "    0") == "0"
+}

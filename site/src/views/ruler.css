@@ -29,3 +29,8 @@
 
 .restored { font-family: var(--mono); color: var(--foreground) }
 .implied { color: var(--implied); text-decoration: underline dotted; text-underline-offset: 0.22em }
+.restored.omitted { font-family: inherit; font-style: italic; color: var(--dim) }
+.value .omitted { font-size: 11px }
+
+/* This field is narrow, and has the check digit on its right but a gap on its left. */
+[data-field=set_number] .omitted { translate: -0.45em }

@@ -65,7 +65,7 @@ view CheckMark(passes: Bool) {
 }
 
 pub view Restored(set: ElementSet, field: Field) {
-  <span class="restored">
+  <span class="restored" class.omitted={set.omits(field)}>
     for index, piece in restore.restore(set, field) key index {
       <span class.implied={piece.is_implied}>{piece.text}</span>
     }

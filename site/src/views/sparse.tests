@@ -1,5 +1,6 @@
 // Sets that leave fields blank, or write them in a less usual way.
 import test_tabs { BrowserTab, css, open_tab }
+import ../examples { Example }
 import ./helpers { alerts, box }
 
 with test_tabs
@@ -66,4 +67,26 @@ test "a set with a two-digit exponent is decoded" {
     """)
   expect passes_both_checks(tab) and altitudes(tab) == ["538.8 km", "540.7 km"]
   expect on_ruler(tab, "drag") == "0.87000×10⁻¹⁰"
+}
+
+test "a sparse set whose spaces were collapsed is reported as that, in both lines" {
+  collapsed = [first, second].map(line => line.words().list().join(" "))
+  tab = open_with(collapsed.join("\n"))
+  advice = "Its spaces seem to have been collapsed, as web pages and email do. Copy it again from plain text."
+  expect alerts(tab) == [
+    "Line 1 has 31 columns, not 69, and stops lining up at column 4. {advice}",
+    "Line 2 has 59 columns, not 69, and stops lining up at column 4. {advice}",
+  ]
+  expect tab.count(css(".restored")) == 0
+}
+
+test "a sparse line that's written twice is a line too many" {
+  expect open_with("{first}\n{first}\n{second}").texts(css(".verdict"))
+    == ["There are 3 lines. Paste one set at a time: two lines, and perhaps a name above them."]
+}
+
+test "a space inside the drag term is still refused" {
+  tab = open_with(Example.station.text().replace("-11606-4", "-116 6-4"))
+  expect alerts(tab) == ["Line 1 has a space in column 58, where there should be a digit."]
+  expect tab.texts(css(".misfit .column")) == ["58"]
 }

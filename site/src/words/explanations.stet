@@ -48,6 +48,7 @@ pub fn role(field: Field) -> Text {
 }
 
 pub fn finding(set: ElementSet, field: Field) -> Text? {
+  if set.omits(field) { return "These columns are blank, so it’s not given." }
   orbit = Ellipse(set)
   match field {
     :classification => secrecy(set.written(field))
