@@ -127,3 +127,13 @@ test "damaged text is refused, or else read just as it's written" (at: u8, cut: 
     expect damaged.lines().any(line => line.trim_end() == satellite.set.two.text())
   }
 }
+
+// This has 24 digits.
+const sparse_first = "1     5U          00179.78495062  .00000023                         9"
+const sparse_second = "2     5  34.2682 348.7242 1859667 331.7664  19.3264 10.82419157     7"
+
+test "a sparse line with tabs or no spaces isn't taken for a name" {
+  stray = sparse_first.replace(" ", each("\t", "", "\u{a0}"))
+  expect decode("{stray}\n{sparse_first}\n{sparse_second}") fails :too_many(3)
+  expect flaws("{stray}\n{sparse_second}").map(found => found.0) == [Row.one]
+}
