@@ -13,8 +13,21 @@ pub spec fn is_set(one: [u8], two: [u8]) -> Bool {
 // A name that couldn't be taken for a line of elements.
 pub spec fn is_plain_name(line: Str) -> Bool {
   unindented = line.trim_start()
-  digit_count(line) < 30 and not unindented.starts_with("1 ") and not unindented.starts_with("2 ")
+  not has_elements(line) and not unindented.starts_with("1 ") and not unindented.starts_with("2 ")
 }
+
+// Text like this is never a name.
+pub spec fn has_elements(text: [u8]) -> Bool { digit_count(text) >= 30 or has_line_one(text) }
+
+// Whether all of some line 1 is in the text, however it's spaced.
+pub spec fn has_line_one(text: [u8]) -> Bool {
+  any line: List<u8> {
+    is_line_one(line) and unspaced(text).contains(unspaced(line))
+  }
+}
+
+// Anything but ASCII's visible characters counts as spacing, as a tab or a no-break space does.
+pub spec fn unspaced(text: [u8]) -> [u8] { text.filter(c => '!' <= c <= '~') }
 
 // This is true of line 1 or 2 once each of its runs of spaces has become one space. It's
 // also true of a line that never had a run, and has lost something else.
@@ -26,25 +39,19 @@ pub spec fn is_collapsed(text: [u8], line_number: Int) -> Bool {
     and every character in text { ' ' <= character <= '~' }
 }
 
-// So a line whose spaces alone were damaged has too many digits to be a name.
-pub proof fn lines_have_many_digits(text: [u8]) {
-  require is_line_one(text) or is_line_two(text)
-  claim digit_count(text) >= 30
+// So a line whose spaces alone were damaged can't be a name.
+pub proof fn respaced_lines_have_elements(line: [u8], respaced: [u8]) {
+  require is_line_one(line) or is_line_two(line)
+  require unspaced(respaced) == unspaced(line)
+  claim has_elements(respaced)
 
-  if is_line_one(text) {
-    counts_run(text, 0, 19, 20)
-    counts_run(text, 20, 25, 32)
-    counts_run(text, 32, 36, 43)
-    counts_run(text, 43, 46, 50)
-    counts_run(text, 50, 55, 59)
-    counts_run(text, 59, 68, 69)
-  } else {
-    counts_run(text, 0, 13, 16)
-    counts_run(text, 16, 22, 25)
-    counts_run(text, 25, 27, 33)
-    counts_run(text, 33, 39, 42)
-    counts_run(text, 42, 48, 51)
-    counts_run(text, 51, 56, 63)
+  if is_line_two(line) {
+    counts_run(line, 0, 13, 16)
+    counts_run(line, 16, 22, 25)
+    counts_run(line, 25, 27, 33)
+    counts_run(line, 33, 39, 42)
+    counts_run(line, 42, 48, 51)
+    counts_run(line, 51, 56, 63)
   }
 }
 

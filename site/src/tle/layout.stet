@@ -45,8 +45,8 @@ claim every a: Field {
   }
 }
 
-// A field may be written wholly in one of these forms, in place of the one in its row's pattern. A 9
-// is any digit, and other characters stand for themselves.
+// A field may be written wholly in one of these forms, in place of the one in its row's pattern. A
+// 9 is any digit, and other characters stand for themselves.
 table OtherForm          | field: Field       | pattern: Str {
   no_second_derivative   | :second_derivative | "        "
   no_drag                | :drag              | "        "

@@ -48,7 +48,7 @@ pub fn read(text: Str) -> Reading {
   }
 
   // No line of elements is passed off as a name.
-  claim if result is :decoded(_) and count == 3 { format.digit_count(lines[0]) < 30 }
+  claim if result is :decoded(_) and count == 3 { not format.has_elements(lines[0]) }
 
   // A good set is never refused.
   claim if count == 2 or (count == 3 and format.is_plain_name(lines[0])) {
@@ -59,7 +59,7 @@ pub fn read(text: Str) -> Reading {
   claim if count == 2
       and format.is_plain_name(lines[0])
       and lines[1].size <= 69
-      and format.digit_count(lines[1]) >= 30 {
+      and format.has_elements(lines[1]) {
     result == :refused(:one_line)
   }
 
@@ -72,7 +72,7 @@ pub fn read(text: Str) -> Reading {
 
   // Collapsed spaces are reported as that, in either line or both.
   claim if (count == 2 or (count == 3 and format.is_plain_name(lines[0])))
-      and format.digit_count(lines[count - 2]) >= 30 {
+      and format.has_elements(lines[count - 2]) {
     every row: Row {
       if format.is_collapsed(lines[count - 3 + row.number], row.number) {
         result is :refused(:bad_lines(reports))
