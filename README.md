@@ -35,9 +35,9 @@ Every proof stops short of the screen. No claim covers the shared state, the vie
 - Only tested: that the warning and the ruler's cross are shown, for either line or both, and that the slider works at all, and writes the right number at every notch.
 
 **Fields are read by column, and collapsed spaces are reported.** These proofs are about `read`, which the page calls with all that's in the box. They pass over blank lines and trailing spaces.
-- Proved: what's decoded is the last two lines, unchanged. Above them there's at most a name, which has under 30 digits, and so can't be a whole line of elements, however it's spaced.
-- Proved: two lines, alone or under a plain name, are decoded just when all 69 columns of each fit the format, they're about one satellite, and their numbers are in range. A plain name has under 30 digits, and doesn't begin, after any indent, with a 1 or a 2 and a space.
-- Proved: in such a pair, a line is reported as collapsed if it's short, is printable ASCII, begins with its own number and a space, and has no run of spaces. That's so long as line 1 still has 30 digits, as it does if it lost only spaces. So a line that never had a run of spaces, and has lost a digit, is said to seem collapsed too.
+- Proved: what's decoded is the last two lines, unchanged. Above them there's at most a name, which has under 30 digits, and isn't a whole line of elements, however it's spaced and however many of its fields are blank.
+- Proved: two lines, alone or under a plain name, are decoded just when all 69 columns of each fit the format, they're about one satellite, and their numbers are in range. That takes in blank fields and two-digit exponents. A plain name has under 30 digits, has no whole line 1 in it, and doesn't begin, after any indent, with a 1 or a 2 and a space.
+- Proved: in such a pair, a line is reported as collapsed if it's short, is printable ASCII, begins with its own number and a space, and has no run of spaces. That's so long as line 1 still has 30 digits or lost only spaces. So a line that never had a run of spaces, and has lost a digit, is said to seem collapsed too.
 - Proved: a report of damaged lines names just those that don't fit, and a plain name above one whole line is reported as a single line. Reading never panics, and no two fields share a column.
 - Only tested: which reason is given for any other refusal, naming other damage and its column, telling a name from a line that has lost digits, and the values on the ruler. For the angles and the epoch, the number that some digits spell is proved, but choosing their columns and scaling them isn't.
 
@@ -54,7 +54,7 @@ Everything in floating point is only tested: the period, the altitudes, Kepler's
 - The orbit is a fixed two-body ellipse, and the Earth is a sphere with WGS 84's equatorial radius. Element sets are fitted for SGP4, so positions are approximate. Latitudes are geocentric, and near a pole the real ground is up to 21 km below the sphere. For a low orbit, SGP4's lowest point may be 10 km above or below this one. An orbit that dips under 100 km gets a warning of its own.
 - It reads one set at a time, with or without a name. Blank lines and trailing spaces are ignored, but a leading space is reported.
 - The second derivative, the drag term, the set number and the revolution number may each be wholly blank, and are then shown as "not given". The first two may also be five digits, a minus sign and a two-digit exponent, as in `87000-10`. A field that's only partly in one of those forms is judged by its usual one.
-- A line is never taken for a name if it has 30 digits. Nor is one that begins, after any indent, with a 1 or a 2 and a space, and has five digits or is over half a line long. Above a pair, it's reported as a line too many.
+- A line is never taken for a name if it has 30 digits, or if all of a line 1 is in it, spacing aside. Nor is one that begins, after any indent, with a 1 or a 2 and a space, and has five digits or is over half a line long. Above a pair, it's reported as a line too many.
 - Years from 57 are in the 1900s. Day 0, and day 366 of a common year, roll into the year beside them. Catalog numbers may begin with a letter, and a launch may be padded with spaces.
 - It refuses lines whose catalog numbers differ, an inclination over 180°, another angle over 360°, a day from 367 on, and a mean motion of zero.
 - The examples are old sets, and no use for tracking. The coasts are a rough sketch.

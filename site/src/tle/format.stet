@@ -52,7 +52,15 @@ pub proof fn respaced_lines_have_elements(line: [u8], respaced: [u8]) {
     counts_run(line, 33, 39, 42)
     counts_run(line, 42, 48, 51)
     counts_run(line, 51, 56, 63)
+    spacing_has_no_digits(line)
+    spacing_has_no_digits(respaced)
+  } else {
+    prove appears_at(unspaced(respaced), unspaced(line), 0)
   }
+}
+
+proof fn spacing_has_no_digits(text: [u8]) {
+  claim digit_count(unspaced(text)) == digit_count(text)
 }
 
 // A run of digits adds its length to those in the columns that are already `counted`.

@@ -5,6 +5,7 @@ import ./element_set { ElementSet, Nonsense }
 import ./format
 import ./layout { Column, Row, line_width }
 import ./line { Line }
+import ./spacing
 
 pub data Satellite { name: Text?, set: ElementSet }
 
@@ -140,13 +141,15 @@ fn take_name(edit lines: List<PastedLine>) -> Text? {
   heading.text.trim().trim_prefix("0 ")
 }
 
-// A whole line has at least 30 digits, whatever has happened to its spaces. One that's been cut off
-// still begins with its own number and the satellite's.
+// Whatever has happened to its spaces, a whole line has at least 30 digits, unless it's a line 1
+// with blank fields. One that's been cut off still begins with its own number and the satellite's.
 fn looks_like_elements(text: Str) -> Bool {
   digit_count = text.bytes.count(character => character.is_digit())
   unindented = text.trim_start()
   is_numbered = unindented.starts_with("1 ") or unindented.starts_with("2 ")
-  digit_count >= 30 or (is_numbered and (digit_count >= 5 or text.size > line_width / 2))
+  digit_count >= 30
+    or (is_numbered and (digit_count >= 5 or text.size > line_width / 2))
+    or spacing.has_line_one(text)
 }
 
 pub fn decode_pair(first: PastedLine, second: PastedLine) -> ElementSet {

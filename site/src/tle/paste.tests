@@ -137,3 +137,69 @@ test "a sparse line with tabs or no spaces isn't taken for a name" {
   expect decode("{stray}\n{sparse_first}\n{sparse_second}") fails :too_many(3)
   expect flaws("{stray}\n{sparse_second}").map(found => found.0) == [Row.one]
 }
+
+// The parts that a line 1 may do without.
+data Extras {
+  has_letter: Bool,
+  has_launch: Bool,
+  sign: SignColumn,
+  second_derivative: Exponential,
+  drag: Exponential,
+  has_model: Bool,
+  has_set_number: Bool,
+}
+
+table SignColumn | text: Str {
+  blank          | " "
+  minus          | "-"
+  plus           | "+"
+  zero           | "0"
+}
+
+table Exponential | text: Str {
+  blank           | "        "
+  bare            | " 00000 0"
+  signed          | "-11606-4"
+  long            | "87000-10"
+}
+
+fn line_with(extras: Extras) -> Text {
+  catalog = if extras.has_letter { "A0005" } else { "    5" }
+  launch = if extras.has_launch { "58  2  B" } else { "        " }
+  model = if extras.has_model { "0" } else { " " }
+  set_number = if extras.has_set_number { "  47" } else { "    " }
+  "1 {catalog}U {launch} 00  9.78495062 {extras.sign.text}.00000023 "
+    + "{extras.second_derivative.text} {extras.drag.text} {model} {set_number}9"
+}
+
+test "a line with any of its fields blank is read, and is never a name, however it's spaced" (
+  extras: Extras,
+) {
+  whole = line_with(extras)
+  pair = "{whole}\n2 {whole[2..7]}{sparse_second[7..]}"
+  expect decode(pair).set.one.text() == whole
+  expect flaws(collapse(pair)).map(((_, flaw)) => flaw is :collapsed(_)) == [true, true]
+  packed = whole.replace(" ", "")
+  for stray in [
+    packed,
+    "0 {packed}",
+    "> {whole}",
+    whole.replace(" ", "\t"),
+    packed.char_list().map(character => "{character}").join(" "),
+  ] {
+    expect decode("{stray}\n{pair}") fails :too_many(3)
+    expect read("VANGUARD 1\n{stray}")
+      == :refused(if stray.size > 103 { :run_together } else { :one_line })
+  }
+}
+
+test "a name may have as many digits as a sparse line, and even look much like one" {
+  name = each(
+    "12345678901234567890123456789",
+    "DEB 1958-002B, EPOCH 00179.78495062 .00000023",
+    "15U00179.78495062.00000023",
+    "15X00179.78495062.000000239",
+    "15U00179.78495062.00000023-9",
+  )
+  expect decode("{name}\n{sparse_first}\n{sparse_second}").name == name
+}
