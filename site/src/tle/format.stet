@@ -53,7 +53,6 @@ pub proof fn respaced_lines_have_elements(line: [u8], respaced: [u8]) {
     counts_run(line, 42, 48, 51)
     counts_run(line, 51, 56, 63)
     spacing_has_no_digits(line)
-    spacing_has_no_digits(respaced)
   } else {
     prove appears_at(unspaced(respaced), unspaced(line), 0)
   }

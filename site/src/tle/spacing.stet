@@ -11,15 +11,14 @@ pub fn has_line_one(text: [u8]) -> Bool {
   visible = without_spacing(text)
   for at, character in visible {
     invariant every whole: List<u8> {
-      every start in 0..at { not is_respacing(whole, visible[start..]) }
+      every start in 0..at { not is_match(whole, visible[start..]) }
     }
 
+    // Only a 1 can begin the line.
     prove every whole: List<u8> {
       if is_line_one(whole) {
-        unspaced(whole[..1]).is_prefix_of(unspaced(whole)) and unspaced(whole[..1]) == "1"
+        unspaced(whole[..1]) == "1" and unspaced(whole[..1]).is_prefix_of(unspaced(whole))
       }
-    } by {
-      grows_by_column(whole, 1)
     }
 
     if character == '1' and begins_with_line_one(visible[at..]) { return true }
@@ -36,7 +35,7 @@ fn without_spacing(text: [u8]) -> List<u8> {
 
 // Tries every way to put the spaces back, a column at a time.
 fn begins_with_line_one(visible: [u8]) -> Bool {
-  claim result == any whole: List<u8> { is_respacing(whole, visible) }
+  claim result == any whole: List<u8> { is_match(whole, visible) }
 
   var drafts: List<List<u8>> = [[]]
   for column in 1..=line_width {
@@ -45,17 +44,13 @@ fn begins_with_line_one(visible: [u8]) -> Bool {
     }
 
     invariant every whole: List<u8> {
-      if is_respacing(whole, visible) { drafts.has(whole[..column - 1]) }
+      if is_match(whole, visible) { drafts.has(whole[..column - 1]) }
     }
 
     var longer = List<List<u8>>()
     for done, draft in drafts {
-      invariant every text in longer {
-        text.size == column and unspaced(text).is_prefix_of(visible)
-      }
-
       invariant every whole: List<u8> {
-        if is_respacing(whole, visible) and drafts[..done].has(whole[..column - 1]) {
+        if is_match(whole, visible) and drafts[..done].has(whole[..column - 1]) {
           longer.has(whole[..column])
         }
       }
@@ -64,10 +59,6 @@ fn begins_with_line_one(visible: [u8]) -> Bool {
     }
 
     drafts = longer
-  }
-
-  prove every whole: List<u8> {
-    if is_respacing(whole, visible) { drafts.has(whole) }
   }
 
   drafts.any(draft => Line.of(:one, draft) is not none)
@@ -81,7 +72,7 @@ fn continuations(draft: [u8], column: Column, visible: [u8]) -> List<List<u8>> {
   }
 
   claim every whole: List<u8> {
-    if is_respacing(whole, visible) and whole[..column - 1] == draft { result.has(whole[..column]) }
+    if is_match(whole, visible) and whole[..column - 1] == draft { result.has(whole[..column]) }
   } by {
     grows_by_column(whole, column)
   }
@@ -91,10 +82,12 @@ fn continuations(draft: [u8], column: Column, visible: [u8]) -> List<List<u8>> {
   longer.filter(text => layout.fits(:one, text, column))
 }
 
-spec fn is_respacing(whole: [u8], visible: [u8]) -> Bool {
+// Whether `whole` is a line 1 that `visible` begins with, but for its spaces.
+spec fn is_match(whole: [u8], visible: [u8]) -> Bool {
   is_line_one(whole) and unspaced(whole).is_prefix_of(visible)
 }
 
+// Each beginning of a real line fits, so it's never dropped from the drafts.
 proof fn grows_by_column(whole: [u8], column: Column) {
   require is_line_one(whole)
   claim layout.fits(:one, whole[..column], column)
@@ -104,6 +97,4 @@ proof fn grows_by_column(whole: [u8], column: Column) {
 
   line.pattern_is_the_format(:one, whole)
   prove layout.fits(:one, whole, column)
-  prove ' ' <= whole[column - 1] <= '~'
-  prove whole == whole[..column] + whole[column..]
 }
