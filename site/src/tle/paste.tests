@@ -203,3 +203,13 @@ test "a name may have as many digits as a sparse line, and even look much like o
   )
   expect decode("{name}\n{sparse_first}\n{sparse_second}").name == name
 }
+
+// A web page that collapses spaces turns the line break into one as well.
+test "two lines that were collapsed into one are said to be run together" (extras: Extras) {
+  second_line = each(
+    second,
+    sparse_second,
+    "2     5   0.0000   0.0000 0000000   0.0000   0.0000  1.00000000     8",
+  )
+  expect decode(collapse("{line_with(extras)} {second_line}")) fails :run_together
+}
