@@ -109,7 +109,7 @@ pub fn decode(text: Str) -> Satellite {
   name = take_name(edit lines)
   [first, second] = lines else {
     if lines.size > 2 { fail Problem.too_many(count) }
-    if lines[0].text.size > line_width * 3 / 2 { fail Problem.run_together }
+    if is_run_together(lines[0].text) { fail Problem.run_together }
     fail Problem.one_line
   }
 
@@ -144,13 +144,21 @@ fn take_name(edit lines: List<PastedLine>) -> Text? {
 // Whatever has happened to its spaces, a whole line has at least 30 digits, unless it's a line 1
 // with blank fields. One that's been cut off still begins with its own number and the satellite's.
 fn looks_like_elements(text: Str) -> Bool {
-  digit_count = text.bytes.count(character => character.is_digit())
+  digit_count = count_digits(text)
   unindented = text.trim_start()
   is_numbered = unindented.starts_with("1 ") or unindented.starts_with("2 ")
   digit_count >= 30
     or (is_numbered and (digit_count >= 5 or text.size > line_width / 2))
     or spacing.has_line_one(text)
 }
+
+// A sparse pair that's been collapsed isn't very wide, but it has 61 digits, which no line can.
+fn is_run_together(text: Str) -> Bool {
+  text.size > line_width * 3 / 2
+    or (text.size > line_width and text.starts_with("1 ") and count_digits(text) >= 61)
+}
+
+fn count_digits(text: Str) -> Int { text.bytes.count(character => character.is_digit()) }
 
 pub fn decode_pair(first: PastedLine, second: PastedLine) -> ElementSet {
   // Nothing is guessed around: what's decoded is what was given, in the columns it was given in.
