@@ -3,7 +3,7 @@ import test_tabs { BrowserTab, css, open_tab, wait }
 import ../examples { Example }
 import ../tle/element_set { Eccentricity, MeanMotion }
 import ../tle/layout { Field }
-import ./helpers { alerts, open_edited }
+import ./helpers { alerts, box, open_edited }
 
 with test_tabs
 
@@ -38,6 +38,16 @@ fn reshape(tab: BrowserTab, eccentricity: Str, mean_motion: Str) {
   lines = Example.molniya.text().lines().map(line => Text(line))
   second = "{lines[2][..26]}{eccentricity}{lines[2][33..52]}{mean_motion}{lines[2][63..]}"
   tab.paste(css("h1"), "{lines[1]}\n{second}")
+}
+
+test "an orbit that's a meter underground isn't said to be 0.0 km underground" {
+  tab = open_tab("/")
+  tab.paste(box, """
+    1 25544U 98067A   08264.51782528 -.00002182  00000-0 -11606-4 0  2927
+    2 25544  51.6416 247.4627 0000000 130.5360 325.0288 17.04363000563539
+    """)
+  expect alerts(tab)
+    == ["This orbit passes inside the Earth. Its lowest point is less than 0.1 km underground."]
 }
 
 // These depths were worked out in Python.
