@@ -54,7 +54,7 @@ test "an orbit that's a meter underground isn't said to be 0.0 km underground" {
 test "the flag shows at every depth, from under a millimeter to the Earth's center" {
   tab = open_tab("/")
   for (eccentricity, depth) in [
-    ("7599201", "0.0"),
+    ("7599201", "less than 0.1"),
     ("7600000", "2.1"),
     ("7605000", "15.4"),
     ("7614000", "39.3"),
@@ -69,13 +69,25 @@ test "the flag shows at every depth, from under a millimeter to the Earth's cent
 test "the flag shows for an orbit that never comes above the ground" {
   tab = open_tab("/")
   for (eccentricity, mean_motion, depth) in [
-    ("0000000", "17.04362605", "0.0"),
+    ("0000000", "17.04362605", "less than 0.1"),
     ("0000000", "17.10000000", "14.0"),
     ("0100000", "18.00000000", "289.5"),
     ("0000000", "99.99999999", "4,417.5"),
     ("9999999", "99.99999999", "6,378.1"),
   ] {
     reshape(tab, eccentricity, mean_motion)
+    expect flags(tab) == [underground(depth)]
+  }
+}
+
+test "at every depth near the ground, the flag gives a figure just when that isn't zero" {
+  set_time_limit(120s)
+
+  tab = open_tab("/")
+  for meters in [1, 10, 25, 49, 51, 75, 99, 101, 149, 151] {
+    radians_a_second = (398_600.4418 / (6378.137 - F64(meters) / 1000.0).powi(3)).sqrt()
+    reshape(tab, "0000000", (radians_a_second * 86_400.0 / tau).to_fixed(8))
+    depth = if meters < 50 { "less than 0.1" } else { "0.{(meters + 50) / 100}" }
     expect flags(tab) == [underground(depth)]
   }
 }
