@@ -2,7 +2,7 @@
 import ../orbit/earth
 import ../orbit/ellipse { Ellipse }
 import ../tle/element_set { ElementSet }
-import ../words/figures { kilometers }
+import ../words/figures { kilometers, some_kilometers }
 import ../words/problems
 
 pub view FailedChecks(set: ElementSet) {
@@ -16,7 +16,7 @@ pub view FailedChecks(set: ElementSet) {
 pub view ClearanceFlag(orbit: Ellipse) {
   if orbit.passes_inside_earth {
     <p class="alert danger flag" role="alert">
-      "This orbit passes inside the Earth. Its lowest point is {kilometers(-orbit.lowest_altitude())} underground."
+      "This orbit passes inside the Earth. Its lowest point is {some_kilometers(-orbit.lowest_altitude())} underground."
     </p>
   } else if orbit.lowest_altitude() < earth.edge_of_space {
     <p class="alert warning flag" role="alert">

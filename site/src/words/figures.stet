@@ -10,6 +10,11 @@ pub fn decimal(number: F64, places: Int) -> Text {
 
 pub fn kilometers(length: F64) -> Text { "{decimal(length, 1)} km" }
 
+// For a length that's known not to be zero, however small it is.
+pub fn some_kilometers(length: F64) -> Text {
+  if decimal(length, 1) == "0.0" { "less than 0.1 km" } else { kilometers(length) }
+}
+
 pub fn degrees(angle: F64, places: Int = 2) -> Text { "{decimal(angle, places)}°" }
 
 pub fn coordinates(latitude: F64, longitude: F64) -> Text {
