@@ -1,5 +1,5 @@
 import test_tabs { css, open_tab }
-import ./helpers { number }
+import ./helpers { alerts, box, number }
 
 with test_tabs
 
@@ -23,4 +23,15 @@ test "the construction has the Earth at a focus, and the satellite at its true a
   expect number(tab, ".earth", "cx").is_near(68.771, 0.001)
   expect up.atan2(right).to_degrees().is_near(95.564, 0.001)
   expect number(tab, ".hand.mean circle", "cy").is_near(-34.572, 0.001)
+}
+
+test "at perigee on a very thin ellipse, all three anomalies are zero" {
+  tab = open_tab("/")
+  tab.paste(box, """
+    1 25544U 98067A   08264.51782528 -.00002182  00000-0 -11606-4 0  2927
+    2 25544  51.6416 247.4627 9999990 130.5360   0.0000  0.00100000563532
+    """)
+  expect tab.texts(css(".anomalies dd")) == ["0.0000°", "0.0000°", "0.0000°"]
+  expect alerts(tab)
+    == ["This orbit passes inside the Earth. Its lowest point is 6,373.9 km underground."]
 }
