@@ -25,6 +25,17 @@ test "it settles all the way round, even on the thinnest ellipse that can be wri
   for quarter_degrees in 0..=1440 { expect agrees(F64(quarter_degrees) / 4.0, eccentricity) }
 }
 
+// A thin ellipse magnifies an error in E most near perigee.
+test "the true anomaly is right to well past the four places that are shown" (gap: u16) {
+  eccentricity = 0.9999999 - F64(gap) * each(1e-7, 1e-5)
+  for degrees in [0.0, 0.0001, 0.0002, 0.01, 1.0, 180.0, 359.0, 359.9999] {
+    guesses = solve(degrees.to_radians(), eccentricity)
+    found = true_anomaly(guesses[guesses.size - 1].angle, eccentricity)
+    exact = true_anomaly(solve_by_halving(degrees.to_radians(), eccentricity), eccentricity)
+    expect found.to_degrees().is_near(exact.to_degrees(), 1e-6)
+  }
+}
+
 // At the end of the minor axis, cos ν = −e.
 expect true_anomaly(pi / 2.0, 0.5).to_degrees().is_near(120.0, 1e-9)
 expect true_anomaly(1.5 * pi, 0.5).to_degrees().is_near(240.0, 1e-9)

@@ -1,5 +1,7 @@
 import vectors { vec3 }
 import ../examples { Example }
+import ../tle/element_set { Eccentricity }
+import ../tle/paste
 
 fn locate(example: Example, laps: F64 = 0.0) -> Position {
   Position(Ellipse(example.satellite().set), laps)
@@ -40,4 +42,16 @@ test "at the epoch, a low orbit's position is within 20 km of SGP4's" {
     (Example.station, vec3(4083.902, -993.632, 5243.604)),
   )
   expect (locate(example).point - expected).length() < 20.0
+}
+
+type Notch = Int where 0 <= it <= 360
+
+// The time's slider has a notch for each degree of M.
+test "whenever M comes to zero, so do the other anomalies" (shape: Eccentricity, notch: Notch) {
+  text = Example.molniya.text()
+    .replace("6877146", each(shape, 9_999_999).zero_pad(7))
+    .replace(" 20.2257", "{360 - notch}.0000".pad_start(8))
+  position = Position(Ellipse(paste.decode(text).set), F64(notch) / 360.0)
+  expect (position.mean_anomaly, position.eccentric_anomaly, position.true_anomaly)
+    == (0.0, 0.0, 0.0)
 }
