@@ -13,7 +13,8 @@ pub fn solve(mean_anomaly: F64, eccentricity: F64) -> List<Guess> {
   claim not result.is_empty()
 
   // Starting from M can overshoot wildly on a thin ellipse, but from π the method always closes in.
-  var angle = if eccentricity < 0.8 { mean_anomaly } else { pi }
+  // At perigee, though, M is the exact answer, and a thin ellipse would magnify any error in it.
+  var angle = if eccentricity < 0.8 or mean_anomaly == 0.0 { mean_anomaly } else { pi }
   var guesses = List<Guess>()
   loop {
     miss = angle - eccentricity * angle.sin() - mean_anomaly
