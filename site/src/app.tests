@@ -8,7 +8,7 @@ test "the ruler shows every field of what's pasted, restored" {
   tab = open_tab("/")
   tab.type("Two-line element set", Example.station.text())
   expect tab.texts(css(".ruler .restored")) == [
-    "1", "25544", "U", "1998-067A", "2008", "264.51782528", "−0.00002182", "0.00000×10⁻⁰",
+    "1", "25544", "U", "1998-067A", "2008", "264.51782528", "−0.00002182", "0.00000×10⁰",
     "−0.11606×10⁻⁴", "0", "292", "7",
     "2", "25544", "51.6416°", "247.4627°", "0.0006703", "130.5360°", "325.0288°",
     "15.72125391 rev/day", "56353", "7",
