@@ -56,3 +56,18 @@ test "a zero isn't taken for a blank" {
   expect marked(:drag, " 00000 0") == "[0.]00000[×10]⁰"
   expect marked(:set_number, "   0") == "0" and marked(:revolutions, "    0") == "0"
 }
+
+test "every exponent that can be written is restored as its number" {
+  field = each(Field.second_derivative, Field.drag)
+  raised = "⁻⁰¹²³⁴⁵⁶⁷⁸⁹".char_list()
+  for power in -99..=9 {
+    expected = "{power}".bytes
+      .map(byte => "{raised["-0123456789".find(byte) else panic("not a digit")]}")
+      .join("")
+    var spellings = List<Text>()
+    if power >= 0 { spellings += [" 12345 {power}", " 12345+{power}"] }
+    if -9 <= power <= 0 { spellings.push(" 12345-{-power}") }
+    if power <= 0 { spellings.push("12345-{(-power).zero_pad(2)}") }
+    for written in spellings { expect marked(field, written) == "[0.]12345[×10]{expected}" }
+  }
+}
