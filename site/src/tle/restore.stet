@@ -48,7 +48,7 @@ fn restore_exponent(text: Str) -> List<Piece> {
 }
 
 fn superscript(power: Str) -> Text {
-  sign = if power[0] == '-' { "⁻" } else { "" }
+  sign = if power[0] == '-' and digits(power) != 0 { "⁻" } else { "" }
   sign + "{digits(power)}".bytes.map(digit => superscripts[Int(digit - '0')]).join("")
 }
 
