@@ -94,3 +94,34 @@ test "good lines from two satellites are refused, and neither is said to fail it
     == ["The catalog numbers in columns 3–7 differ, but the lines of a set have to share one."]
   expect alerts(tab) == []
 }
+
+test "when a pair is refused for its numbers and both lines fail, both are named" {
+  tab = open_tab("/")
+  tab.paste(box, """
+    1 25544U 98067A   08264.51782528 -.00002182  00000-0 -11606-4 0  2920
+    2 25545  51.6416 247.4627 0006703 130.5360 325.0288 15.72125391563537
+    """)
+  expect tab.texts(css(".verdict"))
+    == ["The catalog numbers in columns 3–7 differ, but the lines of a set have to share one."]
+  expect alerts(tab) == [
+    "Line 1 fails its check. Its digits and minus signs add up to 157, so it should end in 7, not 0.",
+    "Line 2 fails its check. Its digits and minus signs add up to 198, so it should end in 8, not 7.",
+  ]
+}
+
+// None of these changes alters the last digit of its line's sum.
+test "whichever number a pair is refused for, just the lines that fail are named" {
+  set_time_limit(120s)
+
+  (from, to) = each(("2 08195", "2 08159"), ("06176", "06716"), (" 64.1586", "604.1586"))
+  text = Example.molniya.text().replace(from, to)
+  tab = open_tab("/")
+  for (first_end, second_end, blamed) in [
+    ("813", "656", ""), ("810", "656", "1"), ("813", "650", "2"), ("810", "650", "12"),
+  ] {
+    tab.paste(box, text.replace(" 813", " {first_end}").replace("225656", "225{second_end}"))
+    expect tab.count(css(".verdict")) == 1
+    expect alerts(tab).map(alert => Text(alert.cut('.').0))
+      == blamed.char_list().map(line => "Line {line} fails its check")
+  }
+}
