@@ -50,6 +50,24 @@ test "only an orbit that goes underground has a buried part drawn" {
   expect tab.attribute(css(".buried.behind"), "d")?.starts_with("M") == true
 }
 
+test "the buried part is labeled" {
+  tab = open_tab("/")
+  tab.click("Space station")
+  expect not tab.texts(css(".space .label")).has("underground")
+  tab.click("Falling rocket")
+  expect tab.texts(css(".space .label")).has("underground")
+}
+
+test "the buried part is drawn as behind the globe only while it's on the far side" {
+  tab = open_tab("/")
+  tab.click("Falling rocket")
+  expect corners(tab, ".buried.seen") == [] and corners(tab, ".buried.behind") != []
+
+  // All of it is in the south, so this looks from under the South Pole.
+  for _ in 0..10 { tab.press_in(css(".space"), "down") }
+  expect corners(tab, ".buried.seen") != [] and corners(tab, ".buried.behind") == []
+}
+
 test "selecting a field on the ruler highlights it, and only it" {
   tab = open_tab("/")
   for (field, label) in [
