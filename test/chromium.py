@@ -192,6 +192,20 @@ def warnings_are_painted(tab, text, count):
             assert pictures[0] != pictures[1], f"can't be seen at {width} pixels: {tab.run(alert + '.textContent')}"
 
 
+def far_side_looks_behind(tab):
+    """Each kind of line is broken where it's behind the globe. A buried one still stands out."""
+    tab.type("textarea", FALLING_AND_UNCHECKED)
+    styles = tab.run("""[...document.querySelectorAll('.curve')].map(curve => {
+      const { stroke, strokeDasharray, strokeWidth, opacity } = getComputedStyle(curve);
+      return [[...curve.classList], stroke, strokeDasharray, parseFloat(strokeWidth), Number(opacity)];
+    })""")
+    for classes, color, dashes, width, opacity in styles:
+        assert "behind" not in classes or dashes != "none", f"is solid behind the globe: {classes}"
+        if "buried" in classes:
+            assert color == "rgb(255, 107, 107)" and width >= 3 and opacity >= 0.7, f"is faint: {classes}"
+    assert sum("buried" in classes for classes, *_ in styles) == 2
+
+
 def text_is_readable(tab, text):
     tab.type("textarea", text)
     tab.click("[data-field=eccentricity]")
@@ -234,6 +248,7 @@ def main():
         wheel_zooms(tab, COMMAND)
         warnings_are_painted(tab, FALLING_AND_UNCHECKED, count=3)
         warnings_are_painted(tab, re.sub(" +", " ", FALLING_AND_UNCHECKED), count=2)
+        far_side_looks_behind(tab)
         text_is_readable(tab, WIDEST)
         text_is_readable(tab, SPARSE)
         selected_angle_is_readable(tab)

@@ -116,6 +116,7 @@ test "the flag that's shown agrees with Kepler's third law" (
   tab = open_tab("/")
   reshape(tab, shape.zero_pad(7), "{written[..2]}.{written[2..]}")
   expect flags(tab).size == if lowest < 6378.137 { 1 } else { 0 }
+  expect tab.texts(css(".space .label")).has("underground") == (lowest < 6378.137)
 }
 
 test "the flag stays up while the orbit is inspected, turned and flown" {
