@@ -21,10 +21,19 @@ pub fn straight(from: Point, to: Point) -> List<Point> {
 pub data Split { seen: Text = "", hidden: Text = "" }
 
 pub fn curve(lens: Lens, points: [Point]) -> Split {
+  split_curve(lens, points, point => lens.hides(point))
+}
+
+// A curve that's inside the Earth shows through the near half of it.
+pub fn tunnel(lens: Lens, points: [Point]) -> Split {
+  split_curve(lens, points, point => lens.depth(point) < 0.0)
+}
+
+fn split_curve(lens: Lens, points: [Point], hides: fn(Point) -> Bool) -> Split {
   var split = Split {}
   var was_hidden: Bool? = none
   for end in 1..points.size {
-    is_hidden = lens.hides(points[end - 1]) or lens.hides(points[end])
+    is_hidden = hides(points[end - 1]) or hides(points[end])
     edit path = if is_hidden { split.hidden } else { split.seen }
     if was_hidden != is_hidden { path.add("M{place(lens, points[end - 1])}") }
     path.add("L{place(lens, points[end])}")

@@ -10,6 +10,11 @@ test "a line is split where it goes behind the Earth" {
   expect dots(lens, behind[1..4]) == "M-10 -1h0M10 -1h0"
 }
 
+test "a line that's underground is split where it passes to the far side" {
+  inside = [2.0, 1.0, -1.0, -2.0].map(x => vec3(x * 1000.0, x * 2000.0, 1000.0))
+  expect tunnel(lens, inside) == Split { seen: "M4 -1L2 -1", hidden: "M2 -1L-2 -1L-4 -1" }
+}
+
 test "only the near side of a fan is drawn over the globe" {
   expect near_fan(lens, arc(plane.equator.turned(100.0), 9000.0, degrees: 160.0)) == ""
   expect near_fan(lens, arc(plane.equator, 9000.0)).count("Z") == 2

@@ -7,6 +7,7 @@ import ./paths { arc, straight }
 
 pub type Mark =
   | curve(List<Point>)
+  | tunnel(List<Point>)  // A curve that's underground.
   | fan(List<Point>)    // The area between a rim and the Earth's center.
   | patch(List<Point>)  // An area that faces away from the Earth at its first corner.
   | dots(List<Point>)
@@ -61,7 +62,8 @@ fn track(orbit: Ellipse) -> List<Shape> {
     Shape("apsis", :label(apogee, "apogee")),
   ]
   if orbit.passes_inside_earth {
-    shapes.push(Shape("buried", :curve(stretch(orbit, -buried, buried))))
+    shapes.push(Shape("buried", :tunnel(stretch(orbit, -buried, buried))))
+    shapes.push(Shape("buried-name", :label(perigee, "underground")))
   }
 
   shapes

@@ -12,7 +12,12 @@
 .axis { color: var(--dim) }
 .orbit, .apsis { color: #e4ecff }
 .orbit { stroke-width: 2 }
-.buried, .buried.behind { color: var(--alarm); stroke-width: 4; stroke-dasharray: none; opacity: 1 }
+.buried, .buried-name { color: var(--alarm) }
+.buried { stroke-width: 4 }
+.buried.behind { stroke-width: 3; stroke-dasharray: 6 8; opacity: 0.85 }
+
+/* This shares its point with perigee's label, so it goes a line lower. */
+.label.buried-name { transform: translateY(1.25em); fill-opacity: 1; font-weight: 600 }
 
 .plumb { color: var(--implied); opacity: 0.8 }
 .plumb.dots { stroke-width: 4 }

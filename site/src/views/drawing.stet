@@ -7,7 +7,7 @@ import ../orbit/position { Position }
 import ../picture/camera { Lens }
 import ../picture/highlight
 import ../picture/land
-import ../picture/paths
+import ../picture/paths { Split }
 import ../picture/scene { Shape }
 import ../tle/layout { Field }
 import ../words/names
@@ -58,11 +58,8 @@ view UnderGlobe(shape: Shape, lens: Lens) {
 
 view OverGlobe(shape: Shape, lens: Lens) {
   match shape.mark {
-    :curve(points) => {
-      split = paths.curve(lens, points)
-      <path class="curve behind {shape.class}" d={split.hidden}/>
-      <path class="curve seen {shape.class}" d={split.seen}/>
-    }
+    :curve(points) => <Curve kind={shape.class} split={paths.curve(lens, points)}/>
+    :tunnel(points) => <Curve kind={shape.class} split={paths.tunnel(lens, points)}/>
     :fan(rim) => <path
       class="area {shape.class}"
       clip-path="url(#globe)"
@@ -76,6 +73,11 @@ view OverGlobe(shape: Shape, lens: Lens) {
     :dots(points) => <path class="dots {shape.class}" d={paths.dots(lens, points)}/>
     :label(point, text) => <Label kind={shape.class} point={point} text={text} lens={lens}/>
   }
+}
+
+view Curve(kind: Literal, split: Split) {
+  <path class="curve behind {kind}" d={split.hidden}/>
+  <path class="curve seen {kind}" d={split.seen}/>
 }
 
 // A label stands off from its point, away from the Earth, and further if it's long.
