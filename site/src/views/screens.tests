@@ -45,6 +45,14 @@ test "the flag is whole on every screen, and clear of the name and the buttons" 
   }
 }
 
+test "on a phone, the flag leaves the globe and the N clear" {
+  tab = open_with(Example.falling.text())
+  tab.resize(390, 844)
+  flag = tab.bounding_box(css(".flag"))
+  expect not flag.overlaps(tab.bounding_box(css(".globe")))
+  expect not flag.overlaps(tab.bounding_box(css(".label", text: "N")))
+}
+
 test "the flag doesn't move the slider that raised it" {
   set_time_limit(120s)
 
