@@ -192,6 +192,33 @@ def warnings_are_painted(tab, text, count):
             assert pictures[0] != pictures[1], f"can't be seen at {width} pixels: {tab.run(alert + '.textContent')}"
 
 
+def overlaps(a, b):
+    return a["left"] < b["right"] and b["left"] < a["right"] and a["top"] < b["bottom"] and b["top"] < a["bottom"]
+
+
+def flag_leaves_globe_clear(tab):
+    """The Earth is off center in a long orbit's picture, so these put perigee on each side of it."""
+    # Each is an inclination, an eccentricity, an argument of perigee and a mean motion.
+    orbits = [(90, "0000000", 0, 17.04363), (90, "0000000", 0, 16.9), (90, "9999990", 90, 0.001)]
+    orbits += [(tilt, "5400000", perigee, 6.9) for tilt in [0, 90] for perigee in [55, 90, 235, 270]]
+    first = FALLING_AND_UNCHECKED.split("\n")[1]
+    boxes = """[
+      document.querySelector('.flag'),
+      document.querySelector('.air'),
+      [...document.querySelectorAll('.label')].find(label => label.textContent == 'N'),
+    ].map(element => element.getBoundingClientRect().toJSON())"""
+    covered = set()
+    for width in [320, 360, 390, 480, 560, 561, 620, 701, *range(780, 900, 20), 1001, *range(1200, 1320, 20), 1920]:
+        tab.resize(width, 800)
+        for tilt, eccentricity, perigee, motion in orbits:
+            second = f"2 28872 {tilt:8.4f} 157.9986 {eccentricity} {perigee:8.4f} 110.6523 {motion:11.8f} 10700"
+            tab.type("textarea", f"{first}\n{second}")
+            flag, globe, north = tab.run(boxes)
+            if overlaps(flag, globe) or overlaps(flag, north):
+                covered.add(width)
+    assert not covered, f"the flag covers the globe or the N at these widths: {sorted(covered)}"
+
+
 def far_side_looks_behind(tab):
     """Each kind of line is broken where it's behind the globe. A buried one still stands out."""
     tab.type("textarea", FALLING_AND_UNCHECKED)
@@ -248,6 +275,7 @@ def main():
         wheel_zooms(tab, COMMAND)
         warnings_are_painted(tab, FALLING_AND_UNCHECKED, count=3)
         warnings_are_painted(tab, re.sub(" +", " ", FALLING_AND_UNCHECKED), count=2)
+        flag_leaves_globe_clear(tab)
         far_side_looks_behind(tab)
         text_is_readable(tab, WIDEST)
         text_is_readable(tab, SPARSE)

@@ -60,10 +60,12 @@ test "the flag doesn't move the slider that raised it" {
   tab.click("Eccentricity")
   for (width, height) in screens {
     tab.resize(width, height)
-    tab.type("Try another value", "700")
     before = tab.bounding_box(css(".viewer")).height
+    tab.type("Try another value", "700")
+    expect alerts(tab) == [] and tab.bounding_box(css(".viewer")).height == before
     tab.type("Try another value", "800")
     expect alerts(tab).size == 1 and tab.bounding_box(css(".viewer")).height == before
+    tab.click("Undo changes")
   }
 }
 
