@@ -1,4 +1,4 @@
-.panel.viewer { position: relative; display: flex; flex-direction: column; padding: 0; overflow: hidden; background: radial-gradient(circle at 50% 46%, #101c38, #05080f 75%) }
+.panel.viewer { container: viewer / inline-size; position: relative; display: flex; flex-direction: column; padding: 0; overflow: hidden; background: radial-gradient(circle at 50% 46%, #101c38, #05080f 75%) }
 .space { --label-size: 14px; container-type: size; flex: 1 0 500px; width: 100%; height: 0; touch-action: none; user-select: none; cursor: grab; outline-offset: -3px }
 .space:active { cursor: grabbing }
 
@@ -12,10 +12,18 @@ header p { font-size: 0.8rem; color: var(--dim) }
 /* The flag floats, so that it can't move a slider that's being dragged. */
 .notice { position: absolute; top: 72px; left: 20px; width: 200px; font-weight: 600; pointer-events: none }
 
+/* With no room beside the globe, the flag has a strip above it, which is kept even while it's empty. */
+@container viewer (max-width: 790px) {
+  header { position: static; order: -1; padding: 14px 12px 0 22px }
+  .notice { position: relative; order: -1; top: 8px; left: 0; width: auto; height: 3rem; margin-inline: 10px }
+}
+
 @media (max-width: 560px) {
   .space { --label-size: 20px; flex-basis: 88vw }
-  header { position: static; order: -1; flex-wrap: wrap; padding: 12px 10px 0 16px }
+  .notice { height: 4.75rem }
 
-  /* Here the header may wrap, so the flag hangs from its lower edge. */
-  .notice { position: relative; order: -1; top: 8px; left: 0; width: auto; height: 0; margin-inline: 10px }
+  /* The name has a row to itself, so that "(altered)" can't push the buttons down. */
+  header { flex-wrap: wrap; align-items: center; gap: 0 4px; padding: 12px 10px 0 16px }
+  hgroup { display: contents }
+  h2 { width: 100% }
 }
