@@ -27,7 +27,7 @@ It's written in Stet, whose pages are experimental, and has only been tried in C
 
 The claims judge the code by tle/format.stet, a second description of the format that shares nothing with it. Both were written without the format's own documents to hand, so a mistake that's in both would pass.
 
-Every proof stops short of the screen. No claim covers the shared state, the views, their wording or their styles, so it's only tested that the page shows each result. The flag, a failed check and a report of collapsed spaces are each looked for at ten screen sizes, with a mouse and with a touch screen. At four widths, screenshots show that none is transparent or wholly covered. At 27 widths, the panels are searched for text that's overprinted or cut off.
+Every proof stops short of the screen. No claim covers the shared state, the views, their wording or their styles, so it's only tested that the page shows each result. The flag, a failed check and a report of collapsed spaces are each looked for at ten screen sizes, with a mouse and with a touch screen. At four widths, screenshots show that none is transparent or wholly covered. At 27 widths, the panels are searched for text that's overprinted or cut off. At 22, the flag has to leave the globe and the N clear in the opening view.
 
 **A line's check digit is its digit sum modulo ten, with minus signs counting as one.** A line that fails is still decoded, under a warning, since it may have been edited by hand. If the pair is refused for its numbers, the warning is shown with the refusal. No check is made until both lines fit their columns.
 - Proved: once both lines fit, a line is listed as failing just when its last column isn't the last digit of that sum of the other 68, whether the pair is decoded or refused. One wrong digit always changes the sum's last digit.
@@ -39,21 +39,21 @@ Every proof stops short of the screen. No claim covers the shared state, the vie
 - Proved: two lines, alone or under a plain name, are decoded just when all 69 columns of each fit the format, they're about one satellite, and their numbers are in range. That takes in blank fields and two-digit exponents. A plain name has under 30 digits, has no whole line 1 in it, and doesn't begin, after any indent, with a 1 or a 2 and a space.
 - Proved: in such a pair, a line is reported as collapsed if it's short, is printable ASCII, begins with its own number and a space, and has no run of spaces. That's so long as line 1 still has 30 digits or lost only spaces. So a line that never had a run of spaces, and has lost a digit, is said to seem collapsed too.
 - Proved: a report of damaged lines names just those that don't fit, and a plain name above one whole line is reported as a single line. Reading never panics, and no two fields share a column.
-- Only tested: which reason is given for any other refusal, naming other damage and its column, telling a name from a line that has lost digits, and the values on the ruler. For the angles and the epoch, the number that some digits spell is proved, but choosing their columns and scaling them isn't.
+- Only tested: which reason is given for any other refusal, naming other damage and its column, telling a name from a line that has lost digits, and the values on the ruler, including that a blank is never shown as a number. For the angles and the epoch, the number that some digits spell is proved, but choosing their columns and scaling them isn't.
 
-**An orbit that passes inside the Earth is always flagged,** even if a check fails or a slider took it there.
+**An orbit that passes inside the Earth is always flagged,** even if a check fails or a slider took it there. A depth that would round to zero is given as "less than 0.1 km". In the picture, the buried stretch is red and labeled "underground", and is dashed where it's on the far side.
 - Proved: for every set that can be decoded, an ellipse that comes within 6,378.137 km of the center is flagged, and one that clears that by more than a millimeter isn't. The proof runs from the characters in columns 27–33 and 53–63 of line 2, in whole numbers. Working out the ellipse and its flag never panics.
-- Only tested: that the flag is shown, from under a millimeter deep to wholly inside the Earth, that it stays up while the page is used, that it's repeated beside the slider, and that it agrees with the lowest altitude. A panic in solving Kepler's equation would hide the flag, and it's only tested that Newton's method always settles.
+- Only tested: that the flag is shown, from under a millimeter deep to wholly inside the Earth, that it stays up while the page is used, that it's repeated beside the slider, that it agrees with the lowest altitude, and how the buried stretch is drawn. A panic in solving Kepler's equation would hide the flag, and it's only tested that Newton's method always settles.
 
-Pasting, bringing lines back, dragging, pinching, the wheel and the keys are only tested. Ctrl and the wheel, the screenshots and the search for unreadable text are in test/chromium.py, which needs Python 3 and Chromium.
+Pasting, bringing lines back, dragging, pinching, the wheel and the keys are only tested. Ctrl and the wheel, the screenshots, the dashes and the searches for what's unreadable or covered are in test/chromium.py, which needs Python 3 and Chromium.
 
-Everything in floating point is only tested: the period, the altitudes, Kepler's equation, the position and the drawing. Most of the expected figures come from a separate calculation of the same model. Four low orbits' positions at the epoch are within 20 km of SGP4's, as worked out from its formulas without their documents to hand. No high orbit has been compared.
+Everything in floating point is only tested: the period, the altitudes, Kepler's equation, the position and the drawing. So is the rule that at M = 0 all three anomalies are zero. Most of the expected figures come from a separate calculation of the same model. Four low orbits' positions at the epoch are within 20 km of SGP4's, as worked out from its formulas without their documents to hand. No high orbit has been compared.
 
 ## What it assumes
 
 - The orbit is a fixed two-body ellipse, and the Earth is a sphere with WGS 84's equatorial radius. Element sets are fitted for SGP4, so positions are approximate. Latitudes are geocentric, and near a pole the real ground is up to 21 km below the sphere. For a low orbit, SGP4's lowest point may be 10 km above or below this one. An orbit that dips under 100 km gets a warning of its own.
 - It reads one set at a time, with or without a name. Blank lines and trailing spaces are ignored, but a leading space is reported.
-- The second derivative, the drag term, the set number and the revolution number may each be wholly blank, and are then shown as "not given". The first two may also be five digits, a minus sign and a two-digit exponent, as in `87000-10`. A field that's only partly in one of those forms is judged by its usual one.
+- The second derivative, the drag term, the set number and the revolution number may each be wholly blank, and are then shown as "not given". The first two may also be five digits, a minus sign and a two-digit exponent, as in `87000-10`. A field that's only partly in one of those forms is judged by its usual one. An exponent of zero is shown with no sign.
 - A line is never taken for a name if it has 30 digits, or if all of a line 1 is in it, spacing aside. Nor is one that begins, after any indent, with a 1 or a 2 and a space, and has five digits or is over half a line long. Above a pair, it's reported as a line too many.
 - Years from 57 are in the 1900s. Day 0, and day 366 of a common year, roll into the year beside them. Catalog numbers may begin with a letter, and a launch may be padded with spaces.
 - It refuses lines whose catalog numbers differ, an inclination over 180°, another angle over 360°, a day from 367 on, and a mean motion of zero.
