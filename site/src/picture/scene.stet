@@ -8,8 +8,8 @@ import ./paths { arc, straight }
 pub type Mark =
   | curve(List<Point>)
   | tunnel(List<Point>)  // A curve that's underground.
-  | fan(List<Point>)    // The area between a rim and the Earth's center.
-  | patch(List<Point>)  // An area that faces away from the Earth at its first corner.
+  | fan(List<Point>)     // The area between a rim and the Earth's center.
+  | patch(List<Point>)   // An area that faces away from the Earth at its first corner.
   | dots(List<Point>)
   | label(Point, Text)
 
