@@ -16,6 +16,17 @@ It's written in Stet, whose pages are experimental, and has only been tried in C
     stet prove --thorough           # proves its claims
     stet test --thorough --scripts  # runs its tests
 
+## Time, site and passes
+
+- **A time** is typed in UTC, as `2008-09-23 12:00:00`, with the seconds optional, and taken at Enter or *Show*. *Now* reads the clock once. One that doesn't exist, or is over 30 days from the epoch, is refused with the reason, and the time shown stays.
+- **A lap** starts from the chosen time or pass, and may run past that limit. *Back to epoch*, or a new set, returns to the epoch.
+- **One time gives one position.** So every time but the epoch is a whole UTC second, even in flight. The epoch keeps its fraction of a second, and typing it as it's shown gives a time that's said to be less than 1 s from it.
+- **The ellipse drifts,** and keeps its size and shape. At t days after the epoch, with k = 270° × 0.00108263 × n × (R / (a(1 − e²)))², Ω gains −2kt cos i, ω gains kt(5 cos²i − 1), and M gains 360° × (nt + dt²), where d is the decay field. An orbit that's flagged as inside the Earth has neither drift nor decay. The picture and its labels show the time shown, while the ruler and *Copy lines* keep the epoch's values.
+- **A site** is a latitude and a longitude in decimal degrees, at sea level on WGS 84's ellipsoid. It and the lowest elevation outlast a new set. A bad value is named, and nothing that depends on it is shown, so a bad lowest elevation leaves the look angles.
+- **A pass** is an unbroken run of whole UTC seconds at or above the lowest elevation. Its highest second is the earliest of any that tie.
+- **The list** covers 72 hours from the time typed, Now or the epoch, with both ends included, and stops at the 30-day limit. A pass is "already up" or "still up" only if it goes on beyond the list, and its highest second is the highest within the list. A flagged orbit gets no passes or look angles.
+- **Choosing a pass** shows its highest second, and draws its track on the sky chart. If a slider or the site then changes the list, the time stays, and the chart has whichever pass holds that second, if any does.
+
 ## Limits
 
 - **The flag follows a fixed ellipse and a sphere,** and not SGP4 or the Earth's flattening. So an orbit that clears the sphere by under 10 km may be underground in SGP4 and get only the milder warning. One that's flagged near a pole may clear the real ground.
