@@ -48,7 +48,7 @@ view Page() {
 view Decoded(satellite: Satellite) {
   live set = session.altered else satellite.set
   live orbit = Ellipse(@set)
-  live position = Position(@orbit, clock.laps)
+  live position = Position(@orbit, clock.laps * @orbit.period_seconds)
 
   <section class="panel rulers" aria-label="The lines, column by column">
     for row in Row.all {

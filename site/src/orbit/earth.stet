@@ -6,6 +6,9 @@ pub const radius = 6378.137
 // This is μ, the Earth's mass times the constant of gravitation, in km³/s².
 pub const gravity = 398_600.4418
 
+// This is J₂, which says how much the equator's bulge adds to that gravity.
+pub const bulge = 0.001_082_63
+
 // Nothing stays in orbit for long below this altitude.
 pub const edge_of_space = 100.0
 

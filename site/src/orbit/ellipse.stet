@@ -4,6 +4,7 @@ import math { tau }
 import ../tle/element_set { ElementSet, eccentricity_units, mean_motion_units }
 import ../tle/format
 import ./clearance
+import ./drift { Drift }
 import ./earth
 import ./plane { Plane, Point }
 
@@ -13,10 +14,12 @@ pub type Ellipse {
   pub readonly perigee: F64,
   pub readonly mean_anomaly: F64,
   pub readonly eccentricity: F64,
+  pub readonly mean_motion: F64,
   pub readonly period_seconds: F64,
   pub readonly semi_major_axis: F64,
   pub readonly epoch: Moment,
   pub readonly passes_inside_earth: Bool,
+  pub readonly drift: Drift,
 }
 
 pub fn Ellipse.new(set: ElementSet) -> Ellipse {
@@ -33,16 +36,39 @@ pub fn Ellipse.new(set: ElementSet) -> Ellipse {
   claim never panics
 
   period_seconds = earth.seconds_a_day * F64(mean_motion_units) / F64(set.mean_motion)
+  semi_major_axis = (earth.gravity * (period_seconds / tau).powi(2)).cbrt()
+  inclination = set.degrees(:inclination)
+  eccentricity = F64(set.eccentricity) / F64(eccentricity_units)
+  mean_motion = F64(set.mean_motion) / F64(mean_motion_units)
+  width = semi_major_axis * (1.0 - eccentricity * eccentricity)
+  passes_inside_earth = clearance.passes_inside_earth(set.eccentricity, set.mean_motion)
   Ellipse {
-    inclination: set.degrees(:inclination),
+    inclination,
     node: set.degrees(:node),
     perigee: set.degrees(:perigee),
     mean_anomaly: set.degrees(:mean_anomaly),
-    eccentricity: F64(set.eccentricity) / F64(eccentricity_units),
+    eccentricity,
+    mean_motion,
     period_seconds,
-    semi_major_axis: (earth.gravity * (period_seconds / tau).powi(2)).cbrt(),
+    semi_major_axis,
     epoch: set.epoch(),
-    passes_inside_earth: clearance.passes_inside_earth(set.eccentricity, set.mean_motion),
+    passes_inside_earth,
+    drift: if passes_inside_earth {
+      Drift {}
+    } else {
+      Drift(inclination, width, mean_motion, set.decay())
+    },
+  }
+}
+
+// The epoch's ellipse, with its three moving angles as they are some days later.
+pub fn Ellipse.drifted(self, days: F64) -> Ellipse {
+  laps = @mean_motion * days + @drift.decay * days * days
+  Ellipse {
+    ..self,
+    node: drift.turned(@node, @drift.node * days),
+    perigee: drift.turned(@perigee, @drift.perigee * days),
+    mean_anomaly: drift.turned(@mean_anomaly, 360.0 * laps),
   }
 }
 

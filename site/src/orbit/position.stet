@@ -6,6 +6,7 @@ import ./plane { Point }
 
 pub data Position {
   seconds_after_epoch: F64,
+  ellipse: Ellipse,  // This has drifted since the epoch.
   mean_anomaly: F64,
   guesses: List<Guess>,
   eccentric_anomaly: F64,
@@ -15,15 +16,16 @@ pub data Position {
   earth_rotation: F64,
 }
 
-// `laps` is the time since the epoch, in periods.
-pub fn Position.new(orbit: Ellipse, laps: F64) -> Position {
-  mean_anomaly = (orbit.mean_anomaly + 360.0 * laps).floor_mod(360.0)
+// `orbit` is the ellipse as it was at the epoch.
+pub fn Position.new(orbit: Ellipse, seconds_after_epoch: F64) -> Position {
+  ellipse = orbit.drifted(seconds_after_epoch / earth.seconds_a_day)
+  mean_anomaly = ellipse.mean_anomaly.floor_mod(360.0)
   guesses = kepler.solve(mean_anomaly.to_radians(), orbit.eccentricity)
   answer = guesses[guesses.size - 1].angle
-  point = orbit.point(answer.to_degrees())
-  seconds_after_epoch = laps * orbit.period_seconds
+  point = ellipse.point(answer.to_degrees())
   Position {
     seconds_after_epoch,
+    ellipse,
     mean_anomaly,
     guesses,
     eccentric_anomaly: answer.to_degrees(),

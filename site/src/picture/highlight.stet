@@ -1,5 +1,6 @@
 // What the picture adds to show the selected field at work.
 import ../orbit/ellipse { Ellipse }
+import ../orbit/kepler
 import ../orbit/plane { Plane, Point, center, equator }
 import ../orbit/position { Position }
 import ../tle/layout { Field }
@@ -9,7 +10,8 @@ import ./scene { Shape, dial_radius }
 
 const beads = 24
 
-pub fn shapes(orbit: Ellipse, field: Field) -> List<Shape> {
+pub fn shapes(position: Position, field: Field) -> List<Shape> {
+  orbit = position.ellipse
   radius = dial_radius(orbit)
   match field {
     :inclination => hinge(orbit) + orbit_plane(orbit) + tilt(orbit)
@@ -18,12 +20,11 @@ pub fn shapes(orbit: Ellipse, field: Field) -> List<Shape> {
       + node_label(orbit)
       + wedge("ω", orbit.plane_from_node(), radius, orbit.perigee)
     :mean_anomaly => orbit_plane(orbit)
-      + swept_area(orbit)
+      + swept_area(position)
       + angle("M", orbit.plane_from_perigee(), radius, orbit.mean_anomaly)
     :eccentricity => offset_center(orbit)
     :mean_motion => pace(orbit)
-    :epoch_year | :epoch_day =>
-      wedge("Greenwich", equator, radius, Position(orbit, 0.0).earth_rotation)
+    :epoch_year | :epoch_day => wedge("Greenwich", equator, radius, position.earth_rotation)
     else => []
   }
 }
@@ -103,15 +104,19 @@ fn pace(orbit: Ellipse) -> List<Shape> {
   (perigee, apogee) = (orbit.point(0.0), orbit.point(180.0))
   [
     Shape("lit", :curve(straight(perigee.mix(apogee, 0.5), apogee))),
-    Shape(
-      "lit",
-      :dots(List.filled_by(beads, bead => Position(orbit, F64(bead) / F64(beads)).point)),
-    ),
+    Shape("lit", :dots(List.filled_by(beads, index => bead(orbit, index)))),
     Shape("lit", :label(perigee.mix(apogee, 0.65), "a = {kilometers(orbit.semi_major_axis)}")),
   ]
 }
 
+// The first bead is at the satellite, and they all lie on the ellipse as it is at that time.
+fn bead(orbit: Ellipse, index: Int) -> Point {
+  mean_anomaly = (orbit.mean_anomaly + 360.0 * F64(index) / F64(beads)).floor_mod(360.0)
+  guesses = kepler.solve(mean_anomaly.to_radians(), orbit.eccentricity)
+  orbit.point(guesses[guesses.size - 1].angle.to_degrees())
+}
+
 // What the line to the satellite has swept since perigee, which is M / 360° of the whole ellipse.
-fn swept_area(orbit: Ellipse) -> List<Shape> {
-  [Shape("lit", :fan(scene.stretch(orbit, 0.0, Position(orbit, 0.0).eccentric_anomaly)))]
+fn swept_area(position: Position) -> List<Shape> {
+  [Shape("lit", :fan(scene.stretch(position.ellipse, 0.0, position.eccentric_anomaly)))]
 }

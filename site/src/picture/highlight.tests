@@ -4,7 +4,7 @@ import ../examples { Example }
 fn molniya() -> Ellipse { Ellipse(Example.molniya.satellite().set) }
 
 fn ends_of_arc(field: Field) -> (Point, Point) {
-  for shape in shapes(molniya(), field) {
+  for shape in shapes(Position(molniya(), 0.0), field) {
     if shape.class == "lit" and shape.mark is :curve(points) {
       return (points[0], points[points.size - 1])
     }
@@ -38,9 +38,16 @@ test "the inclination's arc rises from the equator's plane to the orbit's" {
 }
 
 test "the shaded area is the mean anomaly's share of the ellipse" {
-  :fan(rim) = swept_area(molniya())[0].mark else panic("nothing is shaded")
+  :fan(rim) = swept_area(Position(molniya(), 0.0))[0].mark else panic("nothing is shaded")
   var area = 0.0
   for i in 1..rim.size { area += rim[i - 1].cross(rim[i]).length() / 2.0 }
   whole = pi * 26_566.73.powi(2) * (1.0 - 0.6877146.powi(2)).sqrt()
   expect (360.0 * area / whole).is_near(20.2257, 0.02)
+}
+
+test "days later, the beads are on the ellipse that has drifted, and start at the satellite" {
+  position = Position(Ellipse(Example.station.satellite().set), 250_000.0)
+  pole = position.ellipse.plane_from_node().pole()
+  expect (bead(position.ellipse, 0) - position.point).length() < 1e-6
+  for index in 0..beads { expect bead(position.ellipse, index).dot(pole).abs() < 1e-6 }
 }

@@ -10,6 +10,7 @@ pub const angle_units = 10_000
 pub const eccentricity_units = 10_000_000
 pub const mean_motion_units = 100_000_000
 const day_units = 100_000_000
+const decay_units = 100_000_000
 
 pub type Eccentricity = Int where 0 <= it < eccentricity_units
 pub type MeanMotion = Int where 0 < it < 100 * mean_motion_units
@@ -70,6 +71,12 @@ pub fn ElementSet.omits(self, field: Field) -> Bool {
 pub fn ElementSet.number(self, field: Field) -> Int { digits(@line(field.row).written(field)) }
 
 pub fn ElementSet.degrees(self, field: Field) -> F64 { F64(@number(field)) / F64(angle_units) }
+
+// Half the rate at which the mean motion is changing, in rev/day².
+pub fn ElementSet.decay(self) -> F64 {
+  size = F64(@number(:first_derivative)) / F64(decay_units)
+  if @one.written(:first_derivative)[0] == '-' { -size } else { size }
+}
 
 // The lines whose check digit is wrong.
 pub fn ElementSet.failed_checks(self) -> List<Row> {

@@ -1,7 +1,6 @@
 // The inside of the picture's <svg>. Flat shapes go under the globe, and then over it where they're
 // in front.
 import ../orbit/earth
-import ../orbit/ellipse { Ellipse }
 import ../orbit/plane { Point }
 import ../orbit/position { Position }
 import ../picture/camera { Lens }
@@ -12,8 +11,8 @@ import ../picture/scene { Shape }
 import ../tle/layout { Field }
 import ../words/names
 
-pub view Drawing(orbit: Ellipse, position: Position, selected: Field, lens: Lens) {
-  live shapes = scene.backdrop(orbit) + highlight.shapes(orbit, selected)
+pub view Drawing(position: Position, selected: Field, lens: Lens) {
+  live shapes = scene.backdrop(position.ellipse) + highlight.shapes(position, selected)
   live globe_radius = earth.radius * lens.scale
   live satellite = lens.project(position.point)
 

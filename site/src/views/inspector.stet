@@ -40,6 +40,7 @@ pub view Inspector(set: ElementSet, field: Field) {
     <p class="role">{explanations.role(field)}</p>
     if field is :check_one | :check_two { <Addition of={set.line(field.row)}/> }
     if explanations.finding(set, field) is some(finding) { <p class="finding">{finding}</p> }
+    if explanations.drift(set, field) is some(drift) { <p class="drift">{drift}</p> }
     if adjust.scale(field) is some(scale) { <WhatIf set={set} field={field} scale={scale}/> }
   </section>
 }

@@ -11,7 +11,7 @@ test "each field says what it means for this satellite" {
     ("epoch_day", "That’s 2006-06-25 07:58:18 UTC."),
     ("inclination", "It goes with the Earth’s spin, and reaches 64.2° north and south."),
     ("eccentricity", "It climbs 36,540.7 km from perigee to apogee."),
-    ("perigee", "It comes lowest at 63.7° south."),
+    ("perigee", "At the epoch, it comes lowest at 63.7° south."),
     ("mean_anomaly", "At the epoch, it’s 40 min 21 s past perigee."),
     ("mean_motion", "One lap takes 718.235 minutes."),
   ] {
@@ -46,4 +46,19 @@ test "a launch that's padded with spaces, as in older sets, is still given in fu
   tab.click(css("[data-field=launch]"))
   expect tab.texts(css(".finding")) == ["It’s piece A of launch 81 of 1975."]
   expect tab.texts(css(".reading .restored")) == ["1975-081A"]
+}
+
+test "the explanations of Ω and ω give their drift, and a flagged orbit is said to have none" {
+  tab = open_tab("/")
+  tab.click("Space station")
+  tab.click("Right ascension of the node")
+  expect tab.texts(css(".drift")) == ["The Earth’s bulge makes it drift by −5.12° a day."]
+  tab.click("Argument of perigee")
+  expect tab.texts(css(".drift")) == ["The Earth’s bulge makes it drift by 3.82° a day."]
+  tab.click("Falling rocket")
+  for field in ["node", "perigee", "first_derivative"] {
+    tab.click(css("[data-field={field}]"))
+    expect tab.texts(css(".drift"))
+      == ["This orbit passes inside the Earth, so it’s given neither drift nor decay."]
+  }
 }

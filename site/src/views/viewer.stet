@@ -27,7 +27,7 @@ pub view Viewer(name: Str, as_pasted: Ellipse, orbit: Ellipse, position: Positio
   live lens = @viewpoint.lens(orbit_radius / @reach)
 
   // This leaves out the zoom, so that zooming closes in on the Earth.
-  live middle = @lens.project(scene.bounds(orbit).middle) / @viewpoint.zoom
+  live middle = @lens.project(scene.bounds(position.ellipse).middle) / @viewpoint.zoom
 
   task start_afresh {
     restart on session.pasted
@@ -44,7 +44,7 @@ pub view Viewer(name: Str, as_pasted: Ellipse, orbit: Ellipse, position: Positio
     restart if running
 
     from = @viewpoint
-    direction = highlight.face_on(orbit, session.selected)
+    direction = highlight.face_on(position.ellipse, session.selected)
     start = await Window.next_frame()
     var share = 0.0
     while share < 1.0 {
@@ -87,7 +87,7 @@ pub view Viewer(name: Str, as_pasted: Ellipse, orbit: Ellipse, position: Positio
       on.keydown={follow_key(event)}
       on.wheel={follow_wheel(event)}
     >
-      <Drawing orbit={orbit} position={position} selected={session.selected} lens={@lens}/>
+      <Drawing position={position} selected={session.selected} lens={@lens}/>
     </svg>
     <header>
       <hgroup>

@@ -22,7 +22,7 @@ pub view Whereabouts(orbit: Ellipse, position: Position) {
         <var class="eccentric">"E"</var>
       </p>
       <p class="aside">
-        "The lines give M and e. No formula gives E, so Newton’s method guesses until the two sides agree."
+        "The lines give e, and with the time they give M. No formula gives E, so Newton’s method guesses until the two sides agree."
       </p>
       <Guesses guesses={position.guesses}/>
     </div>
@@ -59,9 +59,14 @@ view Place(position: Position) {
       <Figure name="z, toward north" value={kilometers(position.point.z)}/>
     </dl>
     <p class="aside">
-      "This is a fixed ellipse around a sphere of radius R = 6,378.137 km, with μ = 398,600.4418 km³/s². "
-      "The lines were fitted for SGP4, which adds the Earth’s bulge, drag, the Moon and the Sun. "
-      "Expect to differ from it by ten kilometers or more, and by far more on a long ellipse."
+      "This is an ellipse of fixed size and shape around a sphere of radius R = 6,378.137 km, with μ = 398,600.4418 km³/s². "
+      if position.ellipse.passes_inside_earth {
+        "It passes inside the Earth, so it’s given neither drift nor decay. "
+      } else {
+        "The Earth’s bulge makes Ω and ω drift, and the decay field adds to M. "
+      }
+      "The lines were fitted for SGP4, which has more of the bulge and of drag, and the Moon and the Sun too. "
+      "Expect to differ from it by ten kilometers or more, and by far more on a long ellipse or days from the epoch."
     </p>
   </div>
 }

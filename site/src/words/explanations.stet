@@ -14,10 +14,10 @@ pub fn role(field: Field) -> Text {
     :classification => "This says who may see the set. It leaves the ellipse alone."
     :launch => "This names the object by the launch that carried it. It leaves the ellipse alone."
     :epoch_year | :epoch_day =>
-      "The epoch is the instant that the set describes. It doesn’t move the ellipse, "
-        + "but it fixes how far the Earth has turned beneath it."
+      "The epoch is the instant that the set describes. Drift is counted from it, "
+        + "and it fixes how far the Earth has turned beneath the ellipse."
     :first_derivative => "This is half the rate at which the mean motion is changing, in rev/day². "
-      + "It has no effect at the epoch, and isn’t used here."
+      + "It has no effect at the epoch. After t days, it has added t² times this many laps to M."
     :second_derivative => "This is a sixth of the mean motion’s second derivative, in rev/day³. "
       + "It has no effect at the epoch, and isn’t used here."
     :drag => "The SGP4 model uses this, per Earth radius, to shrink the ellipse as air slows the satellite. "
@@ -39,7 +39,7 @@ pub fn role(field: Field) -> Text {
       "This spins the ellipse within its own plane. It’s measured from the node to perigee, "
         + "the lowest point, in the direction of travel."
     :mean_anomaly =>
-      "This places the satellite on the ellipse. It’s a clock hand that turns evenly from perigee, "
+      "This places the satellite on the ellipse. It’s a clock hand that turns from perigee, evenly but for decay, "
         + "in step with the shaded area, so it needn’t point at the satellite."
     :mean_motion => "This sets the ellipse’s size, since more laps a day take a smaller orbit. "
       + "The beads are equal steps of time, and crowd where the satellite is slow."
@@ -64,6 +64,23 @@ pub fn finding(set: ElementSet, field: Field) -> Text? {
     else => none
   }
 }
+
+// How a field changes the orbit as the days pass.
+pub fn drift(set: ElementSet, field: Field) -> Text? {
+  if field is not :node | :perigee | :first_derivative { return none }
+  orbit = Ellipse(set)
+  if orbit.passes_inside_earth {
+    return "This orbit passes inside the Earth, so it’s given neither drift nor decay."
+  }
+
+  match field {
+    :node => "The Earth’s bulge makes it drift by {daily(orbit.drift.node)}."
+    :perigee => "The Earth’s bulge makes it drift by {daily(orbit.drift.perigee)}."
+    else => none
+  }
+}
+
+fn daily(angle: F64) -> Text { "{degrees(angle)} a day" }
 
 table secrecy(written: Str) -> Str {
   "U"  => "It’s unclassified."
@@ -94,5 +111,5 @@ fn heading(inclination: F64) -> Text {
 fn perigee_latitude(orbit: Ellipse) -> Text {
   lowest = orbit.point(0.0)
   side = if lowest.z < 0.0 { "south" } else { "north" }
-  "It comes lowest at {degrees(plane.latitude(lowest).abs(), 1)} {side}."
+  "At the epoch, it comes lowest at {degrees(plane.latitude(lowest).abs(), 1)} {side}."
 }
