@@ -48,7 +48,8 @@ view Page() {
 view Decoded(satellite: Satellite) {
   live set = session.altered else satellite.set
   live orbit = Ellipse(@set)
-  live position = Position(@orbit, clock.laps * @orbit.period_seconds)
+  live shown = clock.chosen.after_laps(@orbit, clock.laps)
+  live position = Position(@orbit, @shown.seconds_after(@orbit.epoch))
 
   <section class="panel rulers" aria-label="The lines, column by column">
     for row in Row.all {
@@ -61,6 +62,7 @@ view Decoded(satellite: Satellite) {
       name={satellite.title()}
       as_pasted={Ellipse(satellite.set)}
       orbit={@orbit}
+      shown={@shown}
       position={@position}
     />
     <div class="beside">

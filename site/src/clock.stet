@@ -1,10 +1,47 @@
-// The time that's shown, from the epoch to one lap after it.
+// The time that's shown, from the one that was chosen to a lap after it.
+import ./orbit/instant { BadTime, Instant }
+import ./words/times
 
 const milliseconds_a_lap = 12_000.0
 const longest_frame = 250.0
 
+pub var typed = ""
+pub var refusal: BadTime? = none
+pub var chosen = Instant.epoch
 pub var laps = 0.0
 pub var is_playing = false
+
+pub fn type_time(text: Str) { @typed = text }
+
+pub fn choose_typed(epoch: Moment) {
+  second = instant.read(@typed, epoch) catch bad {
+    @refusal = bad
+    return
+  }
+
+  choose(:second(second))
+}
+
+pub fn choose_now(epoch: Moment) {
+  second = instant.read_clock(Clock.now(), epoch) catch bad {
+    @refusal = bad
+    return
+  }
+
+  @typed = times.written(second)
+  choose(:second(second))
+}
+
+pub fn back_to_epoch() {
+  @typed = ""
+  choose(:epoch)
+}
+
+fn choose(time: Instant) {
+  @chosen = time
+  @refusal = none
+  stop_at(0.0)
+}
 
 pub fn stop_at(lap: F64) {
   @laps = lap

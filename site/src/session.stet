@@ -39,7 +39,7 @@ action offer_back(text: Text, changed: ElementSet?) {
 fn show(text: Str, changed: ElementSet?) {
   @pasted = text
   @altered = changed
-  clock.stop_at(0.0)
+  clock.back_to_epoch()
 }
 
 pub fn select(field: Field) { @selected = field }

@@ -22,3 +22,17 @@ pub fn is_satellite_at(tab: BrowserTab, right: F64, up: F64) -> Bool {
   (number(tab, ".satellite", "cx") * kilometers).is_near(right, 2.0)
     and (-number(tab, ".satellite", "cy") * kilometers).is_near(up, 2.0)
 }
+
+pub fn open_station() -> BrowserTab {
+  tab = open_tab("/")
+  tab.click("Space station")
+  tab
+}
+
+pub fn show_time(tab: BrowserTab, time: Str) {
+  tab.type("Time, UTC", time)
+  tab.click("Show")
+}
+
+// The time that's shown, and how far that is from the epoch.
+pub fn time_shown(tab: BrowserTab) -> List<Text> { tab.texts(css(".when, .from-epoch")) }

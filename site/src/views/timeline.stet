@@ -1,13 +1,15 @@
-// Moves the satellite through one lap.
+// Chooses a time, and moves the satellite through one lap from there.
 import icons { Icon }
-import time
 import ../clock
-import ../orbit/ellipse { Ellipse }
-import ../words/figures
+import ../orbit/instant { Instant }
+import ../words/times
+import ./time_entry { TimeEntry }
 
 const notches = 360
 
-pub view Timeline(orbit: Ellipse) {
+pub view Timeline(epoch: Moment, shown: Instant) {
+  start = if clock.chosen == :epoch { "the epoch" } else { times.stamp(clock.chosen, epoch) }
+
   <div class="timeline">
     <button class="small primary" on.click={clock.play_or_pause()}>
       <Icon name={if clock.is_playing { icons.pause } else { icons.play }}/>
@@ -15,24 +17,20 @@ pub view Timeline(orbit: Ellipse) {
     </button>
     <input
       type="range"
-      aria-label="Time since the epoch"
-      aria-valuetext={when(orbit, clock.laps)}
+      aria-label="Time since {start}"
+      aria-valuetext={times.stamp(shown, epoch)}
       min="0"
       max={notches}
       value={(clock.laps * F64(notches)).round().to_int_clamped(0, notches)}
       on.input={clock.stop_at(F64(value) / F64(notches))}
     />
-    <span class="when">{when(orbit, clock.laps)}</span>
-    <button class="small ghost" disabled={clock.laps == 0.0} on.click={clock.stop_at(0.0)}>
+    <p class="shown">
+      <span class="when">{times.stamp(shown, epoch)}</span>
+      <span class="from-epoch">{times.from_epoch(shown.seconds_after(epoch))}</span>
+    </p>
+    <button class="small ghost" disabled={shown == :epoch} on.click={clock.back_to_epoch()}>
       "Back to epoch"
     </button>
+    <TimeEntry epoch={epoch}/>
   </div>
-}
-
-pub fn when(orbit: Ellipse, laps: F64) -> Text {
-  // A tiny mean motion makes a lap longer than the calendar.
-  too_late = "beyond the year 9999"
-  later =
-    orbit.epoch + (Duration.from_float_seconds(laps * orbit.period_seconds) else return too_late)
-  if (later + 1s).ms() > time.max_millis { too_late } else { figures.utc(later) }
 }

@@ -2,6 +2,7 @@
 import icons { Icon }
 import extra/gestures { Motion }
 import ../orbit/ellipse { Ellipse }
+import ../orbit/instant { Instant }
 import ../orbit/position { Position }
 import ../picture/camera { Camera }
 import ../picture/highlight
@@ -18,7 +19,7 @@ const zoom_step = 1.5
 const glide_milliseconds = 600.0
 
 // The view is set by the orbit `as_pasted`, so that a slider moves the ellipse and not the camera.
-pub view Viewer(name: Str, as_pasted: Ellipse, orbit: Ellipse, position: Position) {
+pub view Viewer(name: Str, as_pasted: Ellipse, orbit: Ellipse, shown: Instant, position: Position) {
   var pointers = gestures.Pointers.new()
   var moved: Camera? = none
 
@@ -126,6 +127,6 @@ pub view Viewer(name: Str, as_pasted: Ellipse, orbit: Ellipse, position: Positio
       </div>
     </header>
     <div class="notice"><ClearanceFlag orbit={orbit}/></div>
-    <Timeline orbit={orbit}/>
+    <Timeline epoch={orbit.epoch} shown={shown}/>
   </section>
 }

@@ -5,6 +5,7 @@ import ../orbit/ellipse { Ellipse }
 import ../orbit/kepler { Guess }
 import ../orbit/position { Position }
 import ../words/figures { decimal, degrees, kilometers }
+import ../words/times
 import ./construction { Construction }
 import ./summary { Figure }
 
@@ -47,7 +48,7 @@ view Place(position: Position) {
       if position.seconds_after_epoch == 0.0 {
         "Approximate position at the epoch"
       } else {
-        "Approximate position, {figures.span(position.seconds_after_epoch)} later"
+        "Approximate position, {times.from_epoch(position.seconds_after_epoch)}"
       }
     </h2>
     <dl class="figures">
