@@ -22,6 +22,7 @@ main.dark {
   --implied: #ffe08a;
   --mean: #bda2ff;
   --eccentric: #7fe0d0;
+  --site: #7dffa8;
   --alarm: #ff6b6b;
   --mono: ui-monospace, "SF Mono", "Cascadia Mono", Menlo, "DejaVu Sans Mono", monospace;
 }

@@ -10,6 +10,7 @@ import ./views/inspector { Inspector }
 import ./views/paste_box { PasteBox }
 import ./views/refusal { Refusal }
 import ./views/ruler { Ruler }
+import ./views/sky { Sky }
 import ./views/summary { Summary }
 import ./views/viewer { Viewer }
 import ./views/warnings { FailedChecks }
@@ -70,5 +71,6 @@ view Decoded(satellite: Satellite) {
       <Summary orbit={@orbit}/>
     </div>
   </div>
+  <Sky position={@position}/>
   <Whereabouts orbit={@orbit} position={@position}/>
 }

@@ -24,6 +24,10 @@
 .satellite { fill: var(--implied); stroke: rgb(255 224 138 / 0.3); stroke-width: 10 }
 .satellite.behind { opacity: 0.5 }
 
+.site { color: var(--site) }
+circle.site { fill: currentColor; stroke: var(--night); stroke-width: 1.5 }
+circle.site.behind { fill: none; stroke: currentColor; opacity: 0.6 }
+
 .lit, .side, .guide { color: var(--tone) }
 .lit.curve { stroke-width: 4 }
 .lit.curve.behind { opacity: 0.6; stroke-dasharray: 1 8 }

@@ -3,6 +3,7 @@
 import ../orbit/earth
 import ../orbit/plane { Point }
 import ../orbit/position { Position }
+import ../orbit/site { Site }
 import ../picture/camera { Lens }
 import ../picture/highlight
 import ../picture/land
@@ -11,7 +12,7 @@ import ../picture/scene { Shape }
 import ../tle/layout { Field }
 import ../words/names
 
-pub view Drawing(position: Position, selected: Field, lens: Lens) {
+pub view Drawing(position: Position, site: Site?, selected: Field, lens: Lens) {
   live shapes = scene.backdrop(position.ellipse) + highlight.shapes(position, selected)
   live globe_radius = earth.radius * lens.scale
   live satellite = lens.project(position.point)
@@ -33,6 +34,9 @@ pub view Drawing(position: Position, selected: Field, lens: Lens) {
       d={paths.dots(lens, land.dots(position.earth_rotation))}
     />
     for index, shape in @shapes key index { <OverGlobe shape={shape} lens={lens}/> }
+    if site is some(place) {
+      <SiteMark point={place.up(position.earth_rotation) * earth.radius} lens={lens}/>
+    }
     for index, shape in scene.satellite(position.point) key index {
       <OverGlobe shape={shape} lens={lens}/>
     }
@@ -72,6 +76,14 @@ view OverGlobe(shape: Shape, lens: Lens) {
     :dots(points) => <path class="dots {shape.class}" d={paths.dots(lens, points)}/>
     :label(point, text) => <Label kind={shape.class} point={point} text={text} lens={lens}/>
   }
+}
+
+// The globe is a sphere, so the site is drawn on that, at its latitude on the map.
+view SiteMark(point: Point, lens: Lens) {
+  at = lens.project(point)
+
+  <circle class="site" class.behind={lens.hides(point)} cx={at.x} cy={at.y} r="4.5"/>
+  <Label kind="site" point={point} text="site" lens={lens}/>
 }
 
 view Curve(kind: Literal, split: Split) {

@@ -36,3 +36,17 @@ pub fn show_time(tab: BrowserTab, time: Str) {
 
 // The time that's shown, and how far that is from the epoch.
 pub fn time_shown(tab: BrowserTab) -> List<Text> { tab.texts(css(".when, .from-epoch")) }
+
+pub fn set_site(tab: BrowserTab, latitude: Str, longitude: Str) {
+  tab.type("Latitude", latitude)
+  tab.type("Longitude", longitude)
+}
+
+// The space station, from the site of the ticket's cases.
+pub fn open_site() -> BrowserTab {
+  tab = open_station()
+  set_site(tab, "51.5", "0")
+  tab
+}
+
+pub fn look_angles(tab: BrowserTab) -> List<Text> { tab.texts(css(".look .figure")) }

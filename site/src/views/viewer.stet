@@ -1,6 +1,7 @@
 // The picture's frame, and the ways to turn it.
 import icons { Icon }
 import extra/gestures { Motion }
+import ../observer
 import ../orbit/ellipse { Ellipse }
 import ../orbit/instant { Instant }
 import ../orbit/position { Position }
@@ -88,7 +89,7 @@ pub view Viewer(name: Str, as_pasted: Ellipse, orbit: Ellipse, shown: Instant, p
       on.keydown={follow_key(event)}
       on.wheel={follow_wheel(event)}
     >
-      <Drawing position={position} selected={session.selected} lens={@lens}/>
+      <Drawing position={position} site={observer.place} selected={session.selected} lens={@lens}/>
     </svg>
     <header>
       <hgroup>

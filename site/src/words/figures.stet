@@ -17,6 +17,11 @@ pub fn some_kilometers(length: F64) -> Text {
 
 pub fn degrees(angle: F64, places: Int = 2) -> Text { "{decimal(angle, places)}°" }
 
+// One that rounds up to 360° is due north.
+pub fn azimuth(angle: F64) -> Text {
+  if degrees(angle, 1) == "360.0°" { "0.0°" } else { degrees(angle, 1) }
+}
+
 pub fn coordinates(latitude: F64, longitude: F64) -> Text {
   north_south = if latitude < 0.0 { "S" } else { "N" }
   east_west = if longitude < 0.0 { "W" } else { "E" }
@@ -43,6 +48,7 @@ pub fn utc(moment: Moment) -> Text {
 }
 
 expect decimal(-1234.56, 1) == "−1,234.6" and decimal(-0.04, 1) == "0.0"
+expect azimuth(359.94) == "359.9°" and azimuth(359.96) == "0.0°"
 expect coordinates(-2.07, 82.99) == "2.1° S, 83.0° E"
 expect span(59.6) == "1 min 0 s" and span(7199.7) == "2 h 0 min 0 s"
 expect span(1_182_024.85) == "13 d 16 h 20 min"
