@@ -49,7 +49,7 @@ view Page() {
 view Decoded(satellite: Satellite) {
   live set = session.altered else satellite.set
   live orbit = Ellipse(@set)
-  live shown = clock.chosen.after_laps(@orbit, clock.laps)
+  live shown = clock.start.after_laps(@orbit, clock.laps)
   live position = Position(@orbit, @shown.seconds_after(@orbit.epoch))
 
   <section class="panel rulers" aria-label="The lines, column by column">
@@ -71,6 +71,6 @@ view Decoded(satellite: Satellite) {
       <Summary orbit={@orbit}/>
     </div>
   </div>
-  <Sky position={@position}/>
+  <Sky set={@set} position={@position}/>
   <Whereabouts orbit={@orbit} position={@position}/>
 }

@@ -1,5 +1,6 @@
 // The time that's shown, from the one that was chosen to a lap after it.
 import ./orbit/instant { BadTime, Instant }
+import ./orbit/passes { Pass }
 import ./words/times
 
 const milliseconds_a_lap = 12_000.0
@@ -10,6 +11,12 @@ pub var refusal: BadTime? = none
 pub var chosen = Instant.epoch
 pub var laps = 0.0
 pub var is_playing = false
+
+// Choosing a pass moves the lap's start to its highest second, but the list still starts at
+// `chosen`.
+var pass_second: Int? = none
+
+pub live start: Instant = if @pass_second is some(second) { :second(second) } else { @chosen }
 
 pub fn type_time(text: Str) { @typed = text }
 
@@ -39,9 +46,18 @@ pub fn back_to_epoch() {
 
 fn choose(time: Instant) {
   @chosen = time
+  @pass_second = none
   @refusal = none
   stop_at(0.0)
 }
+
+pub fn choose_pass(highest: Int) {
+  choose(@chosen)
+  @pass_second = highest
+}
+
+// A slider may have moved the pass since it was chosen.
+pub fn is_in_chosen(pass: Pass) -> Bool { @pass_second is some(second) and pass.has(second) }
 
 pub fn stop_at(lap: F64) {
   @laps = lap

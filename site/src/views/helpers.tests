@@ -1,4 +1,4 @@
-import test_tabs { BrowserTab, css, open_tab }
+import test_tabs { BrowserTab, becomes_true, css, open_tab }
 import ../examples { Example }
 
 pub const box = "Two-line element set"
@@ -50,3 +50,9 @@ pub fn open_site() -> BrowserTab {
 }
 
 pub fn look_angles(tab: BrowserTab) -> List<Text> { tab.texts(css(".look .figure")) }
+
+// Waits for the search, and gives the cells of each pass, less its number.
+pub fn passes(tab: BrowserTab) -> List<Text> {
+  expect becomes_true(10s, () => tab.count(css(".searching")) == 0)
+  tab.texts(css(".passes td")).chunks(5).map(cells => cells[1..].join(" | "))
+}

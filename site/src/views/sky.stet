@@ -1,8 +1,11 @@
 // The site, and where to point an antenna from it.
+import ../forecast
 import ../observer
 import ../orbit/position { Position }
 import ../orbit/site { Angle, Look }
+import ../tle/element_set { ElementSet }
 import ../words/figures { decimal, degrees, kilometers }
+import ./pass_list { PassList }
 import ./summary { Figure }
 
 table wording(angle: Angle) -> (Str, Str) {
@@ -11,7 +14,7 @@ table wording(angle: Angle) -> (Str, Str) {
   :lowest_elevation => ("Lowest elevation", "For a pass")
 }
 
-pub view Sky(position: Position) {
+pub view Sky(set: ElementSet, position: Position) {
   <section class="panel sky" aria-label="Your site">
     <div class="stack">
       <h2>"From your site"</h2>
@@ -33,6 +36,7 @@ pub view Sky(position: Position) {
         </p>
       }
     </div>
+    if forecast.wanted is not none { <PassList failed_checks={set.failed_checks()}/> }
   </section>
 }
 

@@ -8,7 +8,7 @@ import ./time_entry { TimeEntry }
 const notches = 360
 
 pub view Timeline(epoch: Moment, shown: Instant) {
-  start = if clock.chosen == :epoch { "the epoch" } else { times.stamp(clock.chosen, epoch) }
+  start = if clock.start == :epoch { "the epoch" } else { times.stamp(clock.start, epoch) }
 
   <div class="timeline">
     <button class="small primary" on.click={clock.play_or_pause()}>

@@ -38,9 +38,8 @@ pub fn role(field: Field) -> Text {
     :perigee =>
       "This spins the ellipse within its own plane. It’s measured from the node to perigee, "
         + "the lowest point, in the direction of travel."
-    :mean_anomaly =>
-      "This places the satellite on the ellipse. It’s a clock hand that turns from perigee, evenly but for decay, "
-        + "in step with the shaded area, so it needn’t point at the satellite."
+    :mean_anomaly => "This places the satellite on the ellipse. It’s a clock hand that turns from perigee, evenly but for decay, "
+      + "in step with the shaded area, so it needn’t point at the satellite."
     :mean_motion => "This sets the ellipse’s size, since more laps a day take a smaller orbit. "
       + "The beads are equal steps of time, and crowd where the satellite is slow."
     :revolutions => "This counts laps from node to node, and starts over after 99,999. It leaves the ellipse alone."
