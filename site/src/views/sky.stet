@@ -5,6 +5,7 @@ import ../orbit/position { Position }
 import ../orbit/site { Angle, Look }
 import ../tle/element_set { ElementSet }
 import ../words/figures { decimal, degrees, kilometers }
+import ./chart { Chart }
 import ./pass_list { PassList }
 import ./summary { Figure }
 
@@ -68,5 +69,9 @@ view LookAngles(look: Look) {
     />
     <Figure name="Range" value={kilometers(look.range)}/>
   </dl>
-  <p class="aside">"The site is at sea level on WGS 84’s ellipsoid. Refraction is ignored."</p>
+  <Chart look={look}/>
+  <p class="aside">
+    "Choose a pass to draw its track, which starts at the small ring. The rim is the horizon, and the dashes are your lowest elevation. "
+    "The site is at sea level on WGS 84’s ellipsoid, and refraction is ignored."
+  </p>
 }
