@@ -44,7 +44,7 @@ UNREADABLE_TEXT = """(() => {
   const nodes = document.createTreeWalker(document.querySelector('main'), NodeFilter.SHOW_TEXT);
   for (let node; node = nodes.nextNode(); ) {
     const panel = node.parentElement.closest('.panel');
-    if (!panel || !node.data.trim() || node.parentElement.closest('svg, .guesses')) continue;
+    if (!panel || !node.data.trim() || node.parentElement.closest('svg, .guesses, .pass-table')) continue;
     const range = new Range();
     range.selectNode(node);
     if (node.data.startsWith('A NAME')) range.setStart(node, node.data.indexOf('BUTTONS') + 7);
@@ -233,10 +233,11 @@ def far_side_looks_behind(tab):
     assert sum("buried" in classes for classes, *_ in styles) == 2
 
 
-def text_is_readable(tab, text):
+def text_is_readable(tab, text, notch="700"):
     tab.type("textarea", text)
     tab.click("[data-field=eccentricity]")
-    tab.type(".what-if input", "700")
+    tab.type(".what-if input", notch)
+    show_passes(tab)
     assert tab.run("document.querySelector('.viewer h2').textContent").endswith("(altered)")
     faults = {}
     for width in [*range(320, 420, 10), *range(420, 1400, 70), 561, 701, 1001]:
@@ -245,8 +246,37 @@ def text_is_readable(tab, text):
     assert not any(faults.values()), {width: found for width, found in faults.items() if found}
 
 
+def show_passes(tab):
+    tab.type("[aria-label=Latitude]", "20")
+    tab.type("[aria-label=Longitude]", "0")
+    while tab.run("document.querySelector('.searching') != null"):
+        tab.settle()
+
+
+def passes_fit(tab):
+    """The table scrolls down and never sideways, and a press anywhere on a row chooses that pass."""
+    tab.type("textarea", WIDEST)
+    tab.type("#time", "2008-10-17 13:00")
+    tab.click(".time-entry button")
+    show_passes(tab)
+    table = "document.querySelector('.pass-table')"
+    for index, width in enumerate([320, 390, 561, 641, 701, 769, 1001, 1280]):
+        tab.resize(width, 800)
+        assert tab.run(f"{table}.scrollWidth <= {table}.clientWidth"), f"the passes are cut off at {width}"
+        assert tab.run("document.documentElement.scrollWidth <= innerWidth"), width
+        number = index % 2 + 1
+        cell = f".pass-table tbody tr:nth-child({number}) td:last-child"
+        tab.run(f"document.querySelector('{cell}').scrollIntoView({{ block: 'center', behavior: 'instant' }})")
+        box = tab.box(cell)
+        for kind in ["mousePressed", "mouseReleased"]:
+            at = {"x": box["right"] - 20, "y": box["y"] + box["height"] / 2}
+            tab.call("Input.dispatchMouseEvent", type=kind, button="left", clickCount=1, **at)
+        tab.settle()
+        assert tab.run("document.querySelector('.passes [aria-current=true]').textContent") == f"Pass {number}"
+
+
 def selected_angle_is_readable(tab):
-    """A low orbit fills the picture, and turning it takes the label to each side."""
+    """A low orbit fills the picture, and turning it takes the label to each side. On a phone, it's a caption."""
     tab.type("textarea", WIDEST)
     left = "new KeyboardEvent('keydown', { key: 'ArrowLeft', bubbles: true })"
     turn = f"for (let press = 0; press < 4; press++) document.querySelector('.space').dispatchEvent({left})"
@@ -255,10 +285,12 @@ def selected_angle_is_readable(tab):
         for field in ["inclination", "node", "perigee", "mean_anomaly", "epoch_day"]:
             tab.click(f"[data-field={field}]")
             for _ in range(9):
-                before = tab.box(".label.lit")
+                before = tab.box(".land")
                 tab.run(turn)
-                while (label := tab.box(".label.lit")) == before:
+                while tab.box(".land") == before:
                     tab.settle()
+                label = tab.box(".caption" if width <= 700 else ".label.lit")
+                assert label["width"] > 0, (field, width)
                 frame = tab.box(".space")
                 assert frame["left"] <= label["left"] and label["right"] <= frame["right"], (field, width)
 
@@ -277,8 +309,10 @@ def main():
         warnings_are_painted(tab, re.sub(" +", " ", FALLING_AND_UNCHECKED), count=2)
         flag_leaves_globe_clear(tab)
         far_side_looks_behind(tab)
+        passes_fit(tab)
         text_is_readable(tab, WIDEST)
         text_is_readable(tab, SPARSE)
+        text_is_readable(tab, WIDEST, notch="2")  # This clears the Earth, so it has look angles.
         selected_angle_is_readable(tab)
 
 

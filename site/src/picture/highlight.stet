@@ -29,6 +29,15 @@ pub fn shapes(position: Position, field: Field) -> List<Shape> {
   }
 }
 
+// The words that go with the highlight, if it has any.
+pub fn caption(position: Position, field: Field) -> Text? {
+  for shape in shapes(position, field) {
+    if shape.class == "lit" and shape.mark is :label(_, text) { return text }
+  }
+
+  none
+}
+
 // The direction from which a field's highlight has its true shape.
 pub fn face_on(orbit: Ellipse, field: Field) -> Point {
   match field {

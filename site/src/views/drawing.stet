@@ -78,12 +78,21 @@ view OverGlobe(shape: Shape, lens: Lens) {
   }
 }
 
-// The globe is a sphere, so the site is drawn on that, at its latitude on the map.
+// The globe is a sphere, so the site is drawn on that, at its latitude on the map. Its label is on
+// the inner side, out of the way of a satellite that's overhead.
 view SiteMark(point: Point, lens: Lens) {
   at = lens.project(point)
 
   <circle class="site" class.behind={lens.hides(point)} cx={at.x} cy={at.y} r="4.5"/>
-  <Label kind="site" point={point} text="site" lens={lens}/>
+  <text
+    class="label site"
+    class.behind={lens.hides(point)}
+    x={at.x}
+    y={at.y}
+    dy={if at.y < 0.0 { "1.3em" } else { "-0.7em" }}
+  >
+    "site"
+  </text>
 }
 
 view Curve(kind: Literal, split: Split) {

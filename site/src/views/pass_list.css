@@ -2,7 +2,9 @@
 .searching { margin-inline-start: 10px; font-weight: 400; color: var(--dim) }
 [aria-busy=true] :is(.count, .pass-table) { opacity: 0.6 }
 .count { color: #b7c2da }
-.pass-table { --row-background: var(--panel); max-height: 32rem }
+.pass-table { --row-background: var(--panel); max-height: 33.5rem }
 .pass-table :global(th) { background: var(--panel) }
-.sighting { display: grid; justify-items: start; font-variant-numeric: tabular-nums; white-space: nowrap }
+.row-link { color: var(--primary); white-space: nowrap }
+.sighting, .stamp { display: flex; flex-wrap: wrap; align-items: baseline; column-gap: 0.4em; font-variant-numeric: tabular-nums }
+.stamp { width: 100% }
 .sighting small { color: var(--dim) }

@@ -38,17 +38,17 @@ pub PassRow is fields.Fields
 view PassTable(found: Forecast) {
   live rows = List.filled_by(found.passes.size, index => PassRow { number: index + 1 })
   live columns = [
-    data_table.column("number", "Pass", sortable: false),
+    data_table.column("number", "Pass", sortable: false, has_data: false),
     data_table.column("first", "First second", sortable: false, has_data: false),
     data_table.column("highest", "Highest", sortable: false, has_data: false),
     data_table.column("last", "Last second", sortable: false, has_data: false),
-    data_table.column("peak", "Elevation", sortable: false, numeric: true, has_data: false),
+    data_table.column("peak", "Top elevation", sortable: false, numeric: true, has_data: false),
   ]
   live table = data_table.table(@rows, row => "{row.number}", @columns, query: data_table.Query {
     page_size: @rows.size,
   })
 
-  <data_table.Table table={@table} label="Passes" class="pass-table in-pane">
+  <data_table.Table table={@table} label="Passes" class="pass-table">
     view cell(row, field) {
       pass = found.passes.get(row.number - 1) else return
       match field {
@@ -77,8 +77,10 @@ view PassTable(found: Forecast) {
 }
 
 view Sighting(search: Search, second: Int, mark: Str = "") {
+  written = times.written(second)
+
   <span class="sighting">
-    <span>{times.written(second)}</span>
+    <span class="stamp"><span>{written[..10]}</span> " " <span>{written[11..]}</span></span>
     " "
     <small>"azimuth {figures.azimuth(search.look(second).azimuth)}"</small>
     if not mark.is_empty() { " " <span class="badge">{mark}</span> }

@@ -135,3 +135,25 @@ test "on every screen, a flag is in sight of the slider just when the orbit is i
     expect is_flag_near_slider(tab, height)
   }
 }
+
+test "on a phone, either way up, the selected angle's label is clear of the globe" {
+  set_time_limit(120s)
+
+  tab = open_with(Example.station.text())
+  for (width, height) in [(320, 568), (390, 844), (700, 900), (844, 390)] {
+    tab.resize(width, height)
+    for (field, label) in [
+      ("inclination", "i = 51.64°"), ("node", "Ω = 247.46°"), ("perigee", "ω = 130.54°"),
+      ("mean_anomaly", "M = 325.03°"),
+    ] {
+      tab.click(css("[data-field={field}]"))
+      expect tab.texts(css(".label.lit, .caption")) == [label]
+      caption = tab.bounding_box(css(".caption"))
+      expect is_readable(caption, within: tab.bounding_box(css(".viewer")))
+      expect not caption.overlaps(tab.bounding_box(css(".space")))
+    }
+  }
+
+  tab.resize(1001, 700)
+  expect tab.is_visible(css(".label.lit")) and not tab.is_visible(css(".caption"))
+}

@@ -10,7 +10,7 @@ pub view TimeEntry(epoch: Moment) {
       placeholder={times.stamp(:epoch, epoch).replace(" UTC", "")}
       autocomplete="off"
       spellcheck="false"
-      aria-invalid={clock.refusal is not none}
+      aria-invalid={clock.refusal is some(:unreadable | :no_such_time | :too_far)}
       value={clock.typed}
       on.input={clock.type_time(value)}
     />

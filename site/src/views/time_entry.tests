@@ -19,7 +19,7 @@ test "a typed time moves the picture, Kepler's equation and the position, but no
   tab.type("Time, UTC", "2008-09-23 12:00")
   tab.press("enter")
   expect time_shown(tab) == ["2008-09-23 12:00:00 UTC", "2 d 23 h 34 min after the epoch"]
-  expect tab.is_visible("Approximate position, 2 d 23 h 34 min after the epoch")
+  expect tab.texts(css(".position h2")) == ["Approximate position, 2 d 23 h 34 min after the epoch"]
   expect tab.texts(css(".anomalies .mean dd")) == ["283.0283°"]
   expect tab.texts(css(".position .figure"))
     == ["45.2° N, 102.4° E", "1,236.0 km", "351.8 km", "−4,575.4 km", "7.70 km/s", "4,778.1 km"]

@@ -9,12 +9,12 @@ test "the slider moves the time, the satellite and its figures together" {
   tab = open_tab("/")
   tab.type(slider, "90")
   expect tab.texts(css(".when")) == ["2006-06-25 10:57:52 UTC"]
-  expect tab.is_visible("Approximate position, 2 h 59 min 34 s after the epoch")
+  expect tab.texts(css(".position h2")) == ["Approximate position, 2 h 59 min 34 s after the epoch"]
   expect tab.texts(css(".position .figure"))[0] == "55.0° N, 115.0° W"
   expect is_satellite_at(tab, 22_461.3, 28_089.4)
   tab.click("Back to epoch")
   expect tab.texts(css(".when")) == ["2006-06-25 07:58:18 UTC"]
-  expect tab.is_visible("Approximate position at the epoch")
+  expect tab.texts(css(".position h2")) == ["Approximate position at the epoch"]
 }
 
 test "a lap can be paused, stops at its end, and can be flown again" {

@@ -18,6 +18,14 @@ header p { font-size: 0.8rem; color: var(--dim) }
   .notice { position: relative; order: -1; top: 8px; left: 0; width: auto; height: 3rem; margin-inline: 10px }
 }
 
+/* A phone has no room beside the globe, so the selected angle's label goes under the picture. */
+.caption { display: none; height: 1.9rem; margin: 0; font-size: 1.1rem; font-weight: 700; font-variant-numeric: tabular-nums; text-align: center; color: var(--tone) }
+
+@media (max-width: 700px), (max-height: 500px) {
+  .caption { display: block }
+  .space :global(.lit.label) { display: none }
+}
+
 @media (max-width: 560px) {
   .space { --label-size: 20px; flex-basis: 88vw }
   .notice { height: 4.75rem }

@@ -9,6 +9,7 @@ import ../picture/camera { Camera }
 import ../picture/highlight
 import ../picture/scene
 import ../session
+import ../words/names
 import ./drawing { Drawing }
 import ./timeline { Timeline }
 import ./warnings { ClearanceFlag }
@@ -30,6 +31,8 @@ pub view Viewer(name: Str, as_pasted: Ellipse, orbit: Ellipse, shown: Instant, p
 
   // This leaves out the zoom, so that zooming closes in on the Earth.
   live middle = @lens.project(scene.bounds(position.ellipse).middle) / @viewpoint.zoom
+
+  live caption = highlight.caption(position, session.selected)
 
   task start_afresh {
     restart on session.pasted
@@ -91,6 +94,7 @@ pub view Viewer(name: Str, as_pasted: Ellipse, orbit: Ellipse, shown: Instant, p
     >
       <Drawing position={position} site={observer.place} selected={session.selected} lens={@lens}/>
     </svg>
+    <p class="caption {names.tone(session.selected)}">{@caption else ""}</p>
     <header>
       <hgroup>
         <h2>

@@ -6,6 +6,9 @@
 .eccentric { color: var(--eccentric) }
 .true { color: var(--implied) }
 
+/* The time has a line to itself, so that the heading keeps its height in flight. */
+h2 span { display: block }
+
 .anomalies { display: grid; grid-template-columns: repeat(auto-fit, minmax(6.7rem, 1fr)); margin: 0 }
 dd { margin: 0; font-size: 1.2rem; font-weight: 600; font-variant-numeric: tabular-nums }
 

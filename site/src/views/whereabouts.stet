@@ -46,10 +46,11 @@ view Place(position: Position) {
   <div class="stack position">
     <h2>
       if position.seconds_after_epoch == 0.0 {
-        "Approximate position at the epoch"
+        "Approximate position "
       } else {
-        "Approximate position, {times.from_epoch(position.seconds_after_epoch)}"
+        "Approximate position, "
       }
+      <span>{times.from_epoch(position.seconds_after_epoch)}</span>
     </h2>
     <dl class="figures">
       <Figure name="Above" value={figures.coordinates(position.latitude(), position.longitude())}/>
