@@ -25,6 +25,13 @@ pub fn solve(mean_anomaly: F64, eccentricity: F64) -> List<Guess> {
   }
 }
 
+// The most guesses that any whole degree of M takes on this ellipse.
+pub fn guesses_needed(eccentricity: F64) -> Int {
+  var most = 0
+  for degrees in 0..360 { most = max(most, solve(F64(degrees).to_radians(), eccentricity).size) }
+  most
+}
+
 // The angle from perigee to the satellite, as seen from the Earth's center.
 pub fn true_anomaly(eccentric_anomaly: F64, eccentricity: F64) -> F64 {
   half = eccentric_anomaly / 2.0

@@ -157,3 +157,20 @@ test "on a phone, either way up, the selected angle's label is clear of the glob
   tab.resize(1001, 700)
   expect tab.is_visible(css(".label.lit")) and not tab.is_visible(css(".caption"))
 }
+
+test "on a phone, Kepler's table leaves no gap, and the page doesn't jump as the satellite moves" {
+  set_time_limit(120s)
+
+  tab = open_with(Example.molniya.text())
+  tab.resize(390, 844)
+  for example in Example.all {
+    tab.click(example.label)
+    (table, frame) = (tab.bounding_box(css(".guesses table")), tab.bounding_box(css(".guesses")))
+    expect 0.0 <= frame.height - table.height < 10.0
+    height = tab.bounding_box(css("main")).height
+    for notch in ["35", "160", "340"] {
+      tab.type("Time since the epoch", notch)
+      expect tab.bounding_box(css("main")).height == height
+    }
+  }
+}

@@ -12,6 +12,7 @@ h2 span { display: block }
 .anomalies { display: grid; grid-template-columns: repeat(auto-fit, minmax(6.7rem, 1fr)); margin: 0 }
 dd { margin: 0; font-size: 1.2rem; font-weight: 600; font-variant-numeric: tabular-nums }
 
-/* The number of guesses changes as the satellite moves, and the page shouldn't jump with it. */
-.guesses { height: 15.5rem }
+/* The number of guesses changes as the satellite moves, and the page shouldn't jump with it. So
+   there's room for as many as this orbit needs, and past seven they scroll. */
+.guesses { height: min((var(--rows) + 1) * (1lh + 9px), 15.5rem) }
 .guesses :global(td), .guesses :global(th) { background: var(--panel); height: auto; padding-block: 4px }

@@ -25,7 +25,7 @@ pub view Whereabouts(orbit: Ellipse, position: Position) {
       <p class="aside">
         "The lines give e, and with the time they give M. No formula gives E, so Newton’s method guesses until the two sides agree."
       </p>
-      <Guesses guesses={position.guesses}/>
+      <Guesses guesses={position.guesses} eccentricity={orbit.eccentricity}/>
     </div>
     <div class="stack">
       <h2>"From time to place"</h2>
@@ -84,7 +84,8 @@ fn guess_row(number: Int, guess: Guess) -> GuessRow {
   }
 }
 
-view Guesses(guesses: [Guess]) {
+view Guesses(guesses: [Guess], eccentricity: F64) {
+  live room = kepler.guesses_needed(eccentricity)
   live rows = List.filled_by(guesses.size, index => guess_row(index + 1, guesses[index]))
   live columns = [
     data_table.column("number", "Guess", sortable: false),
@@ -95,5 +96,11 @@ view Guesses(guesses: [Guess]) {
     page_size: kepler.most_guesses,
   })
 
-  <data_table.Table table={@table} label="Newton’s guesses" class="guesses" cards={false}/>
+  <data_table.Table
+    table={@table}
+    label="Newton’s guesses"
+    class="guesses"
+    style.--rows={@room}
+    cards={false}
+  />
 }
