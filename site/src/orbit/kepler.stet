@@ -28,7 +28,10 @@ pub fn solve(mean_anomaly: F64, eccentricity: F64) -> List<Guess> {
 // The most guesses that any whole degree of M takes on this ellipse.
 pub fn guesses_needed(eccentricity: F64) -> Int {
   var most = 0
-  for degrees in 0..360 { most = max(most, solve(F64(degrees).to_radians(), eccentricity).size) }
+  for degrees in 0..360 {
+    most = max(most, solve(F64(degrees).to_radians(), eccentricity).size)
+  }
+
   most
 }
 

@@ -1,4 +1,5 @@
 import ../examples { Example }
+import ../tle/element_set { Eccentricity, MeanMotion }
 import ../tle/paste
 import ../words/times { written }
 
@@ -78,4 +79,36 @@ test "the earliest second wins a tie" {
   peak = level.elevation(pass.highest)
   expect every second in pass.first..pass.highest { level.elevation(second) < peak }
   expect any second in pass.highest + 1..=pass.last { level.elevation(second) == peak }
+}
+
+type Tenths = Int where -900 <= it <= 900
+
+// The limit cuts the span to ten minutes, which is when drift and decay have done the most.
+test "on any orbit, a second is in a pass just when typing it puts the satellite up" (
+  shape: Eccentricity,
+  motion: MeanMotion,
+  north: Tenths,
+  east: Tenths,
+) {
+  set_time_limit(120s)
+
+  digits = motion.zero_pad(10)
+  text = Example.molniya.text()
+    .replace("6877146", shape.zero_pad(7))
+    .replace(" 2.00491383", "{digits[..2]}.{digits[2..]}")
+    .replace(" .00000099", "-.99999999")
+  orbit = Ellipse(paste.decode(text).set)
+  site = Site { latitude: F64(north) / 10.0, longitude: F64(east) / 5.0 }
+  first = instant.latest(orbit.epoch) - 600
+  elevations = List.filled_by(601, later => {
+    typed = Instant.second(instant.read(written(first + later), orbit.epoch))
+    site.look(Position(orbit, typed.seconds_after(orbit.epoch))).elevation
+  })
+
+  // This is halfway through the span, so a pass usually begins or ends there.
+  lowest = elevations[300]
+  found = find(Search { orbit, site, lowest, from: :second(first) })
+  for later, elevation in elevations {
+    expect found.count(pass => pass.has(first + later)) == Int(elevation >= lowest)
+  }
 }
