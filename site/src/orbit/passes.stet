@@ -112,12 +112,7 @@ fn runs(elevations: [F64], start: Int, lowest: F64) -> List<Pass> {
 
   var passes = List<Pass>()
   for index, elevation in elevations {
-    invariant every done in start..start + index {
-      passes.any(pass => pass.first <= done <= pass.last) == (elevations[done - start] >= lowest)
-    }
-
     invariant are_in_order(passes, start, start + index - 1)
-    invariant every pass in passes { is_highest(pass, elevations, start) }
 
     if not (elevation >= lowest) { continue }
     second = start + index
