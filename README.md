@@ -1,14 +1,16 @@
 # Orbit Lines Decoded
 
-A page that decodes a satellite's two-line element set, and shows what each field does to its orbit.
+A page that decodes a satellite's two-line element set, shows what each field does to its orbit, and says when it passes over.
 
-Paste a set anywhere on the page, or choose an example. A ruler numbers every column, and restores the implied points, exponents and centuries in yellow. Below it are the period, the lowest and highest altitudes, and Kepler's equation, worked through to a position at the epoch.
+Paste a set anywhere on the page, or choose an example. A ruler numbers every column, and restores the implied points, exponents and centuries in yellow. Below it are the period, the lowest and highest altitudes, and Kepler's equation, worked through to a position at the time shown.
 
-- **Select a field** to have it explained. The six that make the orbit, and the epoch, light up in the picture.
+- **Select a field** to have it explained. The six that make the orbit, and the epoch, light up in the picture. On a phone, the label is under the picture.
 - **Drag the picture** to turn it, or use the arrow keys. Pinch, Ctrl and the wheel, or + and − zoom it. *Face on* shows the selected angle at its true size.
 - **Try another value** with the slider. That rewrites the line on the ruler, check digit and all, and leaves what you pasted alone.
 - **Bring them back,** in a toast, undoes a paste, an example or Clear that replaced your own lines, and anything that dropped a slider's changes. It's offered for ten seconds.
 - **Fly a lap** to watch the satellite and its anomalies move.
+- **Type a time,** or press *Now*, to see where it is then.
+- **Type your latitude and longitude** for its azimuth, elevation and range, and three days of passes.
 
 It's written in Stet, whose pages are experimental, and has only been tried in Chromium. It has no server, and saves nothing.
 
@@ -25,12 +27,15 @@ It's written in Stet, whose pages are experimental, and has only been tried in C
 - **A site** is a latitude and a longitude in decimal degrees, at sea level on WGS 84's ellipsoid. It and the lowest elevation outlast a new set. A bad value is named, and nothing that depends on it is shown, so a bad lowest elevation leaves the look angles.
 - **A pass** is an unbroken run of whole UTC seconds at or above the lowest elevation. Its highest second is the earliest of any that tie.
 - **The list** covers 72 hours from the time typed, Now or the epoch, with both ends included, and stops at the 30-day limit. A pass is "already up" or "still up" only if it goes on beyond the list, and its highest second is the highest within the list. A flagged orbit gets no passes or look angles.
-- **Choosing a pass** shows its highest second, and draws its track on the sky chart. If a slider or the site then changes the list, the time stays, and the chart has whichever pass holds that second, if any does.
+- **The search runs in a worker,** and takes about half a second on a desktop. Until it ends, the last list is dimmed and marked "Searching…", unless that was another set's.
+- **Choosing a pass** shows its highest second, and draws its track on the sky chart, which has north up and east to the right, as a map does. If a slider or the site then changes the list, the time stays, and the chart has whichever pass holds that second, if any does.
 
 ## Limits
 
-- **The flag follows a fixed ellipse and a sphere,** and not SGP4 or the Earth's flattening. So an orbit that clears the sphere by under 10 km may be underground in SGP4 and get only the milder warning. One that's flagged near a pole may clear the real ground.
-- **Nothing outlasts a reload.** Edited lines and a slider's changes are lost.
+- **The flag follows an ellipse of fixed size and a sphere,** and not SGP4 or the Earth's flattening. So an orbit that clears the sphere by under 10 km may be underground in SGP4 and get only the milder warning. One that's flagged near a pole may clear the real ground.
+- **Nothing outlasts a reload.** Edited lines, a slider's changes, the time and the site are lost.
+- **Passes are those of this model,** and not of SGP4. They haven't been compared with a real satellite's, and get worse with each day from the epoch.
+- **There are no leap seconds,** so 23:59:60 is refused as no such time.
 - **A short line with no run of spaces may be said to seem collapsed,** even if what it lost was a digit.
 - **A line with no check digit is refused.**
 
@@ -56,13 +61,22 @@ Every proof stops short of the screen. No claim covers the shared state, the vie
 - Proved: for every set that can be decoded, an ellipse that comes within 6,378.137 km of the center is flagged, and one that clears that by more than a millimeter isn't. The proof runs from the characters in columns 27–33 and 53–63 of line 2, in whole numbers. Working out the ellipse and its flag never panics.
 - Only tested: that the flag is shown, from under a millimeter deep to wholly inside the Earth, that it stays up while the page is used, that it's repeated beside the slider, that it agrees with the lowest altitude, and how the buried stretch is drawn. A panic in solving Kepler's equation would hide the flag, and it's only tested that Newton's method always settles.
 
-Pasting, bringing lines back, dragging, pinching, the wheel and the keys are only tested. Ctrl and the wheel, the screenshots, the dashes and the searches for what's unreadable or covered are in test/chromium.py, which needs Python 3 and Chromium.
+**No pass is missed or invented, however short.** Every second of the list's span is tried, with the function that gives the page's look angles. These proofs take its elevations as they come, and hold for a search that doesn't panic.
+- Proved: a second of the span is in a pass just when its elevation, before rounding, is at or above the lowest. The passes are within the span and in order, with a gap between any two. No second of a pass is higher than its highest, and no earlier one is as high.
+- Proved: the span is just the whole seconds from its start to 72 hours later that aren't over 30 days after the epoch, and it's marked as stopping at the limit just when that cost it a second.
+- Only tested: that the elevations are right, that typing a second gives the elevation that the search saw, "already up" and "still up", that a flagged orbit or a bad value gives no list, that the list follows the sliders, and the sky chart.
 
-Everything in floating point is only tested: the period, the altitudes, Kepler's equation, the position and the drawing. So is the rule that at M = 0 all three anomalies are zero. Most of the expected figures come from a separate calculation of the same model. Four low orbits' positions at the epoch are within 20 km of SGP4's, as worked out from its formulas without their documents to hand. No high orbit has been compared.
+**A time that's chosen is within 30 days of the epoch.**
+- Proved: a typed time is only taken if it's within that limit, and the clock's second is taken just when it is. A latitude, a longitude or a lowest elevation is only taken if it's within the limits in its table.
+- Only tested: which second some text stands for, that a good time or angle is taken, the reasons for a refusal, and that a time has the same position whether it's typed, slid to or flown to.
+
+Pasting, bringing lines back, dragging, pinching, the wheel and the keys are only tested. Ctrl and the wheel, the screenshots, the dashes, the width of the list of passes and the searches for what's unreadable or covered are in test/chromium.py, which needs Python 3 and Chromium.
+
+Everything in floating point is only tested: the period, the altitudes, Kepler's equation, the drift, the position, the look angles and the drawing. So is the rule that at M = 0 all three anomalies are zero. Most of the expected figures come from a separate calculation of the same model. Four low orbits' positions at the epoch are within 20 km of SGP4's, as worked out from its formulas without their documents to hand. No high orbit has been compared.
 
 ## What it assumes
 
-- The orbit is a fixed two-body ellipse, and the Earth is a sphere with WGS 84's equatorial radius. Element sets are fitted for SGP4, so positions are approximate. Latitudes are geocentric, and near a pole the real ground is up to 21 km below the sphere. For a low orbit, SGP4's lowest point may be 10 km above or below this one. An orbit that dips under 100 km gets a warning of its own.
+- The orbit is a two-body ellipse that drifts as above, and the Earth is a sphere with WGS 84's equatorial radius. Only the site is on the ellipsoid, and refraction is ignored. Element sets are fitted for SGP4, so positions are approximate. The satellite's latitude is geocentric, and near a pole the real ground is up to 21 km below the sphere. For a low orbit, SGP4's lowest point may be 10 km above or below this one. An orbit that dips under 100 km gets a warning of its own.
 - It reads one set at a time, with or without a name. Blank lines and trailing spaces are ignored, but a leading space is reported.
 - The second derivative, the drag term, the set number and the revolution number may each be wholly blank, and are then shown as "not given". The first two may also be five digits, a minus sign and a two-digit exponent, as in `87000-10`. A field that's only partly in one of those forms is judged by its usual one. An exponent of zero is shown with no sign.
 - A line is never taken for a name if it has 30 digits, or if all of a line 1 is in it, spacing aside. Nor is one that begins, after any indent, with a 1 or a 2 and a space, and has five digits or is over half a line long. Above a pair, it's reported as a line too many.
@@ -72,7 +86,7 @@ Everything in floating point is only tested: the period, the altitudes, Kepler's
 
 ## The code
 
-In site/src, tle/ reads the text, orbit/ does the mechanics, picture/ turns an orbit into shapes, and words/ has the explanations. None of those has a var or a view. The shared state is in session.stet and clock.stet, and the views are in views/.
+In site/src, tle/ reads the text, orbit/ does the mechanics and finds the passes, picture/ turns an orbit into shapes, and words/ has the explanations. None of those has a var or a view. The shared state is in session.stet, clock.stet, observer.stet and forecast.stet, and the views are in views/.
 
 It uses Stet's look, data_table, gestures, icons, toasts and tooltips. These parts were left:
 - code_view's CodeField, since its Tab and Enter insert spaces, which moves this format's columns.

@@ -1,4 +1,5 @@
-// The Earth as this page models it: a sphere with WGS 84's equatorial radius and gravity.
+// The Earth as this page models it: a sphere with WGS 84's equatorial radius and gravity. Only a
+// site is on the ellipsoid.
 
 // Lengths are in kilometers.
 pub const radius = 6378.137
