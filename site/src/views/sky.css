@@ -3,7 +3,7 @@
 .entries, .look { display: grid; grid-template-columns: repeat(auto-fit, minmax(6.7rem, 1fr)); gap: 10px; margin: 0 }
 label { gap: 4px; align-content: start }
 input { width: 100%; min-width: 0 }
-.why { color: #b7c2da }
+.why { align-self: center; margin: 0; text-align: center; color: #b7c2da }
 .aside { font-size: 0.8rem; color: var(--dim) }
 
 @media (max-width: 1000px) {

@@ -16,6 +16,8 @@ table wording(angle: Angle) -> (Str, Str) {
 }
 
 pub view Sky(set: ElementSet, position: Position) {
+  is_flagged = position.ellipse.passes_inside_earth
+
   <section class="panel sky" aria-label="Your site">
     <div class="stack">
       <h2>"From your site"</h2>
@@ -27,17 +29,19 @@ pub view Sky(set: ElementSet, position: Position) {
           "{wording(angle).0} has to be a number of degrees from {decimal(angle.least, 0)} to {decimal(angle.most, 0)}."
         </p>
       }
-      if position.ellipse.passes_inside_earth {
-        <p class="why">"This orbit passes inside the Earth, so it has no passes or look angles."</p>
-      } else if observer.place is some(place) {
+      if not is_flagged and observer.place is some(place) {
         <LookAngles look={place.look(position)}/>
-      } else {
-        <p class="why">
-          "Type a latitude and a longitude, in decimal degrees, to see where to point and when."
-        </p>
       }
     </div>
-    if forecast.wanted is not none { <PassList failed_checks={set.failed_checks()}/> }
+    if is_flagged {
+      <p class="why">"This orbit passes inside the Earth, so it has no passes or look angles."</p>
+    } else if observer.place is none {
+      <p class="why">
+        "Type a latitude and a longitude, in decimal degrees, to see where to point and when."
+      </p>
+    } else if forecast.wanted is not none {
+      <PassList failed_checks={set.failed_checks()}/>
+    }
   </section>
 }
 

@@ -3,5 +3,5 @@
 input { flex: 1 1 170px; width: auto; min-width: 0 }
 
 /* This keeps its width as the time runs, so that the slider beside it does too. */
-.shown { display: grid; width: 11.5rem; margin: 0; font-variant-numeric: tabular-nums }
+.shown { display: grid; width: 12.5rem; margin: 0; font-variant-numeric: tabular-nums }
 .from-epoch { font-size: 0.75rem; color: var(--dim) }
