@@ -12,3 +12,8 @@ h2 { color: var(--tone) }
 .role { color: #b7c2da }
 .addition { font-size: 0.8rem; color: var(--dim) }
 .minus { color: var(--implied); font-weight: 700; text-decoration: underline dotted }
+
+/* On a small phone, perigee's latitude only sometimes wraps, which would move its slider in mid-drag. */
+@media (max-width: 380px) {
+  .finding:has(+ .drift) { min-height: 2lh }
+}

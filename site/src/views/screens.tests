@@ -174,3 +174,17 @@ test "on a phone, Kepler's table leaves no gap, and the page doesn't jump as the
     }
   }
 }
+
+test "on a small phone, perigee's explanation doesn't move its slider" {
+  set_time_limit(120s)
+
+  tab = open_with(Example.station.text())
+  tab.click("Argument of perigee")
+  for width in 320..=390 by 10 {
+    tab.resize(width, 700)
+    tab.type("Try another value", "0")
+    before = tab.bounding_box(css(".inspector")).height
+    tab.type("Try another value", "540")
+    expect tab.bounding_box(css(".inspector")).height == before
+  }
+}
