@@ -67,8 +67,8 @@ Every proof stops short of the screen. No claim covers the shared state, the vie
 - Only tested: that the elevations are right, that typing a second gives the elevation that the search saw, "already up" and "still up", that a flagged orbit or a bad value gives no list, that the list follows the sliders, and the sky chart.
 
 **A time that's chosen is within 30 days of the epoch.**
-- Proved: a typed time is only taken if it's within that limit, and the clock's second is taken just when it is. A latitude, a longitude or a lowest elevation is only taken if it's within the limits in its table.
-- Only tested: which second some text stands for, that a good time or angle is taken, the reasons for a refusal, and that a time has the same position whether it's typed, slid to or flown to.
+- Proved: a typed time is only taken if it's within that limit, and the clock's second is taken just when it is. A latitude, a longitude or a lowest elevation is only taken if it's within the limits that the code lists for it.
+- Only tested: which second some text stands for, that a good time or angle is taken, that those limits are right, the reasons for a refusal, and that a time has the same position whether it's typed, slid to or flown to.
 
 Pasting, bringing lines back, dragging, pinching, the wheel and the keys are only tested. Ctrl and the wheel, the screenshots, the dashes, the width of the list of passes and the searches for what's unreadable or covered are in test/chromium.py, which needs Python 3 and Chromium.
 
