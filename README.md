@@ -11,6 +11,7 @@ Paste a set anywhere on the page, or choose an example. A ruler numbers every co
 - **Fly a lap** to watch the satellite and its anomalies move.
 - **Type a time,** or press *Now*, to see where it is then.
 - **Type your latitude and longitude** for its azimuth, elevation and range, and three days of passes.
+- **Turn on *Local time*** to read and type times by your own clock.
 
 It's written in Stet, whose pages are experimental, and has only been tried in Chromium. It has no server, and saves nothing.
 
@@ -20,7 +21,7 @@ It's written in Stet, whose pages are experimental, and has only been tried in C
 
 ## Time, site and passes
 
-- **A time** is typed in UTC, as `2008-09-23 12:00:00`, with the seconds optional, and taken at Enter or *Show*. *Now* reads the clock once. One that doesn't exist, or is over 30 days from the epoch, is refused with the reason, and the time shown stays.
+- **A time** is typed in UTC, unless *Local time* is on, as `2008-09-23 12:00:00`, with the seconds optional, and taken at Enter or *Show*. *Now* reads the clock once. One that doesn't exist, or is over 30 days from the epoch, is refused with the reason, and the time shown stays.
 - **A lap** starts from the chosen time or pass, and may run past that limit. *Back to epoch*, or a new set, returns to the epoch.
 - **One time gives one position.** So every time but the epoch is a whole UTC second, even in flight. The epoch keeps its fraction of a second, and typing it as it's shown gives a time that's said to be less than 1 s from it.
 - **The ellipse drifts,** and keeps its size and shape. At t days after the epoch, with k = 270° × 0.00108263 × n × (R / (a(1 − e²)))², Ω gains −2kt cos i, ω gains kt(5 cos²i − 1), and M gains 360° × (nt + dt²), where d is the decay field. An orbit that's flagged as inside the Earth has neither drift nor decay. The picture and its labels show the time shown, while the ruler and *Copy lines* keep the epoch's values.
@@ -30,10 +31,18 @@ It's written in Stet, whose pages are experimental, and has only been tried in C
 - **The search runs in a worker,** and takes about half a second on a desktop. Until it ends, the last list is dimmed and marked "Searching…", unless that was another set's.
 - **Choosing a pass** shows its highest second, and draws its track on the sky chart, which has north up and east to the right, as a map does. If a slider or the site then changes the list, the time stays, and the chart has whichever pass holds that second, if any does.
 
+## Local time
+
+- **The switch** is off at first, and outlasts a new set. While it's on, times are written and read in the device's time zone, whatever the site, each with the offset that the zone has at that second. If the device changes zone, the page follows within a second. The ruler, the explanation of the epoch and *Copy lines* stay in UTC.
+- **The zone is named** by the box and by the list. The time shown, and the times in a refusal, are marked "local". A typed time may end in "local" too, and one that ends in "UTC" is read as UTC.
+- **When the clocks go back,** a time that they show twice is written with its offset, as `2008-11-02 01:30:00 -05:00`, and can be typed that way. Without the offset it's refused, and both are offered, unless only one is within the 30 days. An offset that the zone doesn't have at that time is refused.
+- **When they go forward,** a time that they skip is refused. The 30 days and the 72 hours are time that passes, so a change of the clocks doesn't move their ends.
+- **Switching** moves nothing, even in flight. If the box holds the chosen time, that's rewritten. Any other text is left as it was typed, to be read in the new zone, and its refusal goes unless it's still true there.
+
 ## Limits
 
 - **The flag follows an ellipse of fixed size and a sphere,** and not SGP4 or the Earth's flattening. So an orbit that clears the sphere by under 10 km may be underground in SGP4 and get only the milder warning. One that's flagged near a pole may clear the real ground.
-- **Nothing outlasts a reload.** Edited lines, a slider's changes, the time and the site are lost.
+- **Nothing outlasts a reload.** Edited lines, a slider's changes, the time and the site are lost, and *Local time* is off again.
 - **Passes are those of this model,** and not of SGP4. They haven't been compared with a real satellite's, and get worse with each day from the epoch.
 - **There are no leap seconds,** so 23:59:60 is refused as no such time.
 - **A short line with no run of spaces may be said to seem collapsed,** even if what it lost was a digit.
