@@ -1,0 +1,36 @@
+// The clock that times are written and read by. A `second` is counted in UTC from 1970, and a
+// `reading` is what that clock shows, counted in the same way.
+import locale
+
+const day = 86_400
+
+// A local zone is looked up by its name, so its times can't disagree with the name beside them.
+pub type TimeZone = utc | local(name: Text)
+
+// How many seconds the clock is ahead of UTC.
+pub fn TimeZone.offset(self, second: Int) -> Int {
+  :local(name) = self else return 0
+  ahead = locale.utc_offset(Moment.from_seconds(second), name)
+  (ahead else panic("the browser knows its own zone")).ms() / 1000
+}
+
+pub fn TimeZone.reading(self, second: Int) -> Int { second + @offset(second) }
+
+// There are none where the clocks go forward, and two where they go back. No zone is a day from
+// UTC, or changes twice in two days, so only two offsets need trying.
+pub fn TimeZone.seconds_at(self, reading: Int) -> List<Int> {
+  claim every second in result { @reading(second) == reading }
+  claim if self == :utc { result == [reading] }
+
+  (before, after) = (reading - @offset(reading - day), reading - @offset(reading + day))
+  tried: List<Int> = if before == after { [before] } else { [before, after] }
+  tried.filter(second => @reading(second) == reading)
+}
+
+// Such as "-05:00". The minus is a plain one, so that it can be typed.
+pub fn TimeZone.written_offset(self, second: Int) -> Text {
+  ahead = @offset(second)
+  (sign, size) = (if ahead < 0 { "-" } else { "+" }, ahead.abs())
+  seconds = if size % 60 == 0 { "" } else { ":{(size % 60).zero_pad(2)}" }
+  "{sign}{(size / 3600).zero_pad(2)}:{(size / 60 % 60).zero_pad(2)}{seconds}"
+}
