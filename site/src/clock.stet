@@ -1,11 +1,13 @@
 // The time that's shown, from the one that was chosen to a lap after it.
 import ./orbit/instant { BadTime, Instant }
 import ./orbit/passes { Pass }
+import ./orbit/time_zone { TimeZone }
 import ./words/times
 
 const milliseconds_a_lap = 12_000.0
 const longest_frame = 250.0
 
+pub var zone = TimeZone.utc
 pub var typed = ""
 pub var refusal: BadTime? = none
 pub var chosen = Instant.epoch
@@ -21,7 +23,7 @@ pub live start: Instant = if @pass_second is some(second) { :second(second) } el
 pub fn type_time(text: Str) { @typed = text }
 
 pub fn choose_typed(epoch: Moment) {
-  second = instant.read(@typed, epoch) catch bad {
+  second = instant.read(@typed, epoch, @zone) catch bad {
     @refusal = bad
     return
   }
@@ -35,7 +37,7 @@ pub fn choose_now(epoch: Moment) {
     return
   }
 
-  @typed = times.written(second)
+  @typed = times.written(second, @zone)
   choose(:second(second))
 }
 

@@ -2,6 +2,7 @@
 // that's flown to has the same position as when it's typed.
 import time
 import ./ellipse { Ellipse }
+import ./time_zone { TimeZone }
 
 pub const most_days = 30
 const micros_a_second = 1_000_000
@@ -45,13 +46,41 @@ pub fn is_in_reach(second: Int, epoch: Moment) -> Bool {
   earliest(epoch) <= second <= latest(epoch)
 }
 
-pub type BadTime = unreadable | no_such_time | too_far | now_too_far(age: Duration)
+pub type BadTime =
+  | unreadable
+  | no_such_time
+  | skipped
+  | repeated(first: Int, again: Int)
+  | wrong_offset
+  | too_far
+  | now_too_far(age: Duration)
 
-// Reads "2008-09-23 12:00:00". The seconds are optional, and so is the "UTC" that the page writes.
-pub fn read(typed: Str, epoch: Moment) -> Int {
+// Reads "2008-09-23 12:00:00". The seconds are optional, and so is what the page writes after
+// them: "UTC", which overrules the zone, or else a local time's offset and "local".
+pub fn read(typed: Str, epoch: Moment, zone: TimeZone) -> Int {
   claim if succeeds { is_within_30_days(result, epoch) }
 
-  text = (typed.trim().strip_suffix("UTC") else typed).trim()
+  text = typed.trim()
+  if zone == :utc or text.ends_with("UTC") {
+    return only_in_reach([read_reading(without(text, "UTC"))], epoch)
+  }
+
+  (plain, offset) = cut_offset(without(text, "local"))
+  seconds = zone.seconds_at(read_reading(plain))
+  if seconds.is_empty() { fail BadTime.skipped }
+  meant = seconds.filter(second => offset.is_empty() or zone.written_offset(second) == offset)
+  if meant.is_empty() { fail BadTime.wrong_offset }
+  only_in_reach(meant, epoch)
+}
+
+fn without(text: Str, label: Str) -> Str { (text.strip_suffix(label) else text).trim() }
+
+fn cut_offset(text: Str) -> (Str, Str) {
+  (rest, some(last)) = text.cut_last(' ') else return (text, "")
+  if last.starts_with("+") or last.starts_with("-") { (rest.trim(), last) } else { (text, "") }
+}
+
+fn read_reading(text: Str) -> Int {
   form = text.bytes.map(character => if character.is_digit() { '9' } else { character })
   if form != "9999-99-99 99:99".bytes and form != "9999-99-99 99:99:99".bytes {
     fail BadTime.unreadable
@@ -59,9 +88,19 @@ pub fn read(typed: Str, epoch: Moment) -> Int {
 
   date = time.Date.parse(text.bytes[..10]) else fail BadTime.no_such_time
   time_of_day = time.TimeOfDay.parse(text.bytes[11..]) else fail BadTime.no_such_time
-  second = date.at(time_of_day).seconds()
-  if not is_in_reach(second, epoch) { fail BadTime.too_far }
-  second
+  date.at(time_of_day).seconds()
+}
+
+// Of the seconds that some text could mean, one is never picked by a guess.
+fn only_in_reach(seconds: [Int], epoch: Moment) -> Int {
+  claim succeeds == (seconds.count(second => is_within_30_days(second, epoch)) == 1)
+  claim if succeeds { seconds.has(result) and is_within_30_days(result, epoch) }
+
+  match seconds.filter(second => is_in_reach(second, epoch)) {
+    [] => fail BadTime.too_far
+    [only] => only
+    [first, again, ..] => fail BadTime.repeated(first, again)
+  }
 }
 
 pub fn read_clock(now: Moment, epoch: Moment) -> Int {

@@ -13,11 +13,11 @@ fn search(
 ) -> Search {
   orbit = Ellipse(example.satellite().set)
   typed = from else return Search { orbit, site, lowest, from: :epoch }
-  Search { orbit, site, lowest, from: :second(instant.read(typed, orbit.epoch)) }
+  Search { orbit, site, lowest, from: :second(instant.read(typed, orbit.epoch, :utc)) }
 }
 
 fn times(pass: Pass) -> Text {
-  "{written(pass.first)} {written(pass.highest)[11..]} {written(pass.last)[11..]}"
+  "{written(pass.first, :utc)} {written(pass.highest, :utc)[11..]} {written(pass.last, :utc)[11..]}"
 }
 
 // These were worked out in Python.
@@ -55,7 +55,8 @@ test "the span is 72 hours with both its ends, or as much as the limit leaves" {
     ("2008-10-20 12:25:40", "2008-10-20 12:25:40", "2008-10-20 12:25:40", true),
   )
   span = search(:station, from: from).span()
-  expect (written(span.first), written(span.last), span.stops_at_limit) == (first, last, stops)
+  expect (written(span.first, :utc), written(span.last, :utc), span.stops_at_limit)
+    == (first, last, stops)
 }
 
 test "a pass is already up, or still up, only if the span cuts it" {
@@ -101,7 +102,7 @@ test "on any orbit, a second is in a pass just when typing it puts the satellite
   site = Site { latitude: F64(north) / 10.0, longitude: F64(east) / 5.0 }
   first = instant.latest(orbit.epoch) - 600
   elevations = List.filled_by(601, later => {
-    typed = Instant.second(instant.read(written(first + later), orbit.epoch))
+    typed = Instant.second(instant.read(written(first + later, :utc), orbit.epoch, :utc))
     site.look(Position(orbit, typed.seconds_after(orbit.epoch))).elevation
   })
 

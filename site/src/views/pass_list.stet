@@ -24,7 +24,7 @@ pub view PassList(failed_checks: [Row]) {
         } else {
           {found.passes.size.with_noun("pass", "passes")}
         }
-        " from {times.written(span.first)} to {times.written(span.last)} UTC."
+        " from {times.written(span.first, clock.zone)} to {times.written(span.last, clock.zone)} UTC."
         if span.stops_at_limit { " The list stops at the 30-day limit." }
       </p>
       if not found.passes.is_empty() { <PassTable found={found}/> }
@@ -77,7 +77,7 @@ view PassTable(found: Forecast) {
 }
 
 view Sighting(search: Search, second: Int, mark: Str = "") {
-  written = times.written(second)
+  written = times.written(second, clock.zone)
 
   <span class="sighting">
     <span class="stamp"><span>{written[..10]}</span> " " <span>{written[11..]}</span></span>

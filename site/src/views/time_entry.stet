@@ -7,17 +7,17 @@ pub view TimeEntry(epoch: Moment) {
     <label for="time">"Time, UTC"</label>
     <input
       id="time"
-      placeholder={times.stamp(:epoch, epoch).replace(" UTC", "")}
+      placeholder={times.written(times.nearest_second(epoch), clock.zone)}
       autocomplete="off"
       spellcheck="false"
-      aria-invalid={clock.refusal is some(:unreadable | :no_such_time | :too_far)}
+      aria-invalid={clock.refusal is not none and clock.refusal is not some(:now_too_far(_))}
       value={clock.typed}
       on.input={clock.type_time(value)}
     />
     <button class="small">"Show"</button>
     <button class="small" type="button" on.click={clock.choose_now(epoch)}>"Now"</button>
     if clock.refusal is some(bad) {
-      <p class="alert danger" role="alert">{times.describe(bad, epoch)}</p>
+      <p class="alert danger" role="alert">{times.describe(bad, epoch, clock.zone)}</p>
     }
   </form>
 }
