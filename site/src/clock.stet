@@ -19,6 +19,7 @@ pub var is_playing = false
 var pass_second: Int? = none
 
 pub live start: Instant = if @pass_second is some(second) { :second(second) } else { @chosen }
+pub live is_typed_refused = @refusal is some(bad) and bad is not :now_too_far(_)
 
 pub fn type_time(text: Str) { @typed = text }
 
@@ -39,6 +40,23 @@ pub fn choose_now(epoch: Moment) {
 
   @typed = times.written(second, @zone)
   choose(:second(second))
+}
+
+// Only the chosen time is rewritten. Other text may have been typed with the new zone in mind.
+pub fn use_zone(next: TimeZone, epoch: Moment) {
+  if @chosen is :second(second) and is_in_box(second, epoch) { @typed = times.written(second, next) }
+  @zone = next
+  if @is_typed_refused and fault_in_box(epoch) != @refusal { @refusal = none }
+}
+
+fn is_in_box(second: Int, epoch: Moment) -> Bool {
+  in_box = instant.read(@typed, epoch, @zone) catch _ { return false }
+  in_box == second
+}
+
+fn fault_in_box(epoch: Moment) -> BadTime? {
+  _ = instant.read(@typed, epoch, @zone) catch bad { return bad }
+  none
 }
 
 pub fn back_to_epoch() {

@@ -30,7 +30,7 @@ pub fn open_station() -> BrowserTab {
 }
 
 pub fn show_time(tab: BrowserTab, time: Str) {
-  tab.type("Time, UTC", time)
+  tab.type(css("#time"), time)
   tab.click("Show")
 }
 

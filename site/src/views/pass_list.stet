@@ -24,7 +24,8 @@ pub view PassList(failed_checks: [Row]) {
         } else {
           {found.passes.size.with_noun("pass", "passes")}
         }
-        " from {times.written(span.first, clock.zone)} to {times.written(span.last, clock.zone)} UTC."
+        " from {times.written(span.first, clock.zone)} to {times.written(span.last, clock.zone)} "
+        "{times.zone_name(clock.zone)}."
         if span.stops_at_limit { " The list stops at the 30-day limit." }
       </p>
       if not found.passes.is_empty() { <PassTable found={found}/> }
@@ -80,7 +81,9 @@ view Sighting(search: Search, second: Int, mark: Str = "") {
   written = times.written(second, clock.zone)
 
   <span class="sighting">
-    <span class="stamp"><span>{written[..10]}</span> " " <span>{written[11..]}</span></span>
+    <span class="stamp">
+      for i, word in written.words().list() key i { <span>{word}</span> " " }
+    </span>
     " "
     <small>"azimuth {figures.azimuth(search.look(second).azimuth)}"</small>
     if not mark.is_empty() { " " <span class="badge">{mark}</span> }

@@ -1,10 +1,18 @@
 .time-entry { display: flex; flex-flow: row wrap; align-items: center; gap: 6px; width: 100%; max-width: none }
-label { margin-inline-end: 6px; color: var(--dim) }
-input { flex: 1 1 10.5rem; width: 10.5rem; max-width: 13rem; font-variant-numeric: tabular-nums }
+label { color: var(--dim) }
+[for=time] { margin-inline-end: 6px }
+#time { flex: 1 1 10.5rem; width: 10.5rem; max-width: 14rem; font-variant-numeric: tabular-nums }
 button { align-self: center }
 .alert { width: 100% }
 
-@media (max-width: 560px) {
-  label { width: 100% }
-  input { flex-basis: 9rem; width: 9rem; max-width: none }
+/* This is at the row's end, so that it stays under the pointer as the zone's name comes and goes. */
+.local-time { margin-inline: auto 8px; white-space: nowrap }
+
+/* With no room for a zone's name beside the box, the name and the switch have the row above it. */
+@container viewer (max-width: 790px) {
+  .time-entry { display: grid; grid-template-columns: minmax(0, 1fr) auto auto }
+  [for=time] { margin: 0; overflow-wrap: anywhere }
+  #time { grid-column: 1; width: 100%; max-width: none }
+  .local-time { grid-area: 1 / 2 / 2 / 4; align-self: start }
+  .alert { grid-column: 1 / -1 }
 }

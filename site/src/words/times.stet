@@ -22,6 +22,11 @@ pub fn written(second: Int, zone: TimeZone) -> Text {
   if zone.seconds_at(reading).size > 1 { "{plain} {zone.written_offset(second)}" } else { plain }
 }
 
+pub fn zone_name(zone: TimeZone) -> Text {
+  :local(name) = zone else return "UTC"
+  if name.is_empty() { "local" } else { "local ({name})" }
+}
+
 pub fn from_epoch(seconds: F64) -> Text {
   if seconds == 0.0 { return "at the epoch" }
   length = if seconds.abs() < 1.0 { "less than 1 s" } else { figures.span(seconds.abs()) }

@@ -1,0 +1,160 @@
+import test_tabs { BrowserTab, css, open_blank_tab, wait }
+import ../examples { Example }
+import ./helpers { alerts, box, look_angles, passes, set_site, show_time, time_shown }
+
+with test_tabs
+
+const switch = "Local time"
+const time_box = css("#time")
+const new_york = "America/New_York"
+
+// The space station from Greenwich, with the switch on.
+fn open_in(zone: Str) -> BrowserTab {
+  tab = open_blank_tab()
+  tab.set_time_zone(zone)
+  tab.visit("/")
+  tab.click("Space station")
+  set_site(tab, "51.5", "0")
+  expect not tab.is_checked(switch) and time_shown(tab)[0] == "2008-09-20 12:25:40 UTC"
+  tab.click(switch)
+  tab
+}
+
+fn figures(tab: BrowserTab) -> List<Text> {
+  tab.texts(css(".anomalies .mean dd")) + look_angles(tab)
+}
+
+fn count(tab: BrowserTab) -> List<Text> { tab.texts(css(".passes .count")) }
+
+// The first, highest and last seconds of a pass.
+fn times_of(tab: BrowserTab, number: Int) -> List<Text> {
+  tab.texts(css(".passes tbody tr:nth-child({number}) .stamp"))
+}
+
+test "the epoch is shown in local time, which outlasts a new set but not a reload" {
+  tab = open_in(new_york)
+  expect time_shown(tab) == ["2008-09-20 08:25:40 local", "at the epoch"]
+  expect tab.attribute("Time, local (America/New_York)", "placeholder") == "2008-09-20 08:25:40"
+  expect passes(tab).size == 13 and not tab.has_text(css("main"), "UTC")
+  tab.click(css("[data-field=epoch_day]"))
+  expect tab.has_text(css(".inspector"), "That’s 2008-09-20 12:25:40 UTC.")
+  expect tab.texts(css("[data-field=epoch_day] .restored")) == ["264.51782528"]
+  tab.click("Inclination")
+  tab.click("Copy lines")
+  expect "ISS (ZARYA)\n{tab.copied() else ""}" == "{Example.station.text()}\n"
+  tab.click("Clear")
+  tab.click("Falling rocket")
+  expect tab.is_checked(switch) and time_shown(tab)[0] == "2005-11-28 19:28:59 local"
+  tab.reload()
+  expect not tab.is_checked(switch) and time_shown(tab)[0] == "2006-06-25 07:58:18 UTC"
+}
+
+test "what's typed is local, unless it has UTC after it" {
+  tab = open_in(new_york)
+  show_time(tab, each("2008-09-23 08:00", "2008-09-23 12:00 UTC"))
+  expect time_shown(tab) == ["2008-09-23 08:00:00 local", "2 d 23 h 34 min after the epoch"]
+  expect figures(tab) == ["283.0283°", "50.7°", "−28.6°", "6,814.3 km"]
+  expect tab.attribute("Time since 2008-09-23 08:00:00 local", "aria-valuetext")
+    == "2008-09-23 08:00:00 local"
+  tab.click(switch)
+  expect tab.value("Time, UTC") == "2008-09-23 12:00:00"
+}
+
+// A page test's clock starts in 2027, so the ticket's own date is in test/local_time.py.
+test "Now puts the local time in the box, and switching rewrites it" {
+  tab = open_in("Asia/Kathmandu")
+  tab.type(box, Example.station.text().replace("08264", "27060"))
+  wait(Clock.now().round_up(1h) + 500ms - Clock.now())
+  tab.click("Now")
+  expect tab.value(time_box) == "2027-03-01 15:45:00"
+  shown = figures(tab)
+  tab.click(switch)
+  expect tab.value(time_box) == "2027-03-01 10:00:00" and figures(tab) == shown
+  tab.click("Show")
+  expect time_shown(tab)[0] == "2027-03-01 10:00:00 UTC" and figures(tab) == shown
+}
+
+test "the passes are in local time, and the chosen one stays chosen as the switch is turned off" {
+  tab = open_in(new_york)
+  set_site(tab, "40.7", "-74")
+  expect passes(tab)[1].ends_with("| 50.3°")
+  expect count(tab)
+    == ["18 passes from 2008-09-20 08:25:41 to 2008-09-23 08:25:40 local (America/New_York)."]
+  expect times_of(tab, 2) == ["2008-09-20 20:25:57", "2008-09-20 20:28:51", "2008-09-20 20:31:45"]
+  tab.click("Pass 2")
+  track = tab.attribute(css(".track"), "d")
+  always(() => not tab.is_visible("Searching…"), () => tab.click(switch))
+  expect time_shown(tab)[0] == "2008-09-21 00:28:51 UTC" and tab.value(time_box) == ""
+  expect tab.texts(css(".passes [aria-current=true]")) == ["Pass 2"]
+  expect track is not none and tab.attribute(css(".track"), "d") == track
+  expect count(tab) == ["18 passes from 2008-09-20 12:25:41 to 2008-09-23 12:25:40 UTC."]
+  expect times_of(tab, 2) == ["2008-09-21 00:25:57", "2008-09-21 00:28:51", "2008-09-21 00:31:45"]
+}
+
+test "all the passes above the horizon are listed, with or without a failed check" {
+  tab = open_in(new_york)
+  set_site(tab, "40.7", "-74")
+  tab.type("Lowest elevation", "0")
+  listed = passes(tab)
+  last = times_of(tab, 21)
+  expect listed.size == 21 and (last[0], last[2]) == ("2008-09-23 03:44:10", "2008-09-23 03:45:33")
+  tab.type(box, Example.station.text().replace("563537", "563530"))
+  expect passes(tab) == listed
+  expect tab.texts(css(".passes .alert"))
+    == ["Line 2 fails its check, so don’t trust these passes."]
+}
+
+test "a time can be typed as it's listed" {
+  tab = open_in("Europe/London")
+  expect passes(tab).size == 13
+  expect times_of(tab, 3) == ["2008-09-21 00:03:53", "2008-09-21 00:06:52", "2008-09-21 00:09:50"]
+  show_time(tab, "2008-09-21 00:06:52")
+  expect look_angles(tab)[1] == "85.0°"
+}
+
+test "a refusal gives its times by the clock that's in use" {
+  too_far = "That’s over 30 days from the epoch. Choose a time from"
+  tab = open_in("Europe/London")
+  show_time(tab, "2008-10-20 13:25:40")
+  expect alerts(tab) == [] and time_shown(tab)[0] == "2008-10-20 13:25:40 local"
+  show_time(tab, "tomorrow")
+  expect alerts(tab) == ["Write the time as 2008-09-20 13:25:40 local. The seconds are optional."]
+  for typed in ["0000-01-01 00:00", "9999-12-31 23:59:59", "2008-10-20 13:25:41"] {
+    show_time(tab, typed)
+    expect alerts(tab) == ["{too_far} 2008-08-21 13:25:41 to 2008-10-20 13:25:40 local."]
+  }
+
+  tab.click(switch)
+  expect alerts(tab) == ["{too_far} 2008-08-21 12:25:41 to 2008-10-20 12:25:40."]
+}
+
+test "switching leaves text that isn't the chosen time, and drops only a refusal that's become false" {
+  tab = open_in("Europe/London")
+  show_time(tab, "2008-09-23 13:00")
+  tab.type(time_box, "2008-10-20 13:00")
+  tab.click(switch)
+  expect tab.value(time_box) == "2008-10-20 13:00"
+    and time_shown(tab)[0] == "2008-09-23 12:00:00 UTC"
+  tab.click("Show")
+  expect alerts(tab).size == 1
+  tab.click(switch)
+  expect alerts(tab) == [] and tab.value(time_box) == "2008-10-20 13:00"
+  tab.click("Now")
+  tab.click(switch)
+  expect alerts(tab)[0].starts_with("Now is over 30 days from the epoch.")
+}
+
+test "switching neither stops a lap nor moves it" {
+  tab = open_in(new_york)
+  tab.set_frame_rate(4)
+  show_time(tab, "2008-09-23 08:00")
+  tab.type(css(".timeline [type=range]"), "180")
+  shown = figures(tab)
+  tab.click(switch)
+  expect time_shown(tab)[0] == "2008-09-23 12:45:48 UTC" and figures(tab) == shown
+  tab.click("Fly a lap")
+  tab.click(switch)
+  wait(7s)
+  expect time_shown(tab)[0] == "2008-09-23 09:31:36 local"
+    and tab.value(time_box) == "2008-09-23 08:00:00"
+}
