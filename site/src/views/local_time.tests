@@ -158,3 +158,79 @@ test "switching neither stops a lap nor moves it" {
   expect time_shown(tab)[0] == "2008-09-23 09:31:36 local"
     and tab.value(time_box) == "2008-09-23 08:00:00"
 }
+
+// New York's clocks went back on 2008-11-02, at 06:00 UTC. The site has a pass in each of the two
+// hours that they showed as 01:00 to 02:00.
+fn open_in_the_fall() -> BrowserTab {
+  tab = open_in(new_york)
+  tab.type(box, Example.station.text().replace("08264", "08306"))
+  set_site(tab, "50", "160")
+  show_time(tab, "2008-11-02 00:00")
+  _ = passes(tab)
+  tab
+}
+
+test "a list that spans a change of the clocks gives each time its own offset" {
+  tab = open_in_the_fall()
+  expect count(tab)[0]
+    .ends_with("from 2008-11-02 00:00:00 to 2008-11-04 23:00:00 local (America/New_York).")
+  expect [1, 2, 3].map(number => times_of(tab, number)[0])
+    == ["2008-11-02 01:02:28 -04:00", "2008-11-02 01:34:41 -05:00", "2008-11-02 03:09:56"]
+}
+
+test "a pass in the repeated hour can be typed as it's listed, and switched back and forth" {
+  number = each(1, 2)
+  tab = open_in_the_fall()
+  tab.click("Pass {number}")
+  (highest, shown) = (times_of(tab, number)[1], figures(tab))
+  show_time(tab, highest)
+  for _ in 0..2 {
+    expect figures(tab) == shown and alerts(tab).size == 1  // That's line 1's failed check.
+    tab.click(switch)
+    tab.click("Show")
+  }
+
+  expect figures(tab) == shown and tab.value(time_box) == highest
+}
+
+test "a time that the clocks repeat or skip is refused with the reason, and the last one stays" {
+  (day, typed, reason) = each<(Str, Str, Str)>(
+    (
+      "08306",
+      "2008-11-02 01:30",
+      "That local time comes twice, as the clocks go back. Type 2008-11-02 01:30:00 -04:00 for the first, or 2008-11-02 01:30:00 -05:00 for the second.",
+    ),
+    (
+      "08306",
+      "2008-11-02 02:30 -04:00",
+      "That isn’t your clock’s offset at that time. Try leaving it out.",
+    ),
+    (
+      "08069",
+      "2008-03-09 02:30",
+      "There’s no such local time. The clocks skip it as they go forward.",
+    ),
+  )
+  tab = open_in(new_york)
+  tab.type(box, Example.station.text().replace("08264", day))
+  show_time(tab, typed)
+  expect tab.texts(css(".time-entry .alert")) == [reason] and time_shown(tab)[1] == "at the epoch"
+  expect tab.attribute(time_box, "aria-invalid") == "true"
+  tab.click(switch)
+  expect tab.count(css(".time-entry .alert")) == 0
+}
+
+test "the 30 days are time that passes, whatever the clocks do" {
+  tab = open_in_the_fall()
+  show_time(tab, "2008-12-01 07:25:41")
+  expect tab.has_text(css(".time-entry"), "from 2008-10-02 08:25:41 to 2008-12-01 07:25:40 local.")
+}
+
+test "the slowest orbit that can be written doesn't get a wrong local date" {
+  tab = open_in("Pacific/Kiritimati")
+  tab.type(box, Example.molniya.text().replace(" 2.00491383", " 0.00000001"))
+  tab.type(css(".timeline [type=range]"), "1")
+  expect time_shown(tab)[0].starts_with("2767-") and time_shown(tab)[0].ends_with(" local")
+  tab.type(css(".timeline [type=range]"), "360")
+  expect time_shown(tab)[0] == "beyond the year 9999"
+}
