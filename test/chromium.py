@@ -295,14 +295,17 @@ def selected_angle_is_readable(tab):
                 assert frame["left"] <= label["left"] and label["right"] <= frame["right"], (field, width)
 
 
-def main():
+def find_chromium():
     names = [os.environ.get("CHROME_PATH"), os.environ.get("CHROME"), "chromium", "chromium-browser", "google-chrome"]
     chromium = next((name for name in names if name and shutil.which(name)), None)
     assert chromium, "Chromium isn't on PATH, or at CHROME_PATH"
+    return chromium
 
+
+def main():
     signal.signal(signal.SIGALRM, lambda *_: sys.exit("out of time"))
     signal.alarm(TIME_LIMIT_SECONDS)
-    with open_page(chromium) as tab:
+    with open_page(find_chromium()) as tab:
         wheel_zooms(tab, CTRL)
         wheel_zooms(tab, COMMAND)
         warnings_are_painted(tab, FALLING_AND_UNCHECKED, count=3)
@@ -316,4 +319,5 @@ def main():
         selected_angle_is_readable(tab)
 
 
-main()
+if __name__ == "__main__":
+    main()

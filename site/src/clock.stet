@@ -1,4 +1,6 @@
 // The time that's shown, from the one that was chosen to a lap after it.
+import browser
+import locale
 import ./orbit/instant { BadTime, Instant }
 import ./orbit/passes { Pass }
 import ./orbit/time_zone { TimeZone }
@@ -42,9 +44,18 @@ pub fn choose_now(epoch: Moment) {
   choose(:second(second))
 }
 
+// This asks the browser itself, since `locale.zone_name` lags behind a device that has moved.
+pub fn device_zone() -> TimeZone {
+  name = DateTimeFormat("en").resolved_options().get("timeZone")?.as_text() else ""
+  :local(if locale.utc_offset(Moment.epoch(), name) is none { "" } else { name })
+}
+
 // Only the chosen time is rewritten. Other text may have been typed with the new zone in mind.
 pub fn use_zone(next: TimeZone, epoch: Moment) {
-  if @chosen is :second(second) and is_in_box(second, epoch) { @typed = times.written(second, next) }
+  if @chosen is :second(second) and is_in_box(second, epoch) {
+    @typed = times.written(second, next)
+  }
+
   @zone = next
   if @is_typed_refused and fault_in_box(epoch) != @refusal { @refusal = none }
 }

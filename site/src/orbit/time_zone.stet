@@ -5,13 +5,8 @@ import locale
 const day = 86_400
 
 // A local zone is looked up by its name, so its times can't disagree with the name beside them.
+// An empty name stands for the device's zone, where the browser has no name for it.
 pub type TimeZone = utc | local(name: Text)
-
-// If the browser has no usable name for the zone, an empty one gets the device's offsets.
-pub fn TimeZone.of_device() -> TimeZone {
-  name = locale.zone_name() else ""
-  :local(if locale.utc_offset(Moment.epoch(), name) is none { "" } else { name })
-}
 
 // How many seconds the clock is ahead of UTC.
 pub fn TimeZone.offset(self, second: Int) -> Int {

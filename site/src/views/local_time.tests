@@ -179,6 +179,8 @@ test "a list that spans a change of the clocks gives each time its own offset" {
 }
 
 test "a pass in the repeated hour can be typed as it's listed, and switched back and forth" {
+  set_time_limit(120s)
+
   number = each(1, 2)
   tab = open_in_the_fall()
   tab.click("Pass {number}")

@@ -10,9 +10,7 @@ button { align-self: center }
 
 /* With no room for a zone's name beside the box, the name and the switch have the row above it. */
 @container viewer (max-width: 790px) {
-  .time-entry { display: grid; grid-template-columns: minmax(0, 1fr) auto auto }
-  [for=time] { margin: 0; overflow-wrap: anywhere }
-  #time { grid-column: 1; width: 100%; max-width: none }
-  .local-time { grid-area: 1 / 2 / 2 / 4; align-self: start }
-  .alert { grid-column: 1 / -1 }
+  [for=time] { order: -2; flex: 1 1 calc(100% - 9rem); margin: 0; overflow-wrap: anywhere }
+  .local-time { order: -1; align-self: start }
+  #time { flex-basis: 9rem; width: 9rem; max-width: none }
 }

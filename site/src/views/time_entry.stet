@@ -1,9 +1,19 @@
 // Where a time is typed, or taken from the clock, and the switch for local time.
 import ../clock
-import ../orbit/time_zone { TimeZone }
 import ../words/times
 
 pub view TimeEntry(epoch: Moment) {
+  // A page is never told that the device has changed zone, as it may after a flight.
+  task follow_device {
+    run while clock.zone != :utc
+
+    loop {
+      await sleep(1s)
+      device = clock.device_zone()
+      if device != clock.zone { clock.use_zone(device, epoch) }
+    }
+  }
+
   <form class="time-entry" on.submit={clock.choose_typed(epoch)}>
     <label for="time">"Time, {times.zone_name(clock.zone)}"</label>
     <input
@@ -22,7 +32,7 @@ pub view TimeEntry(epoch: Moment) {
         type="checkbox"
         role="switch"
         checked={clock.zone != :utc}
-        on.change={clock.use_zone(if checked { TimeZone.of_device() } else { :utc }, epoch)}
+        on.change={clock.use_zone(if checked { clock.device_zone() } else { :utc }, epoch)}
       />
       "Local time"
     </label>
