@@ -20,7 +20,7 @@ pub fn TimeZone.reading(self, second: Int) -> Int { second + @offset(second) }
 // There are none where the clocks go forward, and two where they go back. No zone is a day from
 // UTC, or changes twice in two days, so only two offsets need trying.
 pub fn TimeZone.seconds_at(self, reading: Int) -> List<Int> {
-  claim every second in result { @reading(second) == reading }
+  tested claim every second in result { @reading(second) == reading }
   claim if self == :utc { result == [reading] }
 
   (before, after) = (reading - @offset(reading - day), reading - @offset(reading + day))
