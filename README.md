@@ -33,8 +33,8 @@ It's written in Stet, whose pages are experimental, and has only been tried in C
 
 ## Local time
 
-- **The switch** is off at first, and outlasts a new set. While it's on, times are written and read in the device's time zone, whatever the site, each with the offset that the zone has at that second. If the device changes zone, the page follows within a second. The ruler, the explanation of the epoch and *Copy lines* stay in UTC.
-- **The zone is named** by the box and by the list. The time shown, and the times in a refusal, are marked "local". A typed time may end in "local" too, and one that ends in "UTC" is read as UTC.
+- **The switch** is off at first, and outlasts a new set. While it's on, times are written and read in the device's time zone, whatever the site, each with the offset that the zone has at that second. If the device changes zone, the page follows in about a second. The ruler, the explanation of the epoch and *Copy lines* stay in UTC.
+- **The zone is named** by the box and by the list, as the browser spells it. If the browser has no name for it, they just say "local". The time shown, and the times in a refusal, are marked "local". A typed time may end in "local" too, and one that ends in "UTC" is read as UTC.
 - **When the clocks go back,** a time that they show twice is written with its offset, as `2008-11-02 01:30:00 -05:00`, and can be typed that way. Without the offset it's refused, and both are offered, unless only one is within the 30 days. An offset that the zone doesn't have at that time is refused.
 - **When they go forward,** a time that they skip is refused. The 30 days and the 72 hours are time that passes, so a change of the clocks doesn't move their ends.
 - **Switching** moves nothing, even in flight. If the box holds the chosen time, that's rewritten. Any other text is left as it was typed, to be read in the new zone, and its refusal goes unless it's still true there.
@@ -44,6 +44,7 @@ It's written in Stet, whose pages are experimental, and has only been tried in C
 - **The flag follows an ellipse of fixed size and a sphere,** and not SGP4 or the Earth's flattening. So an orbit that clears the sphere by under 10 km may be underground in SGP4 and get only the milder warning. One that's flagged near a pole may clear the real ground.
 - **Nothing outlasts a reload.** Edited lines, a slider's changes, the time and the site are lost, and *Local time* is off again.
 - **Passes are those of this model,** and not of SGP4. They haven't been compared with a real satellite's, and get worse with each day from the epoch.
+- **Local time follows the browser's rules for the zone,** which may be out of date if a country has just changed its clocks.
 - **There are no leap seconds,** so 23:59:60 is refused as no such time.
 - **A short line with no run of spaces may be said to seem collapsed,** even if what it lost was a digit.
 - **A line with no check digit is refused.**
@@ -79,7 +80,11 @@ Every proof stops short of the screen. No claim covers the shared state, the vie
 - Proved: a typed time is only taken if it's within that limit, and the clock's second is taken just when it is. A latitude, a longitude or a lowest elevation is only taken if it's within the limits that the code lists for it.
 - Only tested: which second some text stands for, that a good time or angle is taken, that those limits are right, the reasons for a refusal, and that a time has the same position whether it's typed, slid to or flown to.
 
-Pasting, bringing lines back, dragging, pinching, the wheel and the keys are only tested. Ctrl and the wheel, the screenshots, the dashes, the width of the list of passes and the searches for what's unreadable or covered are in test/chromium.py, which needs Python 3 and Chromium.
+**Local time changes only how times are written and read.** The offsets come from the browser, which no proof covers.
+- Proved: the 30-day limit holds for a typed time in any zone. Of the seconds that the text was found to mean, one is taken just when it's the only one within that limit.
+- Only tested: finding those seconds, and writing a time so that it reads back as the same second. Both are compared with Stet's copy of the tz database, around every change of every zone from 1957 to 2057. It's also only tested that switching moves nothing, that each time is marked as local or UTC, and that the page follows the device.
+
+Pasting, bringing lines back, dragging, pinching, the wheel and the keys are only tested. Ctrl and the wheel, the screenshots, the dashes, the width of the list of passes and the searches for what's unreadable or covered are in test/chromium.py, which needs Python 3 and Chromium. So does test/local_time.py, which sets the device's clock, moves its zone, and fits a long zone name to 13 widths.
 
 Everything in floating point is only tested: the period, the altitudes, Kepler's equation, the drift, the position, the look angles and the drawing. So is the rule that at M = 0 all three anomalies are zero. Most of the expected figures come from a separate calculation of the same model. Four low orbits' positions at the epoch are within 20 km of SGP4's, as worked out from its formulas without their documents to hand. No high orbit has been compared.
 
