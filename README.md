@@ -51,38 +51,40 @@ It's written in Stet, whose pages are experimental, and has only been tried in C
 
 ## The rules that it keeps
 
-The claims judge the code by tle/format.stet, a second description of the format that shares nothing with it. Both were written without the format's own documents to hand, so a mistake that's in both would pass.
+The claims about the lines judge the code by tle/format.stet, a second description of the format that shares nothing with it. Both were written without the format's own documents to hand, so a mistake that's in both would pass.
 
-Every proof stops short of the screen. No claim covers the shared state, the views, their wording or their styles, so it's only tested that the page shows each result. The flag, a failed check and a report of collapsed spaces are each looked for at ten screen sizes, with a mouse and with a touch screen. At four widths, screenshots show that none is transparent or wholly covered. At 27 widths, the panels are searched for text that's overprinted or cut off. At 22, the flag has to leave the globe and the N clear in the opening view.
+Every proof stops short of the screen. No claim covers the shared state, the views, their wording or their styles, so it's only tested that the page hands the right set, time and site to the proved code, and shows each result. The flag, a failed check and a report of collapsed spaces are each looked for at ten screen sizes, with a mouse and with a touch screen. At four widths, screenshots show that none is transparent or wholly covered. At 27 widths, the panels are searched for text that's overprinted or cut off. At 22, the flag has to leave the globe and the N clear in the opening view.
 
 **A line's check digit is its digit sum modulo ten, with minus signs counting as one.** A line that fails is still decoded, under a warning, since it may have been edited by hand. If the pair is refused for its numbers, the warning is shown with the refusal. No check is made until both lines fit their columns.
 - Proved: once both lines fit, a line is listed as failing just when its last column isn't the last digit of that sum of the other 68, whether the pair is decoded or refused. One wrong digit always changes the sum's last digit.
 - Proved: a slider's change touches only its field's columns and the check digit of line 2, gives a line that passes, and is refused if line 2 had failed.
 - Only tested: that the warning and the ruler's cross are shown, for either line or both, and that the slider works at all, and writes the right number at every notch.
 
-**Fields are read by column, and collapsed spaces are reported.** These proofs are about `read`, which the page calls with all that's in the box. They pass over blank lines and trailing spaces.
+**Fields are read by column, and collapsed spaces are reported.** These proofs cover all that's in the box, apart from blank lines and trailing spaces. A *plain name* has under 30 digits, has no whole line 1 in it, and doesn't begin, after any indent, with a 1 or a 2 and a space.
 - Proved: what's decoded is the last two lines, unchanged. Above them there's at most a name, which has under 30 digits, and isn't a whole line of elements, however it's spaced and however many of its fields are blank.
-- Proved: two lines, alone or under a plain name, are decoded just when all 69 columns of each fit the format, they're about one satellite, and their numbers are in range. That takes in blank fields and two-digit exponents. A plain name has under 30 digits, has no whole line 1 in it, and doesn't begin, after any indent, with a 1 or a 2 and a space.
-- Proved: in such a pair, a line is reported as collapsed if it's short, is printable ASCII, begins with its own number and a space, and has no run of spaces. That's so long as line 1 still has 30 digits or lost only spaces. So a line that never had a run of spaces, and has lost a digit, is said to seem collapsed too.
+- Proved: two lines, alone or under a plain name, are decoded just when all 69 columns of each fit the format, they're about one satellite, and their numbers are in range. That takes in blank fields and two-digit exponents.
+- Proved: of two lines, alone or under a plain name, a short one with no run of spaces is reported as collapsed, even if what it lost was a digit. It has to be printable ASCII and begin with its own number and a space, and line 1 has to have kept 30 digits or lost only spaces.
 - Proved: a report of damaged lines names just those that don't fit, and a plain name above one whole line is reported as a single line. Reading never panics, and no two fields share a column.
 - Only tested: which reason is given for any other refusal, naming other damage and its column, telling a name from a line that has lost digits, and the values on the ruler, including that a blank is never shown as a number. For the angles and the epoch, the number that some digits spell is proved, but choosing their columns and scaling them isn't.
 
-**An orbit that passes inside the Earth is always flagged,** even if a check fails or a slider took it there. A depth that would round to zero is given as "less than 0.1 km". In the picture, the buried stretch is red and labeled "underground", and is dashed where it's on the far side.
+**An orbit that passes inside the Earth is always flagged,** even if a check fails or a slider took it there. That's the ellipse at the epoch, so a satellite that decays into the ground days later isn't flagged. A depth that would round to zero is given as "less than 0.1 km". In the picture, the buried stretch is red and labeled "underground", and is dashed where it's on the far side.
 - Proved: for every set that can be decoded, an ellipse that comes within 6,378.137 km of the center is flagged, and one that clears that by more than a millimeter isn't. The proof runs from the characters in columns 27–33 and 53–63 of line 2, in whole numbers. Working out the ellipse and its flag never panics.
 - Only tested: that the flag is shown, from under a millimeter deep to wholly inside the Earth, that it stays up while the page is used, that it's repeated beside the slider, that it agrees with the lowest altitude, and how the buried stretch is drawn. A panic in solving Kepler's equation would hide the flag, and it's only tested that Newton's method always settles.
 
-**No pass is missed or invented, however short.** Every second of the list's span is tried, with the function that gives the page's look angles. These proofs take its elevations as they come, and hold for a search that doesn't panic.
-- Proved: a second of the span is in a pass just when its elevation, before rounding, is at or above the lowest. The passes are within the span and in order, with a gap between any two. No second of a pass is higher than its highest, and no earlier one is as high.
-- Proved: the span is just the whole seconds from its start to 72 hours later that aren't over 30 days after the epoch, and it's marked as stopping at the limit just when that cost it a second.
+**No pass of this model is missed or invented, even if it lasts one second.** Every whole second that the list covers is tried, so a rise that begins and ends between two of them isn't listed. The proofs cover the search, if it doesn't panic, and not the elevations that it's given.
+- Proved: a second that the list covers is in a pass just when its elevation, before rounding, is at or above the lowest elevation. The passes are within the list's span and in order, with a gap between any two. No second of a pass is higher than its highest, and no earlier one is as high.
+- Proved: the list covers every whole second of its 72 hours, up to 30 days after the epoch, and no other. It's marked as stopping at the limit just when that cuts it short.
 - Only tested: that the elevations are right, that typing a second gives the elevation that the search saw, "already up" and "still up", that a flagged orbit or a bad value gives no list, that the list follows the sliders, and the sky chart.
 
-**A time that's chosen is within 30 days of the epoch.**
-- Proved: a typed time is only taken if it's within that limit, and the clock's second is taken just when it is. A latitude, a longitude or a lowest elevation is only taken if it's within the limits that the code lists for it.
-- Only tested: which second some text stands for, that a good time or angle is taken, that those limits are right, the reasons for a refusal, and that a time has the same position whether it's typed, slid to or flown to.
+**A time that's chosen is within 30 days of the epoch, and a site's angles are in range.**
+- Proved: a typed time, in UTC or any zone, is only taken if it's within the 30 days. *Now* is taken just when it's within them.
+- Proved: a latitude, a longitude or a lowest elevation is only taken if it's in the range that the page gives for it.
+- Only tested: which second some text stands for, that a good time or angle is taken, that those ranges are right, the reasons for a refusal, and that a time has the same position whether it's typed, slid to or flown to.
 
-**Local time changes only how times are written and read.** The offsets come from the browser, which no proof covers.
-- Proved: the 30-day limit holds for a typed time in any zone. Of the seconds that the text was found to mean, one is taken just when it's the only one within that limit.
-- Only tested: finding those seconds, and writing a time so that it reads back as the same second. Both are compared with Stet's copy of the tz database, around every change of every zone from 1957 to 2057. It's also only tested that switching moves nothing, that each time is marked as local or UTC, and that the page follows the device.
+**Local time changes only how times are written and read.** That's only tested, apart from one step. The offsets come from the browser, which no proof covers.
+- Proved: given the seconds that a typed time could mean, one is picked just when it's the only one within the 30 days.
+- Only tested: finding those seconds, and so refusing a time that the clocks skip or repeat, and writing a time so that it reads back as the same second. Finding and writing are tried around every change of every zone from 1957 to 2057, with Stet's copy of the tz database in the browser's place.
+- Only tested: that switching moves nothing, that each time is marked as local or UTC, and that the page follows the device.
 
 Pasting, bringing lines back, dragging, pinching, the wheel and the keys are only tested. Ctrl and the wheel, the screenshots, the dashes, the width of the list of passes and the searches for what's unreadable or covered are in test/chromium.py, which needs Python 3 and Chromium. So does test/local_time.py, which sets the device's clock, moves its zone, and fits a long zone name to 13 widths.
 
