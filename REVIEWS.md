@@ -29,3 +29,28 @@ Each of these was seen, and may be as intended.
 - **Pasting** with the focus in each kind of control, eight sets in a row, and a catalog of 30,000 sets, which is refused in 5 s. Also 40 quick changes of set during a search, a list of 219 passes, and a phone's screen.
 
 Other browsers weren't tried, and nothing was compared with SGP4 or a real satellite.
+
+## 2027-01-08, a second look, at 7f47151
+
+The built page was tried in Chromium, where the review above hadn't looked. No new bug was found. The code hasn't changed, so the bug above is still open.
+
+### For the owner to decide
+
+Each of these was seen, and none breaks a rule that SPEC.md or README.md clearly gives.
+
+1. **Printed with backgrounds, the figures are black on near black.** Choose the Space station and 40.7, −74, and save a PDF with *Background graphics* on. The passes' times and top elevations can't be read, nor can the period, the altitudes or the ruler's values. The warnings can. With backgrounds off, which is the default, the text prints well.
+2. **On a phone held sideways, the picture traps the scroll.** At 844 × 340 it's 500 pixels tall, so it can fill the screen. A swipe up or down on it then doesn't scroll, and the only way out is the 18-pixel margin at either side.
+3. **Any edit in the box drops the chosen time and pass,** even a space after line 2, which leaves the set as it was. The time's box is emptied, and nothing offers it back. README.md says that "a new set" returns to the epoch.
+4. **In a light high-contrast theme, the selected field's value is white on white** on the ruler, and the orbit all but vanishes where it's off the globe. The explanation beside the picture still gives the value.
+5. **An orbit can be underground in SGP4 and not flagged,** as README.md warns. Give the Space station no drag, an inclination and an argument of perigee of 90°, an eccentricity of 0.1, an M of 180° and 14.535 rev/day. The page says that it "dips into the atmosphere, to 5.0 km", and SGP4 takes it 2.7 km inside the page's sphere. That's over a pole, where the real ground is lower still.
+
+### What else was tried, and held
+
+- **Passes, against SGP4.** Its near-Earth part was written from memory, and gives two remembered test positions of Vanguard 1 to the meter. The Space station, Vanguard 1 and Polar were listed from 40.7, −74, starting 0, 10 and 26 days after the epoch. Of their 132 passes, 131 began and ended within about 35 s of SGP4's. The other tops out at 10.1° here, and at 9.95° in SGP4. No high orbit's passes were compared.
+- **Stale answers:** about 1,000 random presses, slides, flights, times and switches, in two zones. After every twelve, the list and the figures matched those of a second browser that was given just the ruler's lines, the site and the time.
+- **The picture:** after *Face on*, 110 drawn angles were within 0.2° of their labels. They take in 0°, 180° and 360°, buried orbits, and 20 days of drift. A drag that ends outside the picture lets go.
+- **A worker that's missing, unreachable or 8 s late** still gives the same number of passes. Going back to the page keeps everything or resets everything, and never leaves a control at odds with the figures.
+- **Odd text:** 36 pastes, such as wrapped, quoted or fenced lines, byte-order marks, no-break spaces, markup in the name, and a line of over a megabyte. Also 22 ways to write a latitude, 14 to write a time, and laps that end beyond the year 9999.
+- **Pasting and undoing:** a paste is taken after the focused control is disabled or removed. Ctrl+Z undoes typing over the whole set, and *Bring them back* lasts its ten seconds under six newer toasts.
+
+Other browsers, a real phone and a screen reader weren't tried.
