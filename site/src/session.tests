@@ -1,5 +1,5 @@
 import test_tabs { BrowserTab, css, open_tab }
-import ./views/helpers { box }
+import ./views/helpers { box, mine, rename }
 
 with test_tabs
 
@@ -73,4 +73,39 @@ test "nothing is offered back if nothing was lost" {
 
   make(tab, :edited_lines)
   expect not tab.is_visible("Bring them back")
+}
+
+fn offers(tab: BrowserTab) -> Int { tab.count(css(".toast")) }
+
+test "Bring them back offers a slider's change back in its turn" {
+  tab = open_tab("/")
+  tab.paste(box, mine())
+  tab.click("GPS")
+  tab.type("Try another value", "180")
+  tab.click("Bring them back")
+  expect tab.value(box) == mine() and offers(tab) == 1
+  tab.click("Bring them back")
+  expect tab.value(box) == Example.gps.text() and tab.texts(css(".label.lit")) == ["i = 90.00°"]
+  tab.click("Bring them back")
+  expect tab.value(box) == mine() and tab.texts(css(".label.lit")) == ["i = 51.64°"]
+}
+
+test "Bring them back offers edited lines back in their turn" {
+  tab = open_tab("/")
+  tab.paste(box, mine())
+  tab.click("Clear")
+  tab.paste(box, Example.vanguard.text())
+  rename(tab, "EDITED")
+  tab.click("Bring them back")
+  expect tab.value(box) == mine() and offers(tab) == 1
+  tab.click("Bring them back")
+  expect tab.value(box) == Example.vanguard.text().replace("VANGUARD 1", "EDITED")
+}
+
+test "Bring them back doesn't offer an untouched example or an empty box" {
+  tab = open_tab("/")
+  tab.paste(box, mine())
+  tab.click(each("GPS", "Clear"))
+  tab.click("Bring them back")
+  expect tab.value(box) == mine() and offers(tab) == 0
 }

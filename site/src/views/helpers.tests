@@ -10,6 +10,17 @@ pub fn open_edited(from: Str, to: Str) -> BrowserTab {
   tab
 }
 
+// The space station's lines, under a name that makes them someone's own.
+pub fn mine() -> Text { Example.station.text().replace("ISS (ZARYA)", "MINE") }
+
+// Types over the first line in the box, and touches no other.
+pub fn rename(tab: BrowserTab, name: Str) {
+  old_name = Text(tab.value(box).lines()[0])
+  tab.press_in(box, "ctrl+home")
+  for _ in old_name.chars { tab.press("delete") }
+  for letter in name.chars { tab.press("{letter}") }
+}
+
 pub fn alerts(tab: BrowserTab) -> List<Text> { tab.texts(css("main [role=alert]")) }
 
 pub fn number(tab: BrowserTab, selector: Str, attribute: Str) -> F64 {
