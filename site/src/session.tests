@@ -1,3 +1,4 @@
+import random
 import test_tabs { BrowserTab, css, open_tab }
 import ./views/helpers { box, mine, rename }
 
@@ -108,4 +109,38 @@ test "Bring them back doesn't offer an untouched example or an empty box" {
   tab.click(each("GPS", "Clear"))
   tab.click("Bring them back")
   expect tab.value(box) == mine() and offers(tab) == 0
+}
+
+// Whether there's nothing but an untouched example or an empty box.
+fn has_nothing_to_lose(tab: BrowserTab) -> Bool {
+  text = tab.value(box)
+  not tab.texts(css(".viewer h2")).any(name => name.ends_with("(altered)"))
+    and (text.is_blank() or Example.all.any(example => example.text() == text))
+}
+
+test "in any run of pastes and presses, just the work that's replaced is offered back, as it was" {
+  set_time_limit(120s)
+
+  var draws = random.new(each(1, 2, 3))
+  var offered = List<List<Text>>()  // The newest is first, as its toast is.
+  tab = open_tab("/")
+  for _ in 0..40 {
+    if draws.below(3) == 0 and tab.count(css(".what-if")) == 1 {
+      tab.type("Try another value", "{draws.below(2)}")
+    }
+
+    (before, is_work) = (shown(tab), not has_nothing_to_lose(tab))
+    if draws.below(2) == 0 and not offered.is_empty() {
+      index = draws.below(offered.size)
+      tab.click(css(".toast:nth-child({index + 1}) button", text: "Bring them back"))
+      expect shown(tab) == offered.remove(index)
+    } else if draws.below(3) == 0 {
+      tab.paste(box, mine())
+    } else {
+      cause(tab, Upset.all[draws.below(Upset.all.size)])
+    }
+
+    if is_work and shown(tab) != before { offered.insert(0, before) }
+    expect offers(tab) == offered.size
+  }
 }
