@@ -7,7 +7,7 @@ Paste a set anywhere on the page, or choose an example. A ruler numbers every co
 - **Select a field** to have it explained. The six that make the orbit, and the epoch, light up in the picture. On a phone, the label is under the picture.
 - **Drag the picture** to turn it, or use the arrow keys. Pinch, Ctrl and the wheel, or + and − zoom it. *Face on* shows the selected angle at its true size.
 - **Try another value** with the slider. That rewrites the line on the ruler, check digit and all, and leaves what you pasted alone.
-- **Bring them back,** in a toast, undoes a paste, an example or Clear that replaced your own lines, and anything that dropped a slider's changes. It's offered for ten seconds.
+- **Bring them back,** in a toast, undoes a paste, an example or Clear that replaced your own lines, and anything that dropped a slider's changes. It's offered for ten seconds. What it replaces is offered back in its turn, unless that's an untouched example or an empty box.
 - **Fly a lap** to watch the satellite and its anomalies move.
 - **Type a time,** or press *Now*, to see where it is then.
 - **Type your latitude and longitude** for its azimuth, elevation and range, and three days of passes.

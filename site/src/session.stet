@@ -22,17 +22,18 @@ pub fn enter(text: Str) {
 }
 
 // The browser can't undo this at all, since it's the page that fills the box.
-pub fn replace(text: Str) {
+pub fn replace(text: Str, changed: ElementSet? = none) {
   is_own_text = not @pasted.is_blank() and Example.all.all(example => example.text() != @pasted)
-  if @altered is not none or (is_own_text and text != @pasted) { offer_back(@pasted, @altered) }
-  show(text, none)
+  is_work = is_own_text or @altered is not none
+  if is_work and (text != @pasted or changed != @altered) { offer_back(@pasted, @altered) }
+  show(text, changed)
 }
 
 action offer_back(text: Text, changed: ElementSet?) {
   overlap if running
 
   if await toasts.show_with_button("Your last lines were put aside.", "Bring them back") {
-    show(text, changed)
+    replace(text, changed: changed)
   }
 }
 
