@@ -1,6 +1,8 @@
 // The warning that a satellite will have come down.
+import random
 import test_tabs { BrowserTab, css, open_blank_tab }
 import ../examples { Example }
+import ../words/figures
 import ./helpers { alerts, box, passes, set_site, show_time }
 
 with test_tabs
@@ -57,4 +59,78 @@ test "no example has the warning, and Falling rocket keeps its flag" {
     expect tab.count(css(".reentry")) == 0
     expect tab.count(css(".flag.danger")) == if example == :falling { 1 } else { 0 }
   }
+}
+
+// The rule, worked by halving from the numbers on the ruler. Each set here has the same epoch.
+fn expected_warning(tab: BrowserTab) -> List<Text> {
+  if tab.count(css(".flag.danger")) > 0 { return [] }
+  (motion, decay) = (on_ruler(tab, "mean_motion"), on_ruler(tab, "first_derivative"))
+  var up = 0, down = 30 * 86_400
+  if not is_down(motion, decay, down) { return [] }
+  while down - up > 1 {
+    middle = (up + down) / 2
+    if is_down(motion, decay, middle) { down = middle } else { up = middle }
+  }
+
+  [down_by(figures.utc(Moment.from_seconds(1_221_913_540 + down)))]
+}
+
+// The seconds are counted from 12:25:40, and the epoch is 0.104192 s after that.
+fn is_down(motion: F64, decay: F64, seconds: Int) -> Bool {
+  motion + 2.0 * decay * (F64(seconds) - 0.104_192) / 86_400.0 >= 17.043_64
+}
+
+fn on_ruler(tab: BrowserTab, field: Str) -> F64 {
+  written = tab.texts(css("[data-field={field}] .restored"))[0]
+  written.replace("−", "-").replace(" rev/day", "").to_float() else panic("that isn't a number")
+}
+
+test "whatever the decay, the sliders and the time, there's a warning just when the rule says so" {
+  set_time_limit(120s)
+
+  (decay, check) = each(
+    (" .05000000", "8"),
+    ("-.05000000", "9"),
+    ("+.99999999", "5"),
+    ("0.00700001", "1"),
+    (" .00000000", "3"),
+  )
+  var draws = random.new(2008)
+  tab = open_with(falling.replace(" .05000000", decay).replace("2928", "292{check}"))
+  for _ in 0..12 {
+    tab.click("Mean motion")
+    tab.type(slider, "{1710 - draws.below(3).pow(2) * 90 - draws.below(50)}")
+    tab.click("Eccentricity")
+    tab.type(slider, "{draws.below(2) * draws.below(20)}")
+    show_time(tab, "2008-{(8 + draws.below(3)).zero_pad(2)}-{10 + draws.below(20)} 12:00")
+    expect by_time(tab) == expected_warning(tab)
+  }
+}
+
+test "its passes have the warning for as long as they're shown, even once a slider has saved it" {
+  tab = open_with(falling)
+  set_site(tab, "40.7", "-74")
+  _ = passes(tab)
+  first = tab.texts(css(".passes .stamp"))[0]
+  tab.click("Mean motion")
+  always(
+    () => above_list(tab).size == tab.texts(css(".passes .stamp")).count(stamp => stamp == first),
+    () => {
+      tab.type(slider, "1400")
+      _ = passes(tab)
+    },
+  )
+  expect tab.count(css(".reentry")) == 0
+}
+
+test "the warning hides no other" {
+  tab = open_with(falling.replace("16.30000000", "16.90000000"))
+  set_site(tab, "40.7", "-74")
+  _ = passes(tab)
+  warning = down_by("2008-09-21 22:54:06 UTC")
+  expect alerts(tab)[0].contains("fails its check")
+    and alerts(tab)[1..]
+      == ["This orbit dips into the atmosphere, to 31.8 km, so it won’t last.", warning]
+  expect tab.texts(css(".passes .alert"))
+    == ["Line 2 fails its check, so don’t trust these passes.", warning]
 }
