@@ -31,6 +31,12 @@ It's written in Stet, whose pages are experimental, and has only been tried in C
 - **The search runs in a worker,** and takes about half a second on a desktop. Until it ends, the last list is dimmed and marked "Searching…", unless that was another set's.
 - **Choosing a pass** shows its highest second, and draws its track on the sky chart, which has north up and east to the right, as a map does. If a slider or the site then changes the list, the time stays, and the chart has whichever pass holds that second, if any does.
 
+## Coming down
+
+- **The lines can't settle when a satellite falls,** so the page uses one simple rule. With a positive decay d, it's down from the first whole UTC second when n + 2dt reaches 17.04364 rev/day, which is ground level.
+- **If that's within 30 days of the epoch,** a warning gives that second, by the time shown and above the list, whatever time is chosen. It follows the sliders and hides no other, and the position and the passes are still worked out as above. While a slider's new list is searched for, the last one isn't left without its warning. An orbit that's flagged as inside the Earth doesn't get it.
+- **Having no warning doesn't mean that it stays up.** Drag grows as a satellite sinks, and the rule leaves out both that and the eccentricity. So it may be down much sooner than the rule says.
+
 ## Local time
 
 - **The switch** is off at first, and outlasts a new set. While it's on, times are written and read in the device's time zone, whatever the site, each with the offset that the zone has at that second. If the device changes zone, the page follows in about a second. The ruler, the explanation of the epoch and *Copy lines* stay in UTC.
@@ -67,9 +73,13 @@ Every proof stops short of the screen. No claim covers the shared state, the vie
 - Proved: a report of damaged lines names just those that don't fit, and a plain name above one whole line is reported as a single line. Reading never panics, and no two fields share a column.
 - Only tested: which reason is given for any other refusal, naming other damage and its column, telling a name from a line that has lost digits, and the values on the ruler, including that a blank is never shown as a number. For the angles and the epoch, the number that some digits spell is proved, but choosing their columns and scaling them isn't.
 
-**An orbit that passes inside the Earth is always flagged,** even if a check fails or a slider took it there. That's the ellipse at the epoch, so a satellite that decays into the ground days later isn't flagged. A depth that would round to zero is given as "less than 0.1 km". In the picture, the buried stretch is red and labeled "underground", and is dashed where it's on the far side.
+**An orbit that passes inside the Earth is always flagged,** even if a check fails or a slider took it there. That's the ellipse at the epoch, so a satellite that decays into the ground days later isn't flagged, and has the next rule instead. A depth that would round to zero is given as "less than 0.1 km". In the picture, the buried stretch is red and labeled "underground", and is dashed where it's on the far side.
 - Proved: for every set that can be decoded, an ellipse that comes within 6,378.137 km of the center is flagged, and one that clears that by more than a millimeter isn't. The proof runs from the characters in columns 27–33 and 53–63 of line 2, in whole numbers. Working out the ellipse and its flag never panics.
 - Only tested: that the flag is shown, from under a millimeter deep to wholly inside the Earth, that it stays up while the page is used, that it's repeated beside the slider, that it agrees with the lowest altitude, and how the buried stretch is drawn. A panic in solving Kepler's equation would hide the flag, and it's only tested that Newton's method always settles.
+
+**A satellite that's down within the 30 days, by the rule above, never has a position or a pass shown without the warning,** unless it's flagged instead.
+- Proved: for every set that can be decoded, one that's down at any second of the 30 days is either flagged, or is given the first second at which it's down. No other set is given one, and nor is a flagged one. The proof runs from the characters in columns 34–43 of line 1 and 53–63 of line 2, in whole numbers.
+- Only tested: reading the epoch that the days are counted from, that the warning is shown in both places with that second, that it follows the sliders and stays with an outdated list, and that it fits the ten screens without moving the slider.
 
 **No pass of this model is missed or invented, even if it lasts one second.** Every whole second that the list covers is tried, so a rise that begins and ends between two of them isn't listed. The proofs cover the search, if it doesn't panic, and not the elevations that it's given.
 - Proved: a second that the list covers is in a pass just when its elevation, before rounding, is at or above the lowest elevation. The passes are within the list's span and in order, with a gap between any two. No second of a pass is higher than its highest, and no earlier one is as high.

@@ -6,7 +6,9 @@ import ../tle/format
 import ./clearance
 import ./drift { Drift }
 import ./earth
+import ./instant
 import ./plane { Plane, Point }
+import ./reentry
 
 pub type Ellipse {
   pub readonly inclination: F64,
@@ -19,6 +21,7 @@ pub type Ellipse {
   pub readonly semi_major_axis: F64,
   pub readonly epoch: Moment,
   pub readonly passes_inside_earth: Bool,
+  pub readonly down_by: Int?,  // The second by which its decay will have brought it down.
   pub readonly drift: Drift,
 }
 
@@ -31,6 +34,20 @@ pub fn Ellipse.new(set: ElementSet) -> Ellipse {
   spec motion = format.mean_motion(set.two.columns)
   claim if clearance.touches_earth(shape, motion) { result.passes_inside_earth }
   claim if clearance.clears_earth(shape, motion) { not result.passes_inside_earth }
+
+  // A satellite that's down at any second of the 30 days is either flagged or said to be down by
+  // then. None is said to be down at any second but its first, or as well as being flagged.
+  spec decay = format.decay(set.one.columns)
+  claim every second: Int {
+    if instant.is_within_30_days(second, result.epoch)
+        and reentry.is_down(second, motion, decay, result.epoch) {
+      result.passes_inside_earth or (result.down_by is some(first) and first <= second)
+    }
+  }
+
+  claim if result.down_by is some(first) {
+    not result.passes_inside_earth and reentry.is_first_down(first, motion, decay, result.epoch)
+  }
 
   // A panic here would blank the page, flag and all.
   claim never panics
@@ -53,6 +70,11 @@ pub fn Ellipse.new(set: ElementSet) -> Ellipse {
     semi_major_axis,
     epoch: set.epoch(),
     passes_inside_earth,
+    down_by: if passes_inside_earth {
+      none
+    } else {
+      reentry.first_second_down(set.mean_motion, set.decay_number(), set.epoch())
+    },
     drift: if passes_inside_earth {
       Drift {}
     } else {

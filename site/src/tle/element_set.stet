@@ -73,8 +73,13 @@ pub fn ElementSet.number(self, field: Field) -> Int { digits(@line(field.row).wr
 pub fn ElementSet.degrees(self, field: Field) -> F64 { F64(@number(field)) / F64(angle_units) }
 
 // Half the rate at which the mean motion is changing, in rev/day².
-pub fn ElementSet.decay(self) -> F64 {
-  size = F64(@number(:first_derivative)) / F64(decay_units)
+pub fn ElementSet.decay(self) -> F64 { F64(@decay_number()) / F64(decay_units) }
+
+// The same, as the whole number that its sign and digits spell.
+pub fn ElementSet.decay_number(self) -> Int {
+  claim result == format.decay(@one.columns)
+
+  size = @number(:first_derivative)
   if @one.written(:first_derivative)[0] == '-' { -size } else { size }
 }
 

@@ -126,6 +126,12 @@ pub spec fn makes_sense(one: [u8], two: [u8]) -> Bool {
     and mean_motion(two) > 0
 }
 
+// Line 1's decay, in hundred-millionths of a revolution a day each day.
+pub spec fn decay(text: [u8]) -> Int {
+  size = 10_000 * four_digits(text, 36) + four_digits(text, 40)
+  if holds(text, 34, "-") { -size } else { size }
+}
+
 // Line 2's eccentricity, in ten-millionths.
 pub spec fn eccentricity(text: [u8]) -> Int {
   1_000_000 * digit(text, 27)

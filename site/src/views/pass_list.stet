@@ -3,12 +3,17 @@ import fields
 import extra/data_table
 import ../clock
 import ../forecast { Forecast }
+import ../orbit/ellipse { Ellipse }
 import ../orbit/passes { Pass, Search }
 import ../tle/layout { Row }
 import ../words/figures { degrees }
 import ../words/times
+import ./warnings { Reentry }
 
-pub view PassList(failed_checks: [Row]) {
+pub view PassList(orbit: Ellipse, failed_checks: [Row]) {
+  // The last list stays up during a search, and has to keep its warning even if `orbit` has none.
+  live warned_of = if orbit.down_by is none { forecast.found?.search.orbit else orbit } else { orbit }
+
   <div class="stack passes" aria-busy={forecast.is_outdated}>
     <h2>
       "Passes" if forecast.is_outdated { <small class="searching">"Searching…"</small> }
@@ -16,6 +21,7 @@ pub view PassList(failed_checks: [Row]) {
     for row in failed_checks {
       <p class="alert danger">"Line {row.number} fails its check, so don’t trust these passes."</p>
     }
+    <Reentry orbit={@warned_of}/>
     if forecast.found is some(found) {
       span = found.search.span()
       <p class="count" role="status">

@@ -3,16 +3,11 @@ import random
 import test_tabs { BrowserTab, css, open_blank_tab }
 import ../examples { Example }
 import ../words/figures
-import ./helpers { alerts, box, passes, set_site, show_time }
+import ./helpers { alerts, box, falling, passes, set_site, show_time }
 
 with test_tabs
 
 const slider = "Try another value"
-
-const falling = """
-  1 25544U 98067A   08264.51782528  .05000000  00000-0 -11606-4 0  2928
-  2 25544  51.6416 247.4627 0006703 130.5360 325.0288 16.30000000563531
-  """
 
 fn open_with(text: Str) -> BrowserTab {
   tab = open_blank_tab()
@@ -130,7 +125,7 @@ test "the warning hides no other" {
   warning = down_by("2008-09-21 22:54:06 UTC")
   expect alerts(tab)[0].contains("fails its check")
     and alerts(tab)[1..]
-      == ["This orbit dips into the atmosphere, to 31.8 km, so it won’t last.", warning]
+      == [warning, "This orbit dips into the atmosphere, to 31.8 km, so it won’t last."]
   expect tab.texts(css(".passes .alert"))
     == ["Line 2 fails its check, so don’t trust these passes.", warning]
 }

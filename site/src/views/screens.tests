@@ -1,7 +1,7 @@
 // A warning that's drawn can still be hidden by a style, so these look for each on many screens.
 import test_tabs { BoundingBox, BrowserTab, css, open_blank_tab }
 import ../examples { Example }
-import ./helpers { alerts, box }
+import ./helpers { alerts, box, falling }
 
 with test_tabs
 
@@ -66,6 +66,26 @@ test "the flag doesn't move the slider that raised it" {
     tab.type("Try another value", "800")
     expect alerts(tab).size == 1 and tab.bounding_box(css(".viewer")).height == before
     tab.click("Undo changes")
+  }
+}
+
+test "the warning of a fall is whole on every screen, by the time, and doesn't move the slider" {
+  set_time_limit(120s)
+
+  tab = open_with(falling)
+  tab.click("Mean motion")
+  for (width, height) in screens {
+    tab.resize(width, height)
+    tab.type("Try another value", "1400")
+    before = tab.bounding_box(css(".viewer")).height
+    expect alerts(tab) == []
+    tab.type("Try another value", "1690")
+    (viewer, warning) = (tab.bounding_box(css(".viewer")), tab.bounding_box(css(".reentry")))
+    expect viewer.height == before and is_readable(warning, within: viewer)
+    expect 0.0 < tab.bounding_box(css(".when")).y - (warning.y + warning.height) < 100.0
+    for other in [".flag", ".space", ".timeline"] {
+      expect not warning.overlaps(tab.bounding_box(css(other)))
+    }
   }
 }
 

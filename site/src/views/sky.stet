@@ -40,7 +40,7 @@ pub view Sky(set: ElementSet, position: Position) {
         "Type a latitude and a longitude, in decimal degrees, to see where to point and when."
       </p>
     } else if forecast.wanted is not none {
-      <PassList failed_checks={set.failed_checks()}/>
+      <PassList orbit={position.ellipse} failed_checks={set.failed_checks()}/>
     }
   </section>
 }

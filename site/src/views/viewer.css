@@ -1,5 +1,10 @@
 .panel.viewer { container: viewer / inline-size; position: relative; display: flex; flex-direction: column; padding: 0; overflow: hidden; background: radial-gradient(circle at 50% 46%, #101c38, #05080f 75%) }
-.space { --label-size: 14px; container-type: size; flex: 1 0 500px; width: 100%; height: 0; touch-action: none; user-select: none; cursor: grab; outline-offset: -3px }
+
+/* The warning of a fall takes its room from the picture, so that it can't move a slider that's being dragged. */
+.frame { --picture: 500px; --caption: 0px; display: flex; flex-direction: column; flex: 1 0 calc(var(--picture) + var(--caption)); min-height: 0 }
+.frame .by-time { margin: 0 10px 8px }
+
+.space { --label-size: 14px; container-type: size; flex: 1; width: 100%; height: 0; touch-action: none; user-select: none; cursor: grab; outline-offset: -3px }
 .space:active { cursor: grabbing }
 
 header { position: absolute; inset: 14px 12px auto 22px; display: flex; justify-content: space-between; align-items: start; gap: 8px; pointer-events: none }
@@ -19,15 +24,17 @@ header p { font-size: 0.8rem; color: var(--dim) }
 }
 
 /* A phone has no room beside the globe, so the selected angle's label goes under the picture. */
-.caption { display: none; height: 1.9rem; margin: 0; font-size: 1.1rem; font-weight: 700; font-variant-numeric: tabular-nums; text-align: center; color: var(--tone) }
+.caption { display: none; height: var(--caption); margin: 0; font-size: 1.1rem; font-weight: 700; font-variant-numeric: tabular-nums; text-align: center; color: var(--tone) }
 
 @media (max-width: 700px), (max-height: 500px) {
+  .frame { --caption: 1.9rem }
   .caption { display: block }
   .space :global(.lit.label) { display: none }
 }
 
 @media (max-width: 560px) {
-  .space { --label-size: 20px; flex-basis: 88vw }
+  .frame { --picture: 88vw }
+  .space { --label-size: 20px }
   .notice { height: 4.75rem }
 
   /* The name has a row to itself, so that "(altered)" can't push the buttons down. */

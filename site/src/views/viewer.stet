@@ -12,7 +12,7 @@ import ../session
 import ../words/names
 import ./drawing { Drawing }
 import ./timeline { Timeline }
-import ./warnings { ClearanceFlag }
+import ./warnings { ClearanceFlag, Reentry }
 
 const picture_size = 600.0
 const orbit_radius = 260.0
@@ -79,22 +79,25 @@ pub view Viewer(name: Str, as_pasted: Ellipse, orbit: Ellipse, shown: Instant, p
   }
 
   <section class="panel viewer" aria-label="The orbit">
-    <svg
-      class="space"
-      viewBox="{@middle.x - picture_size / 2.0} {@middle.y - picture_size / 2.0} {picture_size} {picture_size}"
-      role="img"
-      aria-label="The orbit around the Earth. Drag it or use the arrow keys to turn it."
-      tabindex="0"
-      on.pointerdown={if event.button == 0 { @pointers.press(event) }}
-      on.pointermove={if @pointers.move(event) is some(motion) { follow(motion) }}
-      on.pointerup={@pointers.lift(event)}
-      on.pointercancel={@pointers.cancel(event)}
-      on.keydown={follow_key(event)}
-      on.wheel={follow_wheel(event)}
-    >
-      <Drawing position={position} site={observer.place} selected={session.selected} lens={@lens}/>
-    </svg>
-    <p class="caption {names.tone(session.selected)}">{@caption else ""}</p>
+    <div class="frame">
+      <svg
+        class="space"
+        viewBox="{@middle.x - picture_size / 2.0} {@middle.y - picture_size / 2.0} {picture_size} {picture_size}"
+        role="img"
+        aria-label="The orbit around the Earth. Drag it or use the arrow keys to turn it."
+        tabindex="0"
+        on.pointerdown={if event.button == 0 { @pointers.press(event) }}
+        on.pointermove={if @pointers.move(event) is some(motion) { follow(motion) }}
+        on.pointerup={@pointers.lift(event)}
+        on.pointercancel={@pointers.cancel(event)}
+        on.keydown={follow_key(event)}
+        on.wheel={follow_wheel(event)}
+      >
+        <Drawing position={position} site={observer.place} selected={session.selected} lens={@lens}/>
+      </svg>
+      <p class="caption {names.tone(session.selected)}">{@caption else ""}</p>
+      <Reentry orbit={orbit} class="by-time" role="alert"/>
+    </div>
     <header>
       <hgroup>
         <h2>

@@ -1,9 +1,11 @@
 // What someone should know before they rely on a set that could be decoded.
+import ../clock
 import ../orbit/earth
 import ../orbit/ellipse { Ellipse }
 import ../tle/element_set { ElementSet }
 import ../words/figures { kilometers, some_kilometers }
 import ../words/problems
+import ../words/times
 
 pub view FailedChecks(set: ElementSet) {
   for row in set.failed_checks() {
@@ -21,6 +23,14 @@ pub view ClearanceFlag(orbit: Ellipse) {
   } else if orbit.lowest_altitude() < earth.edge_of_space {
     <p class="alert warning flag" role="alert">
       "This orbit dips into the atmosphere, to {kilometers(orbit.lowest_altitude())}, so it won’t last."
+    </p>
+  }
+}
+
+pub view Reentry(orbit: Ellipse, ...p) {
+  if orbit.down_by is some(second) {
+    <p class="alert danger reentry" ...>
+      "By its own decay, it will have come down by {times.stamp(:second(second), orbit.epoch, clock.zone)}, and maybe much sooner."
     </p>
   }
 }
