@@ -36,3 +36,73 @@ test "a trailing space or a new name keeps the time and the pass, and a new digi
   expect tab.texts(css("[data-field=inclination] .restored")) == ["51.6417°"]
   expect time_shown(tab)[1] == "at the epoch" and tab.value(time_box) == ""
 }
+
+// All that someone can have chosen, and what follows from it.
+fn place(tab: BrowserTab) -> List<Text> {
+  tab.texts(css(".when, .passes h2, .count, [aria-current=true], .restored, .figure, .toast"))
+    + [tab.value(time_box), tab.value(css(".timeline [type=range]"))]
+    + [tab.attribute(css(".land"), "d") else "", tab.attribute(css(".track"), "d") else ""]
+}
+
+fn open_with_a_place() -> BrowserTab {
+  tab = open_at_second_pass()
+  tab.type("Try another value", "104")
+  _ = passes(tab)
+  tab.type(css(".timeline [type=range]"), "90")
+  tab
+}
+
+test "no typing around the two lines moves anything, or starts a search" {
+  set_time_limit(120s)
+
+  tab = open_with_a_place()
+  tab.click("Zoom in")
+  before = place(tab)
+  for keys in [
+    "ctrl+end space space backspace",
+    "ctrl+end enter enter space",
+    "ctrl+home down end space enter",
+    "ctrl+home shift+end delete",
+    "ctrl+home delete",
+    "ctrl+home enter up 0 space 2 5 5 4 4 ctrl+z",
+    "ctrl+home enter space",
+  ] {
+    text = tab.value(box)
+    always(() => not tab.is_visible("Searching…"), () => press_keys(tab, keys))
+    expect tab.value(box) != text and place(tab) == before
+  }
+}
+
+test "nor does a line too many, once it's gone, and a slider's changes are still safe meanwhile" {
+  set_time_limit(120s)
+
+  tab = open_with_a_place()
+  before = place(tab)
+  press_keys(tab, "ctrl+end enter x")
+  expect tab.count(css(".verdict")) == 1
+  press_keys(tab, "backspace")
+  _ = passes(tab)
+  expect place(tab) == before
+
+  press_keys(tab, "x")
+  tab.click("GPS")
+  tab.click("Bring them back")
+  press_keys(tab, "ctrl+end backspace")
+  expect tab.texts(css("[data-field=inclination] .restored")) == ["52.0000°"]
+}
+
+test "an edit of either line, or a paste of the same two, starts afresh and offers the changes back" {
+  set_time_limit(120s)
+
+  tab = open_with_a_place()
+  match each("line 1", "line 2", "paste") {
+    "line 1" => press_keys(tab, "ctrl+home down space backspace")
+    "line 2" => press_keys(tab, "ctrl+end backspace 7")
+    else => tab.paste(box, mine())
+  }
+
+  expect tab.value(box) == mine() and tab.is_disabled("Undo changes")
+  expect time_shown(tab)[1] == "at the epoch" and tab.value(time_box) == ""
+  tab.click("Bring them back")
+  expect tab.texts(css("[data-field=inclination] .restored")) == ["52.0000°"]
+}
