@@ -8,6 +8,7 @@ Paste a set anywhere on the page, or choose an example. A ruler numbers every co
 - **Drag the picture** to turn it, or use the arrow keys. Pinch, Ctrl and the wheel, or + and − zoom it. *Face on* shows the selected angle at its true size.
 - **Try another value** with the slider. That rewrites the line on the ruler, check digit and all, and leaves what you pasted alone.
 - **Bring them back,** in a toast, undoes a paste, an example or Clear that replaced your own lines, and anything that dropped a slider's changes. It's offered for ten seconds. What it replaces is offered back in its turn, unless that's an untouched example or an empty box.
+- **Typing that leaves both lines as they were,** such as a trailing space, a blank line or a new name, keeps the time, its box, the pass, the lap, the sliders' changes and the picture's view. If it makes a line too many, all but the view are back once that's gone. Any other edit, or a paste of several lines, counts as a new set.
 - **Fly a lap** to watch the satellite and its anomalies move.
 - **Type a time,** or press *Now*, to see where it is then.
 - **Type your latitude and longitude** for its azimuth, elevation and range, and three days of passes.
@@ -96,7 +97,13 @@ Every proof stops short of the screen. No claim covers the shared state, the vie
 - Only tested: finding those seconds, and so refusing a time that the clocks skip or repeat, and writing a time so that it reads back as the same second. Finding and writing are tried around every change of every zone from 1957 to 2057, with Stet's copy of the tz database in the browser's place.
 - Only tested: that switching moves nothing, that each time is marked as local or UTC, and that the page follows the device.
 
-Pasting, bringing lines back, dragging, pinching, the wheel and the keys are only tested. Ctrl and the wheel, the screenshots, the dashes, the width of the list of passes and the searches for what's unreadable or covered are in test/chromium.py, which needs Python 3 and Chromium. So does test/local_time.py, which sets the device's clock, moves its zone, and fits a long zone name to 13 widths.
+**No button replaces your own lines, or a slider's changes, without offering them back,** apart from *Undo changes*. That's only tested, with drawn runs of pastes and presses.
+
+**Typing around the two lines keeps your place.**
+- Proved: when the box can be decoded, the lines that are compared before and after a key are just the set's two.
+- Only tested: that the page then keeps everything, and that it starts afresh if they differ.
+
+Pasting, dragging, pinching, the wheel and the keys are only tested. Ctrl and the wheel, the screenshots, the dashes, the width of the list of passes and the searches for what's unreadable or covered are in test/chromium.py, which needs Python 3 and Chromium. So does test/local_time.py, which sets the device's clock, moves its zone, and fits a long zone name to 13 widths.
 
 Everything in floating point is only tested: the period, the altitudes, Kepler's equation, the drift, the position, the look angles and the drawing. So is the rule that at M = 0 all three anomalies are zero. Most of the expected figures come from a separate calculation of the same model. Four low orbits' positions at the epoch are within 20 km of SGP4's, as worked out from its formulas without their documents to hand. No high orbit has been compared.
 

@@ -33,7 +33,7 @@ fn search_for(reading: Reading, altered: ElementSet?) -> Search? {
 // A search isn't dropped when a slider moves on, or the list would wait for the drag to end.
 task follow {
   run while @wanted is not none
-  restart on session.pasted
+  restart on session.arrivals
 
   @found = none
   loop {

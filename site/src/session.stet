@@ -13,10 +13,18 @@ pub var selected = Field.inclination
 // The sliders change this copy, so what was pasted is never lost.
 pub var altered: ElementSet? = none
 
+// This goes up whenever the box's text changes, apart from typing that leaves both lines alone.
+pub var arrivals = 0
+
 pub live reading = paste.read(@pasted)
 
 // The browser can undo what's typed, but it knows nothing of the sliders.
 pub fn enter(text: Str) {
+  if paste.whole_lines(text) == paste.whole_lines(@pasted) {
+    @pasted = text
+    return
+  }
+
   if @altered is not none { offer_back(@pasted, @altered) }
   show(text, none)
 }
@@ -38,6 +46,7 @@ action offer_back(text: Text, changed: ElementSet?) {
 }
 
 fn show(text: Str, changed: ElementSet?) {
+  if text != @pasted { @arrivals += 1 }
   @pasted = text
   @altered = changed
   clock.back_to_epoch()

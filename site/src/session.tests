@@ -42,7 +42,7 @@ test "whatever someone has made can be brought back, however it was replaced" {
   expect shown(tab) == before
 }
 
-test "a slider's changes can be brought back after a key is typed in the box" {
+test "a slider's changes can be brought back after the box is typed over" {
   tab = open_tab("/")
   make(tab, :slider)
   before = shown(tab)

@@ -117,6 +117,35 @@ pub fn decode(text: Str) -> Satellite {
   Satellite { name, set: decode_pair(first, second) }
 }
 
+// The lines that fit the format, without whatever has been typed around them.
+pub fn whole_lines(text: Str) -> List<Str> {
+  text.lines().filter(other => not other.is_blank()).map(other => other.trim_end()).filter(is_whole)
+}
+
+fn is_whole(text: Str) -> Bool {
+  Line.of(:one, text) is not none or Line.of(:two, text) is not none
+}
+
+// Two texts that are decoded have the same whole lines just when they have the same set, so nothing
+// that's kept from one set is ever shown with another.
+pub proof fn whole_lines_are_the_set(text: Str) {
+  claim if read(text) is :decoded(satellite) {
+    whole_lines(text).size == 2
+      and whole_lines(text)[0].bytes == satellite.set.one.columns
+      and whole_lines(text)[1].bytes == satellite.set.two.columns
+  }
+
+  :decoded(decoded) = read(text) else return
+  lines = format.written_lines(text)
+  prove is_whole(lines[lines.size - 2]) and is_whole(lines[lines.size - 1])
+  if lines.size == 3 {
+    if is_whole(lines[0]) { format.respaced_lines_have_elements(lines[0], lines[0]) }
+    prove lines == [lines[0], lines[1], lines[2]]
+  } else {
+    prove lines == [lines[0], lines[1]]
+  }
+}
+
 fn nonblank_lines(text: Str) -> List<PastedLine> {
   claim result.map(pasted => pasted.text[..]) == format.written_lines(text)
 

@@ -12,7 +12,11 @@ import ./warnings { Reentry }
 
 pub view PassList(orbit: Ellipse, failed_checks: [Row]) {
   // The last list stays up during a search, and has to keep its warning even if `orbit` has none.
-  live warned_of = if orbit.down_by is none { forecast.found?.search.orbit else orbit } else { orbit }
+  live warned_of = if orbit.down_by is none {
+    forecast.found?.search.orbit else orbit
+  } else {
+    orbit
+  }
 
   <div class="stack passes" aria-busy={forecast.is_outdated}>
     <h2>

@@ -35,7 +35,7 @@ pub view Viewer(name: Str, as_pasted: Ellipse, orbit: Ellipse, shown: Instant, p
   live caption = highlight.caption(position, session.selected)
 
   task start_afresh {
-    restart on session.pasted
+    restart on session.arrivals
 
     move_to(none)
   }
@@ -93,7 +93,12 @@ pub view Viewer(name: Str, as_pasted: Ellipse, orbit: Ellipse, shown: Instant, p
         on.keydown={follow_key(event)}
         on.wheel={follow_wheel(event)}
       >
-        <Drawing position={position} site={observer.place} selected={session.selected} lens={@lens}/>
+        <Drawing
+          position={position}
+          site={observer.place}
+          selected={session.selected}
+          lens={@lens}
+        />
       </svg>
       <p class="caption {names.tone(session.selected)}">{@caption else ""}</p>
       <Reentry orbit={orbit} class="by-time" role="alert"/>
