@@ -4,9 +4,31 @@ import signal
 import sys
 
 sys.dont_write_bytecode = True
-from chromium import TIME_LIMIT_SECONDS, find_chromium, open_page, overlaps
+from chromium import TIME_LIMIT_SECONDS, find_chromium, open_page, overlaps, show_passes
 
 SIDEWAYS = [(844, 340), (667, 320)]
+
+# The least share of the screen, wherever the page is scrolled to, that's clear of everything that
+# keeps a swipe for itself, by taking it for a drag or by having a scroll of its own.
+LEAST_SHARE_FREE = """(() => {
+  const boxes = [...document.querySelectorAll('main *')].filter(element => {
+    const { touchAction, overflowY } = getComputedStyle(element);
+    return !/auto|manipulation|pan-y/.test(touchAction)
+      || (/auto|scroll/.test(overflowY) && element.scrollHeight > element.clientHeight);
+  }).map(element => element.getBoundingClientRect());
+  let most = 0;
+  for (let top = -scrollY; top < document.documentElement.scrollHeight - scrollY; top++) {
+    const heightOf = box => Math.max(0, Math.min(box.bottom, top + innerHeight) - Math.max(box.top, top));
+    most = Math.max(most, boxes.reduce((area, box) => area + box.width * heightOf(box), 0));
+  }
+  return 1 - most / (innerWidth * innerHeight);
+})()"""
+
+# This takes more of Newton's guesses than their table has room for.
+MANY_GUESSES = """
+1 08195U 75081A   06176.33215444  .00000099  00000-0  11873-3 0   813
+2 08195  64.1586 279.0717 9800000 264.7651   0.5000  0.03000000225656
+"""
 
 
 def scroll_to_middle(tab, selector):
@@ -30,6 +52,7 @@ def a_fifth_scrolls(tab, selector, width, height):
     points = [(width * (column + 0.5) / 3, height * (row + 0.5) / 10) for column in range(3) for row in range(10)]
     scrolled = 0
     for x, y in points:
+        tab.run(f"document.querySelector('{selector}').scrollTop = 0")
         scroll_to_middle(tab, selector)
         scrolled += swipe_scrolls(tab, x, y)
     assert scrolled >= len(points) / 5, f"{scrolled} of {len(points)} swipes scroll past {selector} at {width} x {height}"
@@ -49,11 +72,34 @@ def flag_is_clear(tab):
     assert not overlaps(flag, tab.box(".air")) and not overlaps(flag, tab.box(".viewer > header"))
 
 
+def nothing_traps_a_swipe(tab):
+    trapped = []
+    for width in [320, 480, 560, 561, 667, 701, 844, 1000, 1001, 1400]:
+        for height in [320, 340, 400, 500, 501, 600, 720]:
+            tab.resize(width, height)
+            if tab.run(LEAST_SHARE_FREE) < 1 / 5:
+                trapped.append((width, height))
+    assert not trapped, f"under a fifth of the screen scrolls the page at {len(trapped)} sizes: {trapped}"
+
+
 def main():
     signal.signal(signal.SIGALRM, lambda *_: sys.exit("out of time"))
     signal.alarm(TIME_LIMIT_SECONDS)
     with open_page(find_chromium()) as tab:
         tab.call("Emulation.setTouchEmulationEnabled", enabled=True)
+        show_passes(tab)
+        tab.type("textarea", MANY_GUESSES)
+        assert tab.box(".guesses table")["height"] > tab.box(".guesses")["height"]
+        nothing_traps_a_swipe(tab)
+
+        tab.click(".examples button:nth-child(2)")  # Space station
+        tab.type("[aria-label^=Lowest]", "0")
+        show_passes(tab)
+        nothing_traps_a_swipe(tab)
+        for width, height in SIDEWAYS:
+            tab.resize(width, height)
+            a_fifth_scrolls(tab, ".pass-table", width, height)
+
         tab.click(".examples button:nth-child(7)")  # Falling rocket
         for width, height in SIDEWAYS:
             tab.resize(width, height)
