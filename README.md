@@ -5,7 +5,7 @@ A page that decodes a satellite's two-line element set, shows what each field do
 Paste a set anywhere on the page, or choose an example. A ruler numbers every column, and restores the implied points, exponents and centuries in yellow. Below it are the period, the lowest and highest altitudes, and Kepler's equation, worked through to a position at the time shown.
 
 - **Select a field** to have it explained. The six that make the orbit, and the epoch, light up in the picture. On a phone, the label is under the picture.
-- **Drag the picture** to turn it, or use the arrow keys. Pinch, Ctrl and the wheel, or + and − zoom it. *Face on* shows the selected angle at its true size.
+- **Drag the picture** to turn it, or use the arrow keys. Pinch, Ctrl and the wheel, or + and − zoom it. *Face on* shows the selected angle at its true size. On a short touch screen, the picture and the list of passes shrink, so that a swipe scrolls the page from at least a fifth of the screen.
 - **Try another value** with the slider. That rewrites the line on the ruler, check digit and all, and leaves what you pasted alone.
 - **Bring them back,** in a toast, undoes a paste, an example or Clear that replaced your own lines, and anything that dropped a slider's changes. It's offered for ten seconds. What it replaces is offered back in its turn, unless that's an untouched example or an empty box.
 - **Typing that leaves both lines as they were,** such as a trailing space, a blank line or a new name, keeps the time, its box, the pass, the lap, the sliders' changes and the picture's view. If it makes a line too many, all but the view are back once that's gone. Any other edit, or a paste of several lines, counts as a new set.
@@ -103,7 +103,7 @@ Every proof stops short of the screen. No claim covers the shared state, the vie
 - Proved: when the box can be decoded, the lines that are compared before and after a key are just the set's two.
 - Only tested: that the page then keeps everything, and that it starts afresh if they differ.
 
-Pasting, dragging, pinching, the wheel and the keys are only tested. Ctrl and the wheel, the screenshots, the dashes, the width of the list of passes and the searches for what's unreadable or covered are in test/chromium.py, which needs Python 3 and Chromium. So does test/local_time.py, which sets the device's clock, moves its zone, and fits a long zone name to 13 widths.
+Pasting, dragging, pinching, the wheel and the keys are only tested. Ctrl and the wheel, the screenshots, the dashes, the width of the list of passes and the searches for what's unreadable or covered are in test/chromium.py, which needs Python 3 and Chromium. So does test/local_time.py, which sets the device's clock, moves its zone, and fits a long zone name to 13 widths, and test/touch.py, which swipes on two phones held sideways, and measures what's left to swipe on 70 touch screens.
 
 Everything in floating point is only tested: the period, the altitudes, Kepler's equation, the drift, the position, the look angles and the drawing. So is the rule that at M = 0 all three anomalies are zero. Most of the expected figures come from a separate calculation of the same model. Four low orbits' positions at the epoch are within 20 km of SGP4's, as worked out from its formulas without their documents to hand. No high orbit has been compared.
 

@@ -25,6 +25,9 @@ main.dark {
   --site: #7dffa8;
   --alarm: #ff6b6b;
   --mono: ui-monospace, "SF Mono", "Cascadia Mono", Menlo, "DejaVu Sans Mono", monospace;
+
+  /* On a touch screen, nothing that keeps a swipe for itself is taller than this, so the page can still be scrolled. */
+  --tallest-for-touch: 70svh;
 }
 
 .tone-inclination { --tone: #ffb454 }

@@ -30,6 +30,11 @@ MANY_GUESSES = """
 2 08195  64.1586 279.0717 9800000 264.7651   0.5000  0.03000000225656
 """
 
+GRAZING_AND_FALLING = """
+1 25544U 98067A   08264.51782528  .05000000  00000-0 -11606-4 0  2928
+2 25544  51.6416 247.4627 0006703 130.5360 325.0288 16.90000000563537
+"""
+
 
 def scroll_to_middle(tab, selector):
     tab.run(f"document.querySelector('{selector}').scrollIntoView({{ block: 'center', behavior: 'instant' }})")
@@ -59,6 +64,7 @@ def a_fifth_scrolls(tab, selector, width, height):
 
 
 def drag_turns_globe(tab):
+    tab.click(".tools button:nth-child(2)")  # Reset view, since other swipes may have tipped it as far as it goes.
     scroll_to_middle(tab, ".space")
     land = "document.querySelector('.land').getAttribute('d')"
     before, globe = tab.run(land), tab.box(".globe")
@@ -106,6 +112,12 @@ def main():
             flag_is_clear(tab)
             drag_turns_globe(tab)
             a_fifth_scrolls(tab, ".space", width, height)
+
+        tab.type("textarea", GRAZING_AND_FALLING)
+        for width, height in [*SIDEWAYS, (844, 320), (480, 320)]:
+            tab.resize(width, height)
+            flag_is_clear(tab)
+            assert not overlaps(tab.box(".flag"), tab.box(".reentry")), (width, height)
 
 
 main()

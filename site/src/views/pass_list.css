@@ -8,3 +8,7 @@
 .sighting, .stamp { display: flex; flex-wrap: wrap; align-items: baseline; column-gap: 0.4em; font-variant-numeric: tabular-nums }
 .stamp { width: 100% }
 .sighting small { color: var(--dim) }
+
+@media screen and (any-pointer: coarse) {
+  .pass-table { max-height: min(33.5rem, var(--tallest-for-touch)) }
+}

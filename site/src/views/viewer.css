@@ -2,7 +2,7 @@
 
 /* The warning of a fall takes its room from the picture, so that it can't move a slider that's being dragged. */
 .frame { --picture: 500px; --caption: 0px; display: flex; flex-direction: column; flex: 1 0 calc(var(--picture) + var(--caption)); min-height: 0 }
-.frame .by-time { margin: 0 10px 8px }
+.frame .by-time { margin: 0 10px 8px; padding: 6px 12px; font-size: 0.85rem }
 
 .space { --label-size: 14px; container-type: size; flex: 1; width: 100%; height: 0; touch-action: none; user-select: none; cursor: grab; outline-offset: -3px }
 .space:active { cursor: grabbing }
@@ -41,4 +41,13 @@ header p { font-size: 0.8rem; color: var(--dim) }
   header { flex-wrap: wrap; align-items: center; gap: 0 4px; padding: 12px 10px 0 16px }
   hgroup { display: contents }
   h2 { width: 100% }
+}
+
+@media screen and (any-pointer: coarse) {
+  .frame { flex-basis: calc(min(var(--picture), var(--tallest-for-touch)) + var(--caption)) }
+}
+
+/* The labels would shrink with the picture. Beside the figures, it's as tall as they are. */
+@media screen and (any-pointer: coarse) and (max-height: 500px) and (max-width: 1000px) {
+  .space { --label-size: 24px }
 }
