@@ -1,0 +1,70 @@
+#!/usr/bin/env python3
+"""Checks in Chromium that the page's text can be read in print, with backgrounds on or off."""
+import json
+import signal
+import sys
+
+sys.dont_write_bytecode = True
+from chromium import TIME_LIMIT_SECONDS, find_chromium, open_page
+
+PASSES_AND_FIGURES = ".stamp, .passes strong, .entries input, .figure, .ruler .restored"
+
+# Lists the text within some elements that has less than WCAG's contrast of 4.5, against either the
+# backgrounds beneath it or bare paper. A canvas does the mixing, so any form of color will do.
+FAINT_TEXT = """(selector => {
+  const canvas = new OffscreenCanvas(1, 1).getContext('2d', { willReadFrequently: true });
+  const paint = (color, opacity = 1) => {
+    Object.assign(canvas, { fillStyle: color, globalAlpha: opacity }).fillRect(0, 0, 1, 1);
+    const [red, green, blue] = [...canvas.getImageData(0, 0, 1, 1).data].map(part => ((part / 255 + 0.055) / 1.055) ** 2.4);
+    return 0.2126 * red + 0.7152 * green + 0.0722 * blue + 0.05;
+  };
+  const faults = new Set();
+  for (const element of document.querySelectorAll(`:is(${selector}), :is(${selector}) *`)) {
+    const own = [...element.childNodes].filter(node => node.nodeType == Node.TEXT_NODE).map(node => node.data).join('');
+    const isField = element.matches('textarea, input:not([type])');
+    const text = isField ? element.value || element.placeholder : own.trim();
+    if (!text || !element.checkVisibility()) continue;
+    const layers = [];
+    for (let layer = element; layer; layer = layer.parentElement) layers.unshift(getComputedStyle(layer));
+    const style = getComputedStyle(element, isField && !element.value ? '::placeholder' : null);
+    const [ink, inkOpacity] = element.closest('svg') ? [style.fill, style.fillOpacity] : [style.color, 1];
+    for (const backgrounds of ['on', 'off']) {
+      let ground = paint('white');
+      for (const layer of backgrounds == 'on' ? layers : []) {
+        for (const color of [layer.backgroundColor, ...layer.backgroundImage.match(/rgba?\\(.*?\\)/g) ?? []]) ground = paint(color);
+      }
+      const figure = paint(ink, layers.reduce((opacity, layer) => opacity * layer.opacity, inkOpacity));
+      if (Math.max(ground / figure, figure / ground) < 4.5) faults.add(`${text} (backgrounds ${backgrounds})`);
+    }
+  }
+  return [...faults];
+})"""
+
+
+def expect_readable(tab, selector):
+    tab.run("Promise.allSettled(document.getAnimations().map(animation => animation.finished))")
+    faults = tab.run(f"{FAINT_TEXT}({json.dumps(selector)})")
+    assert not faults, f"{len(faults)} pieces of text are too faint, such as {faults[:20]}"
+
+
+def wait_for_passes(tab):
+    while tab.run("document.querySelector('.searching') != null"):
+        tab.settle()
+
+
+def main():
+    signal.signal(signal.SIGALRM, lambda *_: sys.exit("out of time"))
+    signal.alarm(TIME_LIMIT_SECONDS)
+    with open_page(find_chromium()) as tab:
+        tab.call("Emulation.setEmulatedMedia", media="print")
+        tab.resize(720, 1000)
+        tab.click(".examples button:nth-child(2)")  # Space station
+        tab.type("[aria-label=Latitude]", "40.7")
+        tab.type("[aria-label=Longitude]", "-74")
+        wait_for_passes(tab)
+        assert tab.run("document.querySelectorAll('.passes strong').length") == 18
+        assert tab.box(".pass-table table")["bottom"] <= tab.box(".pass-table")["bottom"], "the list is cut off"
+        expect_readable(tab, PASSES_AND_FIGURES)
+
+
+main()
