@@ -5,7 +5,7 @@ import signal
 import sys
 
 sys.dont_write_bytecode = True
-from chromium import TIME_LIMIT_SECONDS, find_chromium, open_page
+from chromium import FALLING_AND_UNCHECKED, SPARSE, TIME_LIMIT_SECONDS, UNREADABLE_TEXT, find_chromium, open_page
 
 PASSES_AND_FIGURES = ".stamp, .passes strong, .entries input, .figure, .ruler .restored"
 
@@ -40,6 +40,23 @@ FAINT_TEXT = """(selector => {
   return [...faults];
 })"""
 
+# Paper doesn't scroll, so this lists the boxes that would have to.
+SCROLLING_BOXES = """[...document.querySelectorAll('main *')]
+  .filter(box => box.matches('.data-table') || /auto|scroll/.test(getComputedStyle(box).overflowY))
+  .filter(box => box.scrollHeight > box.clientHeight + 1 || box.scrollWidth > box.clientWidth + 1)
+  .map(box => box.ariaLabel)"""
+
+# Between them, these have every warning and refusal, and a long table of Newton's guesses.
+ONE = "1 25544U 98067A   08264.51782528  .05000000  00000-0 -11606-4 0  2928\n"
+OTHER_SETS = [
+    ONE + "2 25544  51.6416 247.4627 0006703 130.5360 325.0288 16.90000000563531",
+    ONE + "2 25544  51.6416 247.4627 9800000 130.5360   0.5000  0.03000000563531",
+    ONE + "2 25544 51.6416 247.4627 0006703 130.5360 325.0288 16.90000000563531",
+    "A NAME\n" + "\n" * 9 + SPARSE,
+    FALLING_AND_UNCHECKED,
+    "",
+]
+
 
 def expect_readable(tab, selector):
     tab.run("Promise.allSettled(document.getAnimations().map(animation => animation.finished))")
@@ -50,6 +67,16 @@ def expect_readable(tab, selector):
 def wait_for_passes(tab):
     while tab.run("document.querySelector('.searching') != null"):
         tab.settle()
+
+
+def everything_is_readable(tab):
+    """The widths are those of a sheet of paper, either way up."""
+    wait_for_passes(tab)
+    for width in [1000, 720]:
+        tab.resize(width, 1000)
+        expect_readable(tab, "main")
+        assert not tab.run(SCROLLING_BOXES), (width, tab.run(SCROLLING_BOXES))
+        assert not tab.run(UNREADABLE_TEXT), (width, tab.run(UNREADABLE_TEXT))
 
 
 def main():
@@ -65,6 +92,20 @@ def main():
         assert tab.run("document.querySelectorAll('.passes strong').length") == 18
         assert tab.box(".pass-table table")["bottom"] <= tab.box(".pass-table")["bottom"], "the list is cut off"
         expect_readable(tab, PASSES_AND_FIGURES)
+
+        tab.click(".passes tbody tr:nth-child(2) button")
+        tab.type(".what-if input", "180")
+        for field in tab.run("[...document.querySelectorAll('[data-field]')].map(field => field.dataset.field)"):
+            tab.click(f"[data-field={field}]")
+            expect_readable(tab, ".rulers, .stage")
+
+        tab.click("[data-field=mean_motion]")
+        tab.type("#time", "never")
+        tab.click(".time-entry button")
+        everything_is_readable(tab)
+        for text in OTHER_SETS:
+            tab.type("textarea", text)
+            everything_is_readable(tab)
 
 
 main()
