@@ -2,7 +2,7 @@
 
 @palette { color: #6ea8ff; gray: cool }
 
-/* The page is always dark, as the night sky is. */
+/* On a screen, the page is always dark, as the night sky is. */
 html, body { background: var(--night) }
 
 main.dark {
@@ -19,6 +19,8 @@ main.dark {
   --panel: #0e1526;
   --edge: #1f2a44;
   --dim: #8b98b5;
+  --soft: #b7c2da;
+  --starlight: #e4ecff;
   --implied: #ffe08a;
   --mean: #bda2ff;
   --eccentric: #7fe0d0;
@@ -55,4 +57,40 @@ p.alert { margin: 0 }
 
 @media (max-width: 1000px) {
   .masthead, .stage { grid-template-columns: minmax(0, 1fr) }
+}
+
+/* Stet's look prints its text dark, and backgrounds may be left off. So on paper every color is a dark one on white. */
+@media print {
+  :root {
+    --night: white;
+    --panel: white;
+    --edge: #c3cad9;
+    --dim: #47526b;
+    --soft: #2c3650;
+    --starlight: #15203a;
+    --implied: #735600;
+    --mean: #5b35b8;
+    --eccentric: #00665a;
+    --site: #00602a;
+    --alarm: #b01616;
+  }
+
+  main.dark { --primary: #1a55b0; --primary-foreground: var(--primary); --secondary: #edf0f6; --muted: #edf0f6; --accent: #e1e7f3 }
+  button.primary { background: var(--secondary) }
+  :disabled { opacity: 1 }
+
+  .tone-inclination { --tone: #874600 }
+  .tone-node { --tone: #005d7a }
+  .tone-eccentricity { --tone: #3f6000 }
+  .tone-perigee { --tone: #a01a5f }
+  .tone-motion { --tone: #006443 }
+  .tone-epoch { --tone: #234fa8 }
+  .tone-plain { --tone: #47526b }
+
+  p.alert { border: 1.5px solid var(--alarm) }
+
+  /* Chromium overprints a grid's next row when part of one is pushed to another sheet. */
+  main, .stage, .beside { display: block; padding-block: 0 }
+  .masthead, .panel:not(.whereabouts), main > p.alert { margin-bottom: 14px }
+  .panel:not(.sky), p.alert { break-inside: avoid }
 }

@@ -5,7 +5,11 @@
 text { fill: var(--dim); text-anchor: middle; dominant-baseline: central }
 .compass { font-size: 11px; font-weight: 600 }
 .height { font-size: 8px }
-.track { stroke: #e4ecff; stroke-width: 1.5; stroke-linecap: round; stroke-linejoin: round }
-.start { fill: var(--night); stroke: #e4ecff }
+.track { stroke: var(--starlight); stroke-width: 1.5; stroke-linecap: round; stroke-linejoin: round }
+.start { fill: var(--night); stroke: var(--starlight) }
 .outdated { opacity: 0.6 }
 .in-sky { fill: var(--implied); stroke: rgb(255 224 138 / 0.3); stroke-width: 7 }
+
+@media print {
+  .horizon { fill: none }
+}

@@ -10,7 +10,7 @@
 .dial { color: #4a5f8f }
 .dial.dots { stroke-width: 3.5 }
 .axis { color: var(--dim) }
-.orbit, .apsis { color: #e4ecff }
+.orbit, .apsis { color: var(--starlight) }
 .orbit { stroke-width: 2 }
 .buried, .buried-name { color: var(--alarm) }
 .buried { stroke-width: 4 }
@@ -45,4 +45,9 @@ circle.site.behind { fill: none; stroke: currentColor; opacity: 0.6 }
 
 @container (max-aspect-ratio: 1.57) {
   .lit.label { translate: calc(var(--stand-off) * -0.8) -0.9em }
+}
+
+@media print {
+  .globe { fill: #e6f0fc }
+  .label.behind { fill-opacity: 1 }
 }

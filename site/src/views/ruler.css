@@ -34,3 +34,10 @@
 
 /* This field is narrow, and has the check digit on its right but a gap on its left. */
 [data-field=set_number] .omitted { translate: -0.45em }
+
+/* A fill may not be printed, so these are outlined. */
+@media print {
+  .field:enabled[aria-pressed=true] .character { color: var(--tone); background: none }
+  .field:enabled[aria-pressed=true] .cells { outline: 1.5px solid var(--tone) }
+  .cell.misfit .character { color: var(--alarm); background: none; outline: 1.5px solid }
+}

@@ -51,3 +51,7 @@ header p { font-size: 0.8rem; color: var(--dim) }
 @media screen and (any-pointer: coarse) and (max-height: 500px) and (max-width: 1000px) {
   .space { --label-size: 24px }
 }
+
+@media print {
+  .panel.viewer { background: none }
+}

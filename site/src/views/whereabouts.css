@@ -16,3 +16,8 @@ dd { margin: 0; font-size: 1.2rem; font-weight: 600; font-variant-numeric: tabul
    there's room for as many as this orbit needs, and past seven they scroll. */
 .guesses { height: min((var(--rows) + 1) * (1lh + 9px), 15.5rem) }
 .guesses :global(td), .guesses :global(th) { background: var(--panel); height: auto; padding-block: 4px }
+
+@media print {
+  .stack { break-inside: avoid }
+  .guesses { height: auto }
+}
