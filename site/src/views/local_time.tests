@@ -222,6 +222,25 @@ test "a time that the clocks repeat or skip is refused with the reason, and the 
   expect tab.count(css(".time-entry .alert")) == 0
 }
 
+test "an offset is refused with its right form, or with the times that would be taken" {
+  (first, again) = ("2008-11-02 01:30:00 -04:00", "2008-11-02 01:30:00 -05:00")
+  tab = open_in(new_york)
+  tab.type(box, Example.station.text().replace("08264", "08306").replace("2927", "2924"))
+  for offset in ["-5", "-0500"] {
+    show_time(tab, "2008-11-02 01:30 {offset}")
+    expect alerts(tab) == ["Write the offset after a space, in the form -04:00 or -05:00."]
+  }
+
+  show_time(tab, "2008-11-02 01:30 -06:00")
+  expect alerts(tab) == [
+    "That isn’t your clock’s offset at that time, which comes twice. Type {first} for the first, or {again} for the second.",
+  ]
+  for offered in [first, again] {
+    show_time(tab, offered)
+    expect alerts(tab) == [] and time_shown(tab)[0] == "{offered} local"
+  }
+}
+
 test "the 30 days are time that passes, whatever the clocks do" {
   tab = open_in_the_fall()
   show_time(tab, "2008-12-01 07:25:41")
