@@ -59,3 +59,68 @@ test "the calendar ends by the clock that's in use" {
       == "beyond the year 9999"
   }
 }
+
+fn refusal(typed: Str, epoch: Moment, zone: TimeZone) -> Text? {
+  _ = instant.read(typed, epoch, zone) catch bad { return describe(bad, epoch, zone) }
+  none
+}
+
+// The times that a refusal gives in full, each with its offset if it has one.
+fn offered(reason: Str) -> List<Text> {
+  words = reason.words().list().map(word => word.trim_suffix("."))
+  var found = List<Text>()
+  for index, word in words {
+    if time.Date.parse(word) is none { continue }
+    has_offset = words.get(index + 2) is some(next) and next[0] is '+' | '-'
+    found.push(words[index..index + (if has_offset { 3 } else { 2 })].join(" "))
+  }
+
+  found
+}
+
+// Other ways to put an offset such as "-05:00" after a time.
+fn respellings(offset: Str) -> List<Text> {
+  (sign, hours) = (offset[..1], offset[1..3].trim_prefix("0"))
+  [
+    Text(offset), " {sign}{hours}", " {offset[..3]}", " {offset.replace(":", "")}",
+    " {sign} {offset[1..]}", " {offset[..6]}:00", " UTC{offset}", " GMT{sign}{hours}",
+    " −{offset[1..]}", " -00:00", " -04:60", " {sign}",
+  ]
+}
+
+test "around a change of the clocks, what's said of an offset is true, and its advice is taken" {
+  set_time_limit(120s)
+
+  name = each("America/New_York", "Europe/London", "Australia/Lord_Howe", "Africa/Monrovia")
+  local = TimeZone.local(name)
+  with Intl = Device(name) {
+    for change in changes(name).reversed().chunks(25).map(some_years => some_years[0]) {
+      for second in [change - 7200, change - 1, change, change + 7200] {
+        plain = written(second, local)[..19]
+        meant = local.seconds_at(local.reading(second))
+
+        // These put the change inside the 30 days, at each end of them, and outside them.
+        for days in [0, -30, 30, 40] {
+          epoch = Moment.from_seconds(change + days * 86_400) + 500ms
+          for spelling in respellings(local.written_offset(second)) {
+            reason = refusal("{plain}{spelling}", epoch, local) else panic("{spelling} was taken")
+            expect reason.starts_with("Write the offset")
+            expect reason.contains(local.written_offset(second))
+          }
+
+          reason = refusal("{plain} +03:00", epoch, local) else panic("+03:00 was taken")
+          expect reason.starts_with("That isn’t your clock’s offset")
+          expect offered(reason).all(other => refusal(other, epoch, local) is none)
+          if reason.contains("leaving it out") {
+            expect meant.size == 1 and refusal(plain, epoch, local) is none
+          } else {
+            expect not offered(reason).is_empty()
+            for other in meant {
+              expect offered(reason).has(written(other, local)) == instant.is_in_reach(other, epoch)
+            }
+          }
+        }
+      }
+    }
+  }
+}
