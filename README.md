@@ -43,7 +43,7 @@ It's written in Stet, whose pages are experimental, and has only been tried in C
 
 - **The switch** is off at first, and outlasts a new set. While it's on, times are written and read in the device's time zone, whatever the site, each with the offset that the zone has at that second. If the device changes zone, the page follows in about a second. The ruler, the explanation of the epoch and *Copy lines* stay in UTC.
 - **The zone is named** by the box and by the list, as the browser spells it. If the browser has no name for it, they just say "local". The time shown, and the times in a refusal, are marked "local". A typed time may end in "local" too, and one that ends in "UTC" is read as UTC.
-- **When the clocks go back,** a time that they show twice is written with its offset, as `2008-11-02 01:30:00 -05:00`, and can be typed that way. Without the offset it's refused, and both are offered, unless only one is within the 30 days. An offset that the zone doesn't have at that time is refused.
+- **When the clocks go back,** a time that they show twice is written with its offset, as `2008-11-02 01:30:00 -05:00`, and can be typed that way. Without the offset it's refused, and both are offered, unless only one is within the 30 days. An offset that the zone doesn't have at that time is refused, and if the time is repeated, whichever of the two would be taken are offered. An offset in another form, such as `-5` or `-0500`, is refused with the right form.
 - **When they go forward,** a time that they skip is refused. The 30 days and the 72 hours are time that passes, so a change of the clocks doesn't move their ends.
 - **Switching** moves nothing, even in flight. If the box holds the chosen time, that's rewritten. Any other text is left as it was typed, to be read in the new zone, and its refusal goes unless it's still true there.
 
@@ -96,6 +96,7 @@ Every proof stops short of the screen. No claim covers the shared state, the vie
 **Local time changes only how times are written and read.** That's only tested, apart from one step. The offsets come from the browser, which no proof covers.
 - Proved: given the seconds that a typed time could mean, one is picked just when it's the only one within the 30 days.
 - Only tested: finding those seconds, and so refusing a time that the clocks skip or repeat, and writing a time so that it reads back as the same second. Finding and writing are tried around every change of every zone from 1957 to 2057, with Stet's copy of the tz database in the browser's place.
+- Only tested: that what a refusal says of an offset is true, and that the times it offers are taken.
 - Only tested: that switching moves nothing, that each time is marked as local or UTC, and that the page follows the device.
 
 **No button replaces your own lines, or a slider's changes, without offering them back,** apart from *Undo changes*. That's only tested, with drawn runs of pastes and presses.

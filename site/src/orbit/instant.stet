@@ -6,6 +6,7 @@ import ./time_zone { TimeZone }
 
 pub const most_days = 30
 const micros_a_second = 1_000_000
+const digits_and_colon = ascii_set("0123456789:")
 
 pub type Instant = epoch | second(Int)
 
@@ -51,7 +52,8 @@ pub type BadTime =
   | no_such_time
   | skipped
   | repeated(first: Int, again: Int)
-  | wrong_offset
+  | unreadable_offset(reading: Int)
+  | wrong_offset(reading: Int)
   | too_far
   | now_too_far(age: Duration)
 
@@ -66,22 +68,42 @@ pub fn read(typed: Str, epoch: Moment, zone: TimeZone) -> Int {
   }
 
   (plain, offset) = cut_offset(without(text, "local"))
-  seconds = zone.seconds_at(read_reading(plain))
+  reading = read_reading(plain)
+  seconds = zone.seconds_at(reading)
   if seconds.is_empty() { fail BadTime.skipped }
-  meant = seconds.filter(second => offset.is_empty() or zone.written_offset(second) == offset)
-  if meant.is_empty() { fail BadTime.wrong_offset }
+  if offset.is_empty() { return only_in_reach(seconds, epoch) }
+  if not is_in_form(offset) { fail BadTime.unreadable_offset(reading) }
+  meant = seconds.filter(second => zone.written_offset(second) == offset.trim())
+  if meant.is_empty() { fail BadTime.wrong_offset(reading) }
   only_in_reach(meant, epoch)
 }
 
 fn without(text: Str, label: Str) -> Str { (text.strip_suffix(label) else text).trim() }
 
+// An offset is whatever follows the time of day, if that has a sign in it, as "-5" and "UTC−5" do.
 fn cut_offset(text: Str) -> (Str, Str) {
-  (rest, some(last)) = text.cut_last(' ') else return (text, "")
-  if last.starts_with("+") or last.starts_with("-") { (rest.trim(), last) } else { (text, "") }
+  end = text.bytes.skip(min(11, text.size), digits_and_colon)
+  rest = text.bytes[end..]
+  has_sign = rest.contains("+") or rest.contains("-") or rest.contains("−")
+  if end > 11 and has_sign { (text[..end], text[end..]) } else { (text, "") }
+}
+
+// Whether it's spaced and spelled as the page would write it, so that no other text means the same.
+fn is_in_form(spaced: Str) -> Bool {
+  offset = spaced.trim()
+  form = form_of(offset).replace("-", "+")
+  spaced.ends_with(" {offset}")
+    and (form == "+99:99".bytes or (form == "+99:99:99".bytes and "01" <= offset[7..] < "60"))
+    and offset[4] < '6'
+    and offset != "-00:00"
+}
+
+fn form_of(text: Str) -> List<u8> {
+  text.bytes.map(character => if character.is_digit() { '9' } else { character })
 }
 
 fn read_reading(text: Str) -> Int {
-  form = text.bytes.map(character => if character.is_digit() { '9' } else { character })
+  form = form_of(text)
   if form != "9999-99-99 99:99".bytes and form != "9999-99-99 99:99:99".bytes {
     fail BadTime.unreadable
   }

@@ -85,9 +85,15 @@ test "a local time that's skipped, repeated or given the wrong offset isn't gues
     1_225_603_800,
     1_225_607_400,
   )
-  expect read_in_new_york("2008-11-03 01:30 -04:00", fall) fails BadTime.wrong_offset
+  expect read_in_new_york("2008-11-03 01:30 -04:00", fall) fails BadTime.wrong_offset(1_225_675_800)
   expect read_in_new_york("2008-11-03 01:30 -05:00 UTC", fall) fails BadTime.unreadable
   expect read_in_new_york("2008-11-03 01:30 local UTC", fall) fails BadTime.unreadable
+}
+
+test "text that only looks like an offset is blamed on the time's form" {
+  typed =
+    each("2008-11-03-01:30", "2008-11-03 -05:00", "-5", "2008-11-03é01:30 -5", "2008-11-03 1:30 -5")
+  expect read_in_new_york(typed, "2008-11-01T00:00:00Z") fails BadTime.unreadable
 }
 
 test "a repeated time needs no offset if the limit rules one out" {

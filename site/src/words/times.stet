@@ -34,21 +34,47 @@ pub fn from_epoch(seconds: F64) -> Text {
 }
 
 pub fn describe(bad: BadTime, epoch: Moment, zone: TimeZone) -> Text {
-  label = if zone == :utc { "" } else { " local" }
   match bad {
     :unreadable =>
-      "Write the time as {written(epoch.seconds(), zone)}{label}. The seconds are optional."
+      "Write the time as {written(epoch.seconds(), zone)}{label(zone)}. The seconds are optional."
     :no_such_time => "There’s no such time. Check the month, the day and the time of day."
     :skipped => "There’s no such local time. The clocks skip it as they go forward."
-    :repeated(first, again) => "That local time comes twice, as the clocks go back. "
-      + "Type {written(first, zone)} for the first, or {written(again, zone)} for the second."
-    :wrong_offset => "That isn’t your clock’s offset at that time. Try leaving it out."
-    :too_far => "That’s over {most_days} days from the epoch. Choose a time from "
-      + "{written(instant.earliest(epoch), zone)} to {written(instant.latest(epoch), zone)}{label}."
+    :repeated(first, again) =>
+      "That local time comes twice, as the clocks go back. {offer_both(first, again, zone)}"
+    :unreadable_offset(reading) => {
+      examples = zone.seconds_at(reading).map(second => zone.written_offset(second))
+      "Write the offset after a space, in the form {examples.join(" or ")}."
+    }
+    :wrong_offset(reading) => describe_wrong_offset(zone.seconds_at(reading), epoch, zone)
+    :too_far => describe_too_far(epoch, zone)
     :now_too_far(age) => {
       length = figures.span(age.abs().float_seconds())
       why = if age > 0s { "This set is {length} old" } else { "This set is dated {length} ahead" }
       "Now is over {most_days} days from the epoch. {why}, so paste a current one."
     }
   }
+}
+
+// `seconds` are those at which the clock shows what was typed. Only what would be taken is offered.
+fn describe_wrong_offset(seconds: [Int], epoch: Moment, zone: TimeZone) -> Text {
+  wrong = "That isn’t your clock’s offset at that time"
+  match seconds.filter(second => instant.is_in_reach(second, epoch)) {
+    [] => "{wrong}. {describe_too_far(epoch, zone)}"
+    [_] if seconds.size == 1 => "{wrong}. Try leaving it out."
+    [only] => "{wrong}. Type {written(only, zone)} instead."
+    [first, again, ..] => "{wrong}, which comes twice. {offer_both(first, again, zone)}"
+  }
+}
+
+fn offer_both(first: Int, again: Int, zone: TimeZone) -> Text {
+  "Type {written(first, zone)} for the first, or {written(again, zone)} for the second."
+}
+
+fn describe_too_far(epoch: Moment, zone: TimeZone) -> Text {
+  "That’s over {most_days} days from the epoch. Choose a time from "
+    + "{written(instant.earliest(epoch), zone)} to {written(instant.latest(epoch), zone)}{label(zone)}."
+}
+
+fn label(zone: TimeZone) -> Str {
+  if zone == :utc { "" } else { " local" }
 }

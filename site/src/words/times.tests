@@ -124,3 +124,11 @@ test "around a change of the clocks, what's said of an offset is true, and its a
     }
   }
 }
+
+test "any stray text after part of a local time is refused with a reason" (kept: u8, rest: Text) {
+  start = "2008-11-02 01:30:00 -05:00".first_bytes(Int(kept) % 27)
+  (epoch, name) = (Moment.from_seconds(1_225_605_600), "America/New_York")
+  with Intl = Device(name) {
+    expect refusal("{start}{rest}é", epoch, :local(name)) is not none
+  }
+}
