@@ -117,9 +117,23 @@ pub fn decode(text: Str) -> Satellite {
   Satellite { name, set: decode_pair(first, second) }
 }
 
-// The lines that fit the format, without whatever has been typed around them.
+// The lines that fit the format, without whatever has been typed around them. It stops at three,
+// which can't be a set, so that typing in a whole catalog stays quick.
 pub fn whole_lines(text: Str) -> List<Str> {
-  text.lines().filter(other => not other.is_blank()).map(other => other.trim_end()).filter(is_whole)
+  spec all = format.written_lines(text).filter(is_whole)
+  claim result.size == 3 or result == all
+  claim result.size <= all.size
+
+  lines = text.lines().filter(other => not other.is_blank()).map(other => other.trim_end())
+  var found = List<Str>()
+  for index, written in lines {
+    invariant found == lines[..index].filter(is_whole)
+
+    if is_whole(written) { found.push(written) }
+    if found.size == 3 { break }
+  }
+
+  found
 }
 
 fn is_whole(text: Str) -> Bool {
