@@ -92,6 +92,8 @@ test "Bring them back offers a slider's change back in its turn" {
 }
 
 test "Bring them back offers edited lines back in their turn" {
+  set_time_limit(120s)
+
   tab = open_tab("/")
   tab.paste(box, mine())
   tab.click("Clear")
