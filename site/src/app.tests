@@ -1,5 +1,6 @@
 import test_tabs { css, open_tab }
 import ./examples { Example }
+import ./samples { molniya_with }
 import ./tle/layout { Field }
 
 with test_tabs
@@ -91,7 +92,7 @@ test "the page survives being used at random" {
 }
 
 test "a stray paste doesn't lose lines that were edited by hand" {
-  edited = Example.molniya.text().replace("MOLNIYA 2-14", "MY OWN")
+  edited = molniya_with("MOLNIYA 2-14", "MY OWN")
   tab = open_tab("/")
   tab.type("Two-line element set", edited)
   tab.paste(css("h1"), "hello")

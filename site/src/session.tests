@@ -1,6 +1,7 @@
 import random
 import test_tabs { BrowserTab, css, open_tab }
-import ./views/helpers { box, mine, rename }
+import ./samples { mine, station_with }
+import ./views/helpers { box, rename }
 
 with test_tabs
 
@@ -10,7 +11,7 @@ type Upset = word_on_page | line_on_page | set_on_page | set_in_box | example | 
 fn make(tab: BrowserTab, work: Work) {
   if work == :name_alone { tab.type(box, "MY OWN\n") }
   if work is :edited_lines | :edited_lines_and_slider {
-    tab.type(box, Example.station.text().replace("51.6416", "51.6461"))
+    tab.type(box, station_with("51.6416", "51.6461"))
   }
 
   if work is :slider | :edited_lines_and_slider { tab.type("Try another value", "19") }

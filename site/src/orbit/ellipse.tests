@@ -1,13 +1,10 @@
 import ../examples { Example }
+import ../samples { reshaped }
 import ../tle/element_set { Eccentricity, MeanMotion }
 import ../tle/paste
 
-fn reshaped(eccentricity: Int, mean_motion: Int) -> Ellipse {
-  motion = mean_motion.zero_pad(10)
-  text = Example.molniya.text()
-    .replace("6877146", eccentricity.zero_pad(7))
-    .replace(" 2.00491383", "{motion[..2]}.{motion[2..]}")
-  Ellipse(paste.decode(text).set)
+fn ellipse_of(eccentricity: Int, mean_motion: Int) -> Ellipse {
+  Ellipse(paste.decode(reshaped(eccentricity, mean_motion)).set)
 }
 
 test "the period and altitudes match a separate calculation" {
@@ -23,14 +20,14 @@ test "of the examples, only the falling rocket passes inside the Earth" (example
 }
 
 test "the flag agrees with the lowest altitude" (eccentricity: Eccentricity, motion: MeanMotion) {
-  ellipse = reshaped(eccentricity, motion)
+  ellipse = ellipse_of(eccentricity, motion)
   expect ellipse.passes_inside_earth == (ellipse.lowest_altitude() < 0.0)
 }
 
 test "the flag agrees with it in the very last digit" {
   eccentricity = each(0, 303_955, 6_877_146, 9_900_000)
-  skimming = reshaped(eccentricity, 100_000_000).perigee_radius() / earth.radius
+  skimming = ellipse_of(eccentricity, 100_000_000).perigee_radius() / earth.radius
   last_clear = (skimming.pow(1.5) * 1e8).floor().to_int_clamped()
-  expect not reshaped(eccentricity, last_clear).passes_inside_earth
-  expect reshaped(eccentricity, last_clear + 1).passes_inside_earth
+  expect not ellipse_of(eccentricity, last_clear).passes_inside_earth
+  expect ellipse_of(eccentricity, last_clear + 1).passes_inside_earth
 }

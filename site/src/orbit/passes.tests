@@ -1,4 +1,5 @@
 import ../examples { Example }
+import ../samples { reshaped }
 import ../tle/element_set { Eccentricity, MeanMotion }
 import ../tle/paste
 import ../words/times { written }
@@ -93,11 +94,7 @@ test "on any orbit, a second is in a pass just when typing it puts the satellite
 ) {
   set_time_limit(120s)
 
-  digits = motion.zero_pad(10)
-  text = Example.molniya.text()
-    .replace("6877146", shape.zero_pad(7))
-    .replace(" 2.00491383", "{digits[..2]}.{digits[2..]}")
-    .replace(" .00000099", "-.99999999")
+  text = reshaped(shape, motion).replace(" .00000099", "-.99999999")
   orbit = Ellipse(paste.decode(text).set)
   site = Site { latitude: F64(north) / 10.0, longitude: F64(east) / 5.0 }
   first = instant.latest(orbit.epoch) - 600

@@ -1,5 +1,6 @@
 import vectors { vec3 }
 import ../examples { Example }
+import ../samples { reshaped }
 import ../tle/element_set { Eccentricity }
 import ../tle/paste
 
@@ -72,10 +73,8 @@ type Notch = Int where 0 <= it <= 360
 
 // At one lap a day, with no decay, M gains a degree every 240 seconds.
 test "whenever M comes to zero, so do the other anomalies" (shape: Eccentricity, notch: Notch) {
-  text = Example.molniya.text()
-    .replace("6877146", each(shape, 9_999_999).zero_pad(7))
+  text = reshaped(each(shape, 9_999_999), 100_000_000)
     .replace(" 20.2257", "{360 - notch}.0000".pad_start(8))
-    .replace(" 2.00491383", " 1.00000000")
     .replace(".00000099", ".00000000")
   position = Position(Ellipse(paste.decode(text).set), F64(notch) * 240.0)
   expect (position.mean_anomaly, position.eccentric_anomaly, position.true_anomaly)

@@ -1,6 +1,7 @@
 // The check digits as they're shown: in a warning, on the ruler and in the inspector.
 import test_tabs { css, open_tab }
 import ../examples { Example }
+import ../samples { molniya_with }
 import ../tle/layout { Row }
 import ./helpers { alerts, box, open_edited }
 
@@ -114,7 +115,7 @@ test "whichever number a pair is refused for, just the lines that fail are named
   set_time_limit(120s)
 
   (from, to) = each(("2 08195", "2 08159"), ("06176", "06716"), (" 64.1586", "604.1586"))
-  text = Example.molniya.text().replace(from, to)
+  text = molniya_with(from, to)
   tab = open_tab("/")
   for (first_end, second_end, blamed) in [
     ("813", "656", ""), ("810", "656", "1"), ("813", "650", "2"), ("810", "650", "12"),

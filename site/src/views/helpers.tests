@@ -1,23 +1,14 @@
 import test_tabs { BrowserTab, becomes_true, css, open_tab }
-import ../examples { Example }
+import ../samples { molniya_with }
 
 pub const box = "Two-line element set"
-
-// The space station, with a decay and a mean motion that bring it down in 8 days.
-pub const falling = """
-  1 25544U 98067A   08264.51782528  .05000000  00000-0 -11606-4 0  2928
-  2 25544  51.6416 247.4627 0006703 130.5360 325.0288 16.30000000563531
-  """
 
 // Opens the page, and pastes the first example with one piece of its text changed.
 pub fn open_edited(from: Str, to: Str) -> BrowserTab {
   tab = open_tab("/")
-  tab.type(box, Example.molniya.text().replace(from, to))
+  tab.type(box, molniya_with(from, to))
   tab
 }
-
-// The space station's lines, under a name that makes them someone's own.
-pub fn mine() -> Text { Example.station.text().replace("ISS (ZARYA)", "MINE") }
 
 // Types over the first line in the box, and touches no other.
 pub fn rename(tab: BrowserTab, name: Str) {

@@ -1,5 +1,6 @@
 import test_tabs { BrowserTab, css, open_blank_tab, wait }
 import ../examples { Example }
+import ../samples { molniya_with, station_with }
 import ./helpers { alerts, box, look_angles, passes, set_site, show_time, time_shown }
 
 with test_tabs
@@ -63,7 +64,7 @@ test "what's typed is local, unless it has UTC after it" {
 // A page test's clock starts in 2027, so the ticket's own date is in test/local_time.py.
 test "Now puts the local time in the box, and switching rewrites it" {
   tab = open_in("Asia/Kathmandu")
-  tab.type(box, Example.station.text().replace("08264", "27060"))
+  tab.type(box, station_with("08264", "27060"))
   wait(Clock.now().round_up(1h) + 500ms - Clock.now())
   tab.click("Now")
   expect tab.value(time_box) == "2027-03-01 15:45:00"
@@ -98,7 +99,7 @@ test "all the passes above the horizon are listed, with or without a failed chec
   listed = passes(tab)
   last = times_of(tab, 21)
   expect listed.size == 21 and (last[0], last[2]) == ("2008-09-23 03:44:10", "2008-09-23 03:45:33")
-  tab.type(box, Example.station.text().replace("563537", "563530"))
+  tab.type(box, station_with("563537", "563530"))
   expect passes(tab) == listed
   expect tab.texts(css(".passes .alert"))
     == ["Line 2 fails its check, so don’t trust these passes."]
@@ -163,7 +164,7 @@ test "switching neither stops a lap nor moves it" {
 // hours that they showed as 01:00 to 02:00.
 fn open_in_the_fall() -> BrowserTab {
   tab = open_in(new_york)
-  tab.type(box, Example.station.text().replace("08264", "08306"))
+  tab.type(box, station_with("08264", "08306"))
   set_site(tab, "50", "160")
   show_time(tab, "2008-11-02 00:00")
   _ = passes(tab)
@@ -214,7 +215,7 @@ test "a time that the clocks repeat or skip is refused with the reason, and the 
     ),
   )
   tab = open_in(new_york)
-  tab.type(box, Example.station.text().replace("08264", day))
+  tab.type(box, station_with("08264", day))
   show_time(tab, typed)
   expect tab.texts(css(".time-entry .alert")) == [reason] and time_shown(tab)[1] == "at the epoch"
   expect tab.attribute(time_box, "aria-invalid") == "true"
@@ -225,7 +226,7 @@ test "a time that the clocks repeat or skip is refused with the reason, and the 
 test "an offset is refused with its right form, or with the times that would be taken" {
   (first, again) = ("2008-11-02 01:30:00 -04:00", "2008-11-02 01:30:00 -05:00")
   tab = open_in(new_york)
-  tab.type(box, Example.station.text().replace("08264", "08306").replace("2927", "2924"))
+  tab.type(box, station_with("08264", "08306").replace("2927", "2924"))
   for offset in ["-5", "-0500"] {
     show_time(tab, "2008-11-02 01:30 {offset}")
     expect alerts(tab) == ["Write the offset after a space, in the form -04:00 or -05:00."]
@@ -249,7 +250,7 @@ test "the 30 days are time that passes, whatever the clocks do" {
 
 test "the slowest orbit that can be written doesn't get a wrong local date" {
   tab = open_in("Pacific/Kiritimati")
-  tab.type(box, Example.molniya.text().replace(" 2.00491383", " 0.00000001"))
+  tab.type(box, molniya_with(" 2.00491383", " 0.00000001"))
   tab.type(css(".timeline [type=range]"), "1")
   expect time_shown(tab)[0].starts_with("2767-") and time_shown(tab)[0].ends_with(" local")
   tab.type(css(".timeline [type=range]"), "360")

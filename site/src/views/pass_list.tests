@@ -1,5 +1,6 @@
 import test_tabs { BrowserTab, css, wait }
 import ../examples { Example }
+import ../samples { station_with }
 import ./helpers { box, look_angles, open_site, passes, set_site, show_time, time_shown }
 
 with test_tabs
@@ -132,7 +133,7 @@ test "a failed check is mentioned beside the passes, which are still given" {
   tab = open_site()
   listed = passes(tab)
   expect tab.texts(css(".passes .alert")) == []
-  tab.type(box, Example.station.text().replace("2927", "2920"))
+  tab.type(box, station_with("2927", "2920"))
   expect passes(tab) == listed
   expect tab.texts(css(".passes .alert"))
     == ["Line 1 fails its check, so don’t trust these passes."]

@@ -1,6 +1,7 @@
 // What typing in the box keeps, and what it starts afresh.
 import test_tabs { BrowserTab, css, open_tab }
-import ./helpers { box, mine, passes, rename, set_site, show_time, time_shown }
+import ../samples { mine }
+import ./helpers { box, passes, rename, set_site, show_time, time_shown }
 
 with test_tabs
 

@@ -2,8 +2,9 @@
 import random
 import test_tabs { BrowserTab, css, open_blank_tab }
 import ../examples { Example }
+import ../samples { falling }
 import ../words/figures
-import ./helpers { alerts, box, falling, passes, set_site, show_time }
+import ./helpers { alerts, box, passes, set_site, show_time }
 
 with test_tabs
 

@@ -1,5 +1,6 @@
 import test_tabs { css }
 import ../examples { Example }
+import ../samples { molniya_with }
 import ./helpers { alerts, box, open_edited }
 
 with test_tabs
@@ -37,7 +38,7 @@ test "a missing line and a stray one are each reported as that" {
     == ["There’s only one line of elements. A set has two, which begin with 1 and 2."]
   expect alerts(tab) == []
 
-  tab.type(box, Example.molniya.text().replace("MOLNIYA 2-14", " {first}"))
+  tab.type(box, molniya_with("MOLNIYA 2-14", " {first}"))
   expect tab.texts(css(".verdict"))
     == ["There are 3 lines. Paste one set at a time: two lines, and perhaps a name above them."]
   expect tab.count(css(".restored")) == 0

@@ -1,7 +1,8 @@
 // A warning that's drawn can still be hidden by a style, so these look for each on many screens.
 import test_tabs { BoundingBox, BrowserTab, css, open_blank_tab }
 import ../examples { Example }
-import ./helpers { alerts, box, falling }
+import ../samples { falling, molniya_with }
+import ./helpers { alerts, box }
 
 with test_tabs
 
@@ -93,8 +94,8 @@ test "both lines' failed checks, or their collapsed spaces, are reported on ever
   set_time_limit(120s)
 
   (text, report) = each(
-    (Example.molniya.text().replace("08195", "08196"), "fails its check"),
-    (Example.molniya.text().replace("   ", " ").replace("  ", " "), "have been collapsed"),
+    (molniya_with("08195", "08196"), "fails its check"),
+    (molniya_with("   ", " ").replace("  ", " "), "have been collapsed"),
   )
   tab = open_with(text)
   for (width, height) in screens {

@@ -1,6 +1,7 @@
 // Sets that leave fields blank, or write them in a less usual way.
 import test_tabs { BrowserTab, css, open_tab }
 import ../examples { Example }
+import ../samples { station_with }
 import ./helpers { alerts, box }
 
 with test_tabs
@@ -86,7 +87,7 @@ test "a sparse line that's written twice is a line too many" {
 }
 
 test "a space inside the drag term is still refused" {
-  tab = open_with(Example.station.text().replace("-11606-4", "-116 6-4"))
+  tab = open_with(station_with("-11606-4", "-116 6-4"))
   expect alerts(tab) == ["Line 1 has a space in column 58, where there should be a digit."]
   expect tab.texts(css(".misfit .column")) == ["58"]
 }

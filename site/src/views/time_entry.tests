@@ -1,6 +1,7 @@
 import test_tabs { BrowserTab, css, open_blank_tab, open_tab, wait }
 import time
 import ../examples { Example }
+import ../samples { station_with }
 import ../words/figures
 import ./helpers { alerts, box, is_satellite_at, open_station, show_time, time_shown }
 
@@ -85,7 +86,7 @@ test "Now is refused for an old set, with its age" {
 
 test "Now is refused for a set from the future too" {
   tab = open_tab("/")
-  tab.type(box, Example.station.text().replace("08264", "56264"))
+  tab.type(box, station_with("08264", "56264"))
   tab.click("Now")
   expect tab.has_text(css(".time-entry"), "This set is dated")
 }
@@ -96,7 +97,7 @@ test "Now reads the clock once, in UTC" {
   tab.set_time_zone("Asia/Tokyo")
   tab.visit("/")
   day = "{(today.year % 100).zero_pad(2)}{today.day_of_year().zero_pad(3)}"
-  tab.type(box, Example.station.text().replace("08264", day))
+  tab.type(box, station_with("08264", day))
   wait(1700ms)
   now = figures.utc(Clock.now().round_down(1s))
   tab.click("Now")

@@ -1,6 +1,6 @@
 import math { tau }
 import test_tabs { BrowserTab, css, open_tab, wait }
-import ../examples { Example }
+import ../samples { reshaped }
 import ../tle/element_set { Eccentricity, MeanMotion }
 import ../tle/layout { Field }
 import ./helpers { alerts, box, open_edited }
@@ -33,13 +33,6 @@ fn underground(kilometers_down: Str) -> Text {
   "This orbit passes inside the Earth. Its lowest point is {kilometers_down} km underground."
 }
 
-// Pastes the first example with another eccentricity and mean motion.
-fn reshape(tab: BrowserTab, eccentricity: Str, mean_motion: Str) {
-  lines = Example.molniya.text().lines().map(line => Text(line))
-  second = "{lines[2][..26]}{eccentricity}{lines[2][33..52]}{mean_motion}{lines[2][63..]}"
-  tab.paste(css("h1"), "{lines[1]}\n{second}")
-}
-
 test "an orbit that's a meter underground isn't said to be 0.0 km underground" {
   tab = open_tab("/")
   tab.paste(box, """
@@ -54,14 +47,14 @@ test "an orbit that's a meter underground isn't said to be 0.0 km underground" {
 test "the flag shows at every depth, from under a millimeter to the Earth's center" {
   tab = open_tab("/")
   for (eccentricity, depth) in [
-    ("7599201", "less than 0.1"),
-    ("7600000", "2.1"),
-    ("7605000", "15.4"),
-    ("7614000", "39.3"),
-    ("7700000", "267.8"),
-    ("9999999", "6,378.1"),
+    (7_599_201, "less than 0.1"),
+    (7_600_000, "2.1"),
+    (7_605_000, "15.4"),
+    (7_614_000, "39.3"),
+    (7_700_000, "267.8"),
+    (9_999_999, "6,378.1"),
   ] {
-    reshape(tab, eccentricity, " 2.00491383")
+    tab.paste(css("h1"), reshaped(eccentricity, 200_491_383))
     expect flags(tab) == [underground(depth)]
   }
 }
@@ -69,13 +62,13 @@ test "the flag shows at every depth, from under a millimeter to the Earth's cent
 test "the flag shows for an orbit that never comes above the ground" {
   tab = open_tab("/")
   for (eccentricity, mean_motion, depth) in [
-    ("0000000", "17.04362605", "less than 0.1"),
-    ("0000000", "17.10000000", "14.0"),
-    ("0100000", "18.00000000", "289.5"),
-    ("0000000", "99.99999999", "4,417.5"),
-    ("9999999", "99.99999999", "6,378.1"),
+    (0, 1_704_362_605, "less than 0.1"),
+    (0, 1_710_000_000, "14.0"),
+    (100_000, 1_800_000_000, "289.5"),
+    (0, 9_999_999_999, "4,417.5"),
+    (9_999_999, 9_999_999_999, "6,378.1"),
   ] {
-    reshape(tab, eccentricity, mean_motion)
+    tab.paste(css("h1"), reshaped(eccentricity, mean_motion))
     expect flags(tab) == [underground(depth)]
   }
 }
@@ -86,7 +79,8 @@ test "at every depth near the ground, the flag gives a figure just when that isn
   tab = open_tab("/")
   for meters in [1, 10, 25, 49, 51, 75, 99, 101, 149, 151] {
     radians_a_second = (398_600.4418 / (6378.137 - F64(meters) / 1000.0).powi(3)).sqrt()
-    reshape(tab, "0000000", (radians_a_second * 86_400.0 / tau).to_fixed(8))
+    motion = (radians_a_second * 86_400.0 / tau * 1e8).round().to_int_clamped()
+    tab.paste(css("h1"), reshaped(0, motion))
     depth = if meters < 50 { "less than 0.1" } else { "0.{(meters + 50) / 100}" }
     expect flags(tab) == [underground(depth)]
   }
@@ -94,13 +88,13 @@ test "at every depth near the ground, the flag gives a figure just when that isn
 
 test "the milder warning runs from a millimeter above the ground up to 100 km" {
   tab = open_tab("/")
-  reshape(tab, "0000000", "17.04362604")
+  tab.paste(css("h1"), reshaped(0, 1_704_362_604))
   expect tab.texts(css(".flag"))
     == ["This orbit dips into the atmosphere, to 0.0 km, so it won’t last."]
-  reshape(tab, "7562000", " 2.00491383")
+  tab.paste(css("h1"), reshaped(7_562_000, 200_491_383))
   expect tab.texts(css(".flag"))
     == ["This orbit dips into the atmosphere, to 98.8 km, so it won’t last."]
-  reshape(tab, "7561000", " 2.00491383")
+  tab.paste(css("h1"), reshaped(7_561_000, 200_491_383))
   expect tab.count(css(".flag")) == 0
 }
 
@@ -112,9 +106,8 @@ test "the flag that's shown agrees with Kepler's third law" (
 
   radians_a_second = F64(motion) / 1e8 * tau / 86_400.0
   lowest = (398_600.4418 / radians_a_second.powi(2)).cbrt() * (1.0 - F64(shape) / 1e7)
-  written = motion.zero_pad(10)
   tab = open_tab("/")
-  reshape(tab, shape.zero_pad(7), "{written[..2]}.{written[2..]}")
+  tab.paste(css("h1"), reshaped(shape, motion))
   expect flags(tab).size == if lowest < 6378.137 { 1 } else { 0 }
   expect tab.texts(css(".space .label")).has("underground") == (lowest < 6378.137)
 }
