@@ -2,12 +2,13 @@ import test_tabs { css, open_tab }
 import ./examples { Example }
 import ./samples { molniya_with }
 import ./tle/layout { Field }
+import ./views/helpers { box, field_slider }
 
 with test_tabs
 
 test "the ruler shows every field of what's pasted, restored" {
   tab = open_tab("/")
-  tab.type("Two-line element set", Example.station.text())
+  tab.type(box, Example.station.text())
   expect tab.texts(css(".ruler .restored")) == [
     "1", "25544", "U", "1998-067A", "2008", "264.51782528", "−0.00002182", "0.00000×10⁰",
     "−0.11606×10⁻⁴", "0", "292", "7",
@@ -26,31 +27,31 @@ test "every column is numbered, and has its own character" {
 
 test "an example replaces what was typed, and Clear empties the box" {
   tab = open_tab("/")
-  tab.type("Two-line element set", "half a")
+  tab.type(box, "half a")
   tab.click("GPS")
-  expect tab.value("Two-line element set") == Example.gps.text()
+  expect tab.value(box) == Example.gps.text()
   tab.click("Clear")
-  expect tab.value("Two-line element set") == "" and tab.is_focused("Two-line element set")
+  expect tab.value(box) == "" and tab.is_focused(box)
   expect tab.count(css(".ruler")) == 0
 }
 
 test "a set that's pasted replaces the last, whether or not the box has the focus" {
   tab = open_tab("/")
   tab.paste(css("h1"), Example.gps.text())
-  expect tab.value("Two-line element set") == Example.gps.text()
-  tab.paste("Two-line element set", Example.polar.text())
-  expect tab.value("Two-line element set") == Example.polar.text()
+  expect tab.value(box) == Example.gps.text()
+  tab.paste(box, Example.polar.text())
+  expect tab.value(box) == Example.polar.text()
 }
 
 test "the lines can also be pasted one at a time" {
   text = Example.gps.text()
   tab = open_tab("/")
   tab.click("Clear")
-  tab.paste("Two-line element set", "{text.lines()[1]}\n")
+  tab.paste(box, "{text.lines()[1]}\n")
   expect tab.is_visible(
     "There’s only one line of elements. A set has two, which begin with 1 and 2."
   )
-  tab.paste("Two-line element set", text.lines()[2])
+  tab.paste(box, text.lines()[2])
   expect tab.is_visible("Satellite 28129")
 }
 
@@ -63,10 +64,7 @@ test "the extremes that can be written are all drawn and explained" {
     "2 08195  90.0000  35.0000 9999999  90.0000 180.0000 99.99999999999990",
   )
   tab = open_tab("/")
-  tab.type(
-    "Two-line element set",
-    "1 08195S          56366.99999999 -.99999999 -99999+9 -99999+9      00\n{second}",
-  )
+  tab.type(box, "1 08195S          56366.99999999 -.99999999 -99999+9 -99999+9      00\n{second}")
   expect tab.is_visible("Satellite 8195")
   for field in Field.all {
     tab.click(css("[data-field={field.name}]"))
@@ -94,10 +92,10 @@ test "the page survives being used at random" {
 test "a stray paste doesn't lose lines that were edited by hand" {
   edited = molniya_with("MOLNIYA 2-14", "MY OWN")
   tab = open_tab("/")
-  tab.type("Two-line element set", edited)
+  tab.type(box, edited)
   tab.paste(css("h1"), "hello")
   tab.click("Bring them back")
-  expect tab.value("Two-line element set") == edited
+  expect tab.value(box) == edited
 }
 
 test "lines that end in a carriage return alone are read as the box shows them" {
@@ -118,7 +116,7 @@ test "a set is pasted the same anywhere on the page, however its lines end" {
       tab.click("Molniya")
       tab.paste(target, "{lines[0]}{first}{lines[1]}{second}{lines[2]}")
       expect tab.texts(css(".viewer h2")) == ["NAVSTAR 53"]
-      expect tab.value("Two-line element set") == Example.gps.text()
+      expect tab.value(box) == Example.gps.text()
     }
   }
 }
@@ -130,9 +128,8 @@ test "each slider is read out as the value that's shown beside it" {
   for field in Field.all {
     tab.click(css("[data-field={field.name}]"))
     if tab.count(css(".what-if")) == 0 { continue }
-    tab.type("Try another value", "123")
-    expect tab.attribute("Try another value", "aria-valuetext")
-      == tab.texts(css(".reading .restored"))[0]
+    tab.type(field_slider, "123")
+    expect tab.attribute(field_slider, "aria-valuetext") == tab.texts(css(".reading .restored"))[0]
   }
 
   tab.type("Time since the epoch", "90")

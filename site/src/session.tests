@@ -1,7 +1,7 @@
 import random
 import test_tabs { BrowserTab, css, open_tab }
 import ./samples { mine, station_with }
-import ./views/helpers { box, rename }
+import ./views/helpers { box, field_slider, open_with, rename }
 
 with test_tabs
 
@@ -14,7 +14,7 @@ fn make(tab: BrowserTab, work: Work) {
     tab.type(box, station_with("51.6416", "51.6461"))
   }
 
-  if work is :slider | :edited_lines_and_slider { tab.type("Try another value", "19") }
+  if work is :slider | :edited_lines_and_slider { tab.type(field_slider, "19") }
 }
 
 fn cause(tab: BrowserTab, upset: Upset) {
@@ -80,10 +80,9 @@ test "nothing is offered back if nothing was lost" {
 fn offers(tab: BrowserTab) -> Int { tab.count(css(".toast")) }
 
 test "Bring them back offers a slider's change back in its turn" {
-  tab = open_tab("/")
-  tab.paste(box, mine())
+  tab = open_with(mine())
   tab.click("GPS")
-  tab.type("Try another value", "180")
+  tab.type(field_slider, "180")
   tab.click("Bring them back")
   expect tab.value(box) == mine() and offers(tab) == 1
   tab.click("Bring them back")
@@ -95,8 +94,7 @@ test "Bring them back offers a slider's change back in its turn" {
 test "Bring them back offers edited lines back in their turn" {
   set_time_limit(120s)
 
-  tab = open_tab("/")
-  tab.paste(box, mine())
+  tab = open_with(mine())
   tab.click("Clear")
   tab.paste(box, Example.vanguard.text())
   rename(tab, "EDITED")
@@ -107,8 +105,7 @@ test "Bring them back offers edited lines back in their turn" {
 }
 
 test "Bring them back doesn't offer an untouched example or an empty box" {
-  tab = open_tab("/")
-  tab.paste(box, mine())
+  tab = open_with(mine())
   tab.click(each("GPS", "Clear"))
   tab.click("Bring them back")
   expect tab.value(box) == mine() and offers(tab) == 0
@@ -129,7 +126,7 @@ test "in any run of pastes and presses, just the work that's replaced is offered
   tab = open_tab("/")
   for _ in 0..40 {
     if draws.below(3) == 0 and tab.count(css(".what-if")) == 1 {
-      tab.type("Try another value", "{draws.below(2)}")
+      tab.type(field_slider, "{draws.below(2)}")
     }
 
     (before, is_work) = (shown(tab), not has_nothing_to_lose(tab))

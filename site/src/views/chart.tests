@@ -1,6 +1,6 @@
 import test_tabs { BrowserTab, css }
 import vectors { Vec2, vec2 }
-import ./helpers { number, open_site, passes, show_time, time_shown }
+import ./helpers { lap_slider, number, open_site, passes, show_time, time_shown }
 
 with test_tabs
 
@@ -40,10 +40,10 @@ test "a chosen pass is drawn from its first second to its last, with the satelli
 test "the satellite flies along the track, which stays once it has set" {
   tab = open_first_pass()
   corners = track(tab)
-  tab.type(css(".timeline [type=range]"), "5")
+  tab.type(lap_slider, "5")
   expect not is_at(satellite(tab), 150.8, 28.5)
   expect corners.any(corner => (corner - satellite(tab)).length() < 0.01)
-  tab.type(css(".timeline [type=range]"), "90")
+  tab.type(lap_slider, "90")
   expect tab.count(css(".in-sky")) == 0 and track(tab) == corners
 }
 

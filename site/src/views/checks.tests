@@ -3,7 +3,7 @@ import test_tabs { css, open_tab }
 import ../examples { Example }
 import ../samples { molniya_with }
 import ../tle/layout { Row }
-import ./helpers { alerts, box, open_edited }
+import ./helpers { alerts, box, field_slider, open_with }
 
 with test_tabs
 
@@ -29,11 +29,11 @@ test "of the ten digits that a line could end in, nine get a warning and a cross
 }
 
 test "a lost minus sign fails line 1" {
-  expect alerts(open_edited("11873-3", "11873+3")) == [warning(1, 142, 3)]
+  expect alerts(open_with(molniya_with("11873-3", "11873+3"))) == [warning(1, 142, 3)]
 }
 
 test "when both lines fail, each gets its own warning, and the flag shows too" {
-  tab = open_edited("06176", "06177")
+  tab = open_with(molniya_with("06176", "06177"))
   tab.paste(box, tab.value(box).replace("6877146", "8000000"))
   expect alerts(tab) == [
     warning(1, 144, 3),
@@ -44,8 +44,8 @@ test "when both lines fail, each gets its own warning, and the flag shows too" {
 }
 
 test "a slider leaves line 1's warning up, and its wrong digit in what's copied" {
-  tab = open_edited("06176", "06177")
-  tab.type("Try another value", "19")
+  tab = open_with(molniya_with("06176", "06177"))
+  tab.type(field_slider, "19")
   expect tab.texts(css(".viewer h2")) == ["MOLNIYA 2-14 (altered)"]
     and alerts(tab) == [warning(1, 144, 3)]
   tab.click("Copy lines")
@@ -57,7 +57,7 @@ test "a slider leaves line 1's warning up, and its wrong digit in what's copied"
 }
 
 test "the inspector explains each line's own check" {
-  tab = open_edited("06176", "06177")
+  tab = open_with(molniya_with("06176", "06177"))
   tab.click("Check digit, line 1, column 69")
   expect tab.texts(css(".finding")) == ["The sum is 144, which ends in 4, but the line ends in 3."]
   tab.click("Check digit, line 2, column 69")
@@ -65,7 +65,7 @@ test "the inspector explains each line's own check" {
 }
 
 test "a wrong digit in a catalog number fails its check, and isn't blamed on a second satellite" {
-  tab = open_edited("2 08195", "2 08196")
+  tab = open_with(molniya_with("2 08195", "2 08196"))
   expect alerts(tab) == [
     "Line 2 fails its check. Its digits and minus signs add up to 227, so it should end in 7, not 6.",
   ]
@@ -90,15 +90,14 @@ test "a wrong digit in any column is reported against its own line, and not the 
 }
 
 test "good lines from two satellites are refused, and neither is said to fail its check" {
-  tab = open_edited(Example.molniya.text().lines()[2], Example.gps.text().lines()[2])
+  tab = open_with(molniya_with(Example.molniya.text().lines()[2], Example.gps.text().lines()[2]))
   expect tab.texts(css(".verdict"))
     == ["The catalog numbers in columns 3–7 differ, but the lines of a set have to share one."]
   expect alerts(tab) == []
 }
 
 test "when a pair is refused for its numbers and both lines fail, both are named" {
-  tab = open_tab("/")
-  tab.paste(box, """
+  tab = open_with("""
     1 25544U 98067A   08264.51782528 -.00002182  00000-0 -11606-4 0  2920
     2 25545  51.6416 247.4627 0006703 130.5360 325.0288 15.72125391563537
     """)

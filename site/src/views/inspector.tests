@@ -1,5 +1,6 @@
 import test_tabs { css, open_tab }
-import ./helpers { open_edited }
+import ../samples { molniya_with }
+import ./helpers { open_with }
 
 with test_tabs
 
@@ -42,7 +43,7 @@ test "a symbol's button selects its field on the ruler" {
 }
 
 test "a launch that's padded with spaces, as in older sets, is still given in full" {
-  tab = open_edited("75081A  ", "75 81  A")
+  tab = open_with(molniya_with("75081A  ", "75 81  A"))
   tab.click(css("[data-field=launch]"))
   expect tab.texts(css(".finding")) == ["It’s piece A of launch 81 of 1975."]
   expect tab.texts(css(".reading .restored")) == ["1975-081A"]

@@ -1,20 +1,19 @@
 import test_tabs { BrowserTab, css, open_blank_tab, wait }
 import ../examples { Example }
 import ../samples { molniya_with, station_with }
-import ./helpers { alerts, box, look_angles, passes, set_site, show_time, time_shown }
+import ./helpers {
+  alerts, box, lap_slider, look_angles, number, on_ruler, open_with, pass_count, passes, set_site,
+  show_time, time_box, time_shown,
+}
 
 with test_tabs
 
 const switch = "Local time"
-const time_box = css("#time")
 const new_york = "America/New_York"
 
 // The space station from Greenwich, with the switch on.
-fn open_in(zone: Str) -> BrowserTab {
-  tab = open_blank_tab()
-  tab.set_time_zone(zone)
-  tab.visit("/")
-  tab.click("Space station")
+fn open_in_local_time(zone: Str) -> BrowserTab {
+  tab = open_with(Example.station.text(), zone: zone)
   set_site(tab, "51.5", "0")
   expect not tab.is_checked(switch) and time_shown(tab)[0] == "2008-09-20 12:25:40 UTC"
   tab.click(switch)
@@ -25,21 +24,19 @@ fn figures(tab: BrowserTab) -> List<Text> {
   tab.texts(css(".anomalies .mean dd")) + look_angles(tab)
 }
 
-fn count(tab: BrowserTab) -> List<Text> { tab.texts(css(".passes .count")) }
-
 // The first, highest and last seconds of a pass.
 fn times_of(tab: BrowserTab, number: Int) -> List<Text> {
   tab.texts(css(".passes tbody tr:nth-child({number}) .stamp"))
 }
 
 test "the epoch is shown in local time, which outlasts a new set but not a reload" {
-  tab = open_in(new_york)
+  tab = open_in_local_time(new_york)
   expect time_shown(tab) == ["2008-09-20 08:25:40 local", "at the epoch"]
   expect tab.attribute("Time, local (America/New_York)", "placeholder") == "2008-09-20 08:25:40"
   expect passes(tab).size == 13 and not tab.has_text(css("main"), "UTC")
   tab.click(css("[data-field=epoch_day]"))
   expect tab.has_text(css(".inspector"), "That’s 2008-09-20 12:25:40 UTC.")
-  expect tab.texts(css("[data-field=epoch_day] .restored")) == ["264.51782528"]
+  expect on_ruler(tab, "epoch_day") == "264.51782528"
   tab.click("Inclination")
   tab.click("Copy lines")
   expect "ISS (ZARYA)\n{tab.copied() else ""}" == "{Example.station.text()}\n"
@@ -51,7 +48,7 @@ test "the epoch is shown in local time, which outlasts a new set but not a reloa
 }
 
 test "what's typed is local, unless it has UTC after it" {
-  tab = open_in(new_york)
+  tab = open_in_local_time(new_york)
   show_time(tab, each("2008-09-23 08:00", "2008-09-23 12:00 UTC"))
   expect time_shown(tab) == ["2008-09-23 08:00:00 local", "2 d 23 h 34 min after the epoch"]
   expect figures(tab) == ["283.0283°", "50.7°", "−28.6°", "6,814.3 km"]
@@ -61,9 +58,10 @@ test "what's typed is local, unless it has UTC after it" {
   expect tab.value("Time, UTC") == "2008-09-23 12:00:00"
 }
 
-// A page test's clock starts in 2027, so the ticket's own date is in test/local_time.py.
+// A page test's clock starts in 2027, so this moves the epoch there. test/local_time.py sets the
+// clock to 2008 instead.
 test "Now puts the local time in the box, and switching rewrites it" {
-  tab = open_in("Asia/Kathmandu")
+  tab = open_in_local_time("Asia/Kathmandu")
   tab.type(box, station_with("08264", "27060"))
   wait(Clock.now().round_up(1h) + 500ms - Clock.now())
   tab.click("Now")
@@ -76,10 +74,10 @@ test "Now puts the local time in the box, and switching rewrites it" {
 }
 
 test "the passes are in local time, and the chosen one stays chosen as the switch is turned off" {
-  tab = open_in(new_york)
+  tab = open_in_local_time(new_york)
   set_site(tab, "40.7", "-74")
   expect passes(tab)[1].ends_with("| 50.3°")
-  expect count(tab)
+  expect pass_count(tab)
     == ["18 passes from 2008-09-20 08:25:41 to 2008-09-23 08:25:40 local (America/New_York)."]
   expect times_of(tab, 2) == ["2008-09-20 20:25:57", "2008-09-20 20:28:51", "2008-09-20 20:31:45"]
   tab.click("Pass 2")
@@ -88,12 +86,12 @@ test "the passes are in local time, and the chosen one stays chosen as the switc
   expect time_shown(tab)[0] == "2008-09-21 00:28:51 UTC" and tab.value(time_box) == ""
   expect tab.texts(css(".passes [aria-current=true]")) == ["Pass 2"]
   expect track is not none and tab.attribute(css(".track"), "d") == track
-  expect count(tab) == ["18 passes from 2008-09-20 12:25:41 to 2008-09-23 12:25:40 UTC."]
+  expect pass_count(tab) == ["18 passes from 2008-09-20 12:25:41 to 2008-09-23 12:25:40 UTC."]
   expect times_of(tab, 2) == ["2008-09-21 00:25:57", "2008-09-21 00:28:51", "2008-09-21 00:31:45"]
 }
 
 test "all the passes above the horizon are listed, with or without a failed check" {
-  tab = open_in(new_york)
+  tab = open_in_local_time(new_york)
   set_site(tab, "40.7", "-74")
   tab.type("Lowest elevation", "0")
   listed = passes(tab)
@@ -106,7 +104,7 @@ test "all the passes above the horizon are listed, with or without a failed chec
 }
 
 test "a time can be typed as it's listed" {
-  tab = open_in("Europe/London")
+  tab = open_in_local_time("Europe/London")
   expect passes(tab).size == 13
   expect times_of(tab, 3) == ["2008-09-21 00:03:53", "2008-09-21 00:06:52", "2008-09-21 00:09:50"]
   show_time(tab, "2008-09-21 00:06:52")
@@ -115,7 +113,7 @@ test "a time can be typed as it's listed" {
 
 test "a refusal gives its times by the clock that's in use" {
   too_far = "That’s over 30 days from the epoch. Choose a time from"
-  tab = open_in("Europe/London")
+  tab = open_in_local_time("Europe/London")
   show_time(tab, "2008-10-20 13:25:40")
   expect alerts(tab) == [] and time_shown(tab)[0] == "2008-10-20 13:25:40 local"
   show_time(tab, "tomorrow")
@@ -130,7 +128,7 @@ test "a refusal gives its times by the clock that's in use" {
 }
 
 test "switching leaves text that isn't the chosen time, and drops only a refusal that's become false" {
-  tab = open_in("Europe/London")
+  tab = open_in_local_time("Europe/London")
   show_time(tab, "2008-09-23 13:00")
   tab.type(time_box, "2008-10-20 13:00")
   tab.click(switch)
@@ -146,10 +144,10 @@ test "switching leaves text that isn't the chosen time, and drops only a refusal
 }
 
 test "switching neither stops a lap nor moves it" {
-  tab = open_in(new_york)
+  tab = open_in_local_time(new_york)
   tab.set_frame_rate(4)
   show_time(tab, "2008-09-23 08:00")
-  tab.type(css(".timeline [type=range]"), "180")
+  tab.type(lap_slider, "180")
   shown = figures(tab)
   tab.click(switch)
   expect time_shown(tab)[0] == "2008-09-23 12:45:48 UTC" and figures(tab) == shown
@@ -163,7 +161,7 @@ test "switching neither stops a lap nor moves it" {
 // New York's clocks went back on 2008-11-02, at 06:00 UTC. The site has a pass in each of the two
 // hours that they showed as 01:00 to 02:00.
 fn open_in_the_fall() -> BrowserTab {
-  tab = open_in(new_york)
+  tab = open_in_local_time(new_york)
   tab.type(box, station_with("08264", "08306"))
   set_site(tab, "50", "160")
   show_time(tab, "2008-11-02 00:00")
@@ -173,7 +171,7 @@ fn open_in_the_fall() -> BrowserTab {
 
 test "a list that spans a change of the clocks gives each time its own offset" {
   tab = open_in_the_fall()
-  expect count(tab)[0]
+  expect pass_count(tab)[0]
     .ends_with("from 2008-11-02 00:00:00 to 2008-11-04 23:00:00 local (America/New_York).")
   expect [1, 2, 3].map(number => times_of(tab, number)[0])
     == ["2008-11-02 01:02:28 -04:00", "2008-11-02 01:34:41 -05:00", "2008-11-02 03:09:56"]
@@ -214,7 +212,7 @@ test "a time that the clocks repeat or skip is refused with the reason, and the 
       "There’s no such local time. The clocks skip it as they go forward.",
     ),
   )
-  tab = open_in(new_york)
+  tab = open_in_local_time(new_york)
   tab.type(box, station_with("08264", day))
   show_time(tab, typed)
   expect tab.texts(css(".time-entry .alert")) == [reason] and time_shown(tab)[1] == "at the epoch"
@@ -225,7 +223,7 @@ test "a time that the clocks repeat or skip is refused with the reason, and the 
 
 test "an offset is refused with its right form, or with the times that would be taken" {
   (first, again) = ("2008-11-02 01:30:00 -04:00", "2008-11-02 01:30:00 -05:00")
-  tab = open_in(new_york)
+  tab = open_in_local_time(new_york)
   tab.type(box, station_with("08264", "08306").replace("2927", "2924"))
   for offset in ["-5", "-0500"] {
     show_time(tab, "2008-11-02 01:30 {offset}")
@@ -249,10 +247,10 @@ test "the 30 days are time that passes, whatever the clocks do" {
 }
 
 test "the slowest orbit that can be written doesn't get a wrong local date" {
-  tab = open_in("Pacific/Kiritimati")
+  tab = open_in_local_time("Pacific/Kiritimati")
   tab.type(box, molniya_with(" 2.00491383", " 0.00000001"))
-  tab.type(css(".timeline [type=range]"), "1")
+  tab.type(lap_slider, "1")
   expect time_shown(tab)[0].starts_with("2767-") and time_shown(tab)[0].ends_with(" local")
-  tab.type(css(".timeline [type=range]"), "360")
+  tab.type(lap_slider, "360")
   expect time_shown(tab)[0] == "beyond the year 9999"
 }

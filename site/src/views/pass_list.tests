@@ -1,18 +1,18 @@
 import test_tabs { BrowserTab, css, wait }
 import ../examples { Example }
 import ../samples { station_with }
-import ./helpers { box, look_angles, open_site, passes, set_site, show_time, time_shown }
+import ./helpers {
+  box, field_slider, look_angles, open_site, pass_count, passes, set_site, show_time, time_shown,
+}
 
 with test_tabs
 
 const first_pass = "2008-09-20 19:53:45 azimuth 212.7° | 2008-09-20 19:56:22 azimuth 150.8° | 2008-09-20 19:59:00 azimuth 88.7° | 28.5°"
 
-fn count(tab: BrowserTab) -> List<Text> { tab.texts(css(".passes .count")) }
-
 test "the space station has 13 passes from its epoch" {
   tab = open_site()
   listed = passes(tab)
-  expect count(tab) == ["13 passes from 2008-09-20 12:25:41 to 2008-09-23 12:25:40 UTC."]
+  expect pass_count(tab) == ["13 passes from 2008-09-20 12:25:41 to 2008-09-23 12:25:40 UTC."]
   expect listed.size == 13 and listed[0] == first_pass
   expect listed[12]
     == "2008-09-22 23:57:11 azimuth 270.5° | 2008-09-22 23:59:46 azimuth 209.9° | 2008-09-23 00:02:20 azimuth 149.2° | 27.2°"
@@ -61,7 +61,7 @@ test "the list stops at the 30-day limit, and says so" {
   show_time(tab, "2008-10-19 12:00:00")
   listed = passes(tab)
   expect listed.size == 5 and listed[4].ends_with("2008-10-20 11:03:12 azimuth 99.5° | 87.7°")
-  expect count(tab) == [
+  expect pass_count(tab) == [
     "5 passes from 2008-10-19 12:00:00 to 2008-10-20 12:25:40 UTC. The list stops at the 30-day limit.",
   ]
 }
@@ -70,7 +70,7 @@ test "a geostationary satellite is never up, or always" {
   tab = open_site()
   tab.click("Geostationary")
   expect passes(tab) == []
-  expect count(tab) == ["No passes from 2006-06-25 11:12:15 to 2006-06-28 11:12:14 UTC."]
+  expect pass_count(tab) == ["No passes from 2006-06-25 11:12:15 to 2006-06-28 11:12:14 UTC."]
   set_site(tab, "40", "-105")
   expect passes(tab).size == 1 and tab.texts(css(".passes .badge")) == ["already up", "still up"]
 }
@@ -88,7 +88,7 @@ test "an orbit that's slid into the Earth has no passes, until that's undone" {
   tab = open_site()
   listed = passes(tab)
   tab.click("Eccentricity")
-  tab.type("Try another value", "100")
+  tab.type(field_slider, "100")
   expect tab.count(css(".passes")) == 0 and look_angles(tab) == []
   expect tab.is_visible("This orbit passes inside the Earth, so it has no passes or look angles.")
   tab.click("Undo changes")
@@ -112,7 +112,7 @@ test "the list ends up with the last of several changes that are made during a s
   tab = open_site()
   tab.click("Right ascension of the node")
   for notch in ["300", "200", "100"] {
-    tab.type("Try another value", notch)
+    tab.type(field_slider, notch)
     wait(6ms)
     expect tab.is_visible("Searching…")
   }

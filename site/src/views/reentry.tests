@@ -4,19 +4,11 @@ import test_tabs { BrowserTab, css, open_blank_tab }
 import ../examples { Example }
 import ../samples { falling }
 import ../words/figures
-import ./helpers { alerts, box, passes, set_site, show_time }
+import ./helpers { alerts, box, field_slider, on_ruler, open_with, passes, set_site, show_time }
 
 with test_tabs
 
-const slider = "Try another value"
-
-fn open_with(text: Str) -> BrowserTab {
-  tab = open_blank_tab()
-  tab.set_time_zone("America/New_York")
-  tab.visit("/")
-  tab.paste(box, text)
-  tab
-}
+const new_york = "America/New_York"
 
 fn down_by(time: Str) -> Text {
   "By its own decay, it will have come down by {time}, and maybe much sooner."
@@ -27,7 +19,7 @@ fn by_time(tab: BrowserTab) -> List<Text> { tab.texts(css(".viewer .reentry[role
 fn above_list(tab: BrowserTab) -> List<Text> { tab.texts(css(".passes .reentry:has(~ .count)")) }
 
 test "a satellite that comes down is warned of by the time shown and above the list" {
-  tab = open_with(falling)
+  tab = open_with(falling, zone: new_york)
   expect by_time(tab) == [down_by("2008-09-27 22:54:06 UTC")]
   set_site(tab, "40.7", "-74")
   show_time(tab, "2008-10-15 12:00")
@@ -37,19 +29,19 @@ test "a satellite that comes down is warned of by the time shown and above the l
   expect by_time(tab) == [down_by("2008-09-27 18:54:06 local")] and above_list(tab) == by_time(tab)
   tab.click("Local time")
   tab.click("Mean motion")
-  tab.type(slider, "1600")
+  tab.type(field_slider, "1600")
   expect by_time(tab) == [down_by("2008-09-30 22:54:06 UTC")] and above_list(tab) == by_time(tab)
 }
 
 test "the warning is only for a fall within the 30 days" {
-  tab = open_with(falling.replace(".05000000", ".01240000").replace("2928", "2920"))
+  tab = open_with(falling.replace(".05000000", ".01240000").replace("2928", "2920"), zone: new_york)
   expect alerts(tab) == [down_by("2008-10-20 12:04:46 UTC")]
   tab.paste(box, falling.replace(".05000000", ".01230000").replace("2928", "2929"))
   expect alerts(tab) == []
 }
 
 test "no example has the warning, and Falling rocket keeps its flag" {
-  tab = open_with(falling)
+  tab = open_with(falling, zone: new_york)
   for example in Example.all {
     tab.click(example.label)
     expect tab.count(css(".reentry")) == 0
@@ -60,7 +52,7 @@ test "no example has the warning, and Falling rocket keeps its flag" {
 // The rule, worked by halving from the numbers on the ruler. Each set here has the same epoch.
 fn expected_warning(tab: BrowserTab) -> List<Text> {
   if tab.count(css(".flag.danger")) > 0 { return [] }
-  (motion, decay) = (on_ruler(tab, "mean_motion"), on_ruler(tab, "first_derivative"))
+  (motion, decay) = (number_on_ruler(tab, "mean_motion"), number_on_ruler(tab, "first_derivative"))
   var up = 0, down = 30 * 86_400
   if not is_down(motion, decay, down) { return [] }
   while down - up > 1 {
@@ -76,9 +68,9 @@ fn is_down(motion: F64, decay: F64, seconds: Int) -> Bool {
   motion + 2.0 * decay * (F64(seconds) - 0.104_192) / 86_400.0 >= 17.043_64
 }
 
-fn on_ruler(tab: BrowserTab, field: Str) -> F64 {
-  written = tab.texts(css("[data-field={field}] .restored"))[0]
-  written.replace("−", "-").replace(" rev/day", "").to_float() else panic("that isn't a number")
+fn number_on_ruler(tab: BrowserTab, field: Str) -> F64 {
+  written = on_ruler(tab, field).replace("−", "-").replace(" rev/day", "")
+  written.to_float() else panic("that isn't a number")
 }
 
 test "whatever the decay, the sliders and the time, there's a warning just when the rule says so" {
@@ -92,19 +84,22 @@ test "whatever the decay, the sliders and the time, there's a warning just when 
     (" .00000000", "3"),
   )
   var draws = random.new(2008)
-  tab = open_with(falling.replace(" .05000000", decay).replace("2928", "292{check}"))
+  tab = open_with(
+    falling.replace(" .05000000", decay).replace("2928", "292{check}"),
+    zone: new_york,
+  )
   for _ in 0..12 {
     tab.click("Mean motion")
-    tab.type(slider, "{1710 - draws.below(3).pow(2) * 90 - draws.below(50)}")
+    tab.type(field_slider, "{1710 - draws.below(3).pow(2) * 90 - draws.below(50)}")
     tab.click("Eccentricity")
-    tab.type(slider, "{draws.below(2) * draws.below(20)}")
+    tab.type(field_slider, "{draws.below(2) * draws.below(20)}")
     show_time(tab, "2008-{(8 + draws.below(3)).zero_pad(2)}-{10 + draws.below(20)} 12:00")
     expect by_time(tab) == expected_warning(tab)
   }
 }
 
 test "its passes have the warning for as long as they're shown, even once a slider has saved it" {
-  tab = open_with(falling)
+  tab = open_with(falling, zone: new_york)
   set_site(tab, "40.7", "-74")
   _ = passes(tab)
   first = tab.texts(css(".passes .stamp"))[0]
@@ -112,7 +107,7 @@ test "its passes have the warning for as long as they're shown, even once a slid
   always(
     () => above_list(tab).size == tab.texts(css(".passes .stamp")).count(stamp => stamp == first),
     () => {
-      tab.type(slider, "1400")
+      tab.type(field_slider, "1400")
       _ = passes(tab)
     },
   )
@@ -120,7 +115,7 @@ test "its passes have the warning for as long as they're shown, even once a slid
 }
 
 test "the warning hides no other" {
-  tab = open_with(falling.replace("16.30000000", "16.90000000"))
+  tab = open_with(falling.replace("16.30000000", "16.90000000"), zone: new_york)
   set_site(tab, "40.7", "-74")
   _ = passes(tab)
   warning = down_by("2008-09-21 22:54:06 UTC")

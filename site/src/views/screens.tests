@@ -2,7 +2,7 @@
 import test_tabs { BoundingBox, BrowserTab, css, open_blank_tab }
 import ../examples { Example }
 import ../samples { falling, molniya_with }
-import ./helpers { alerts, box }
+import ./helpers { alerts, field_slider, open_with }
 
 with test_tabs
 
@@ -12,12 +12,9 @@ const screens: List<(Int, Int)> = [
   (1001, 700), (1920, 1080),
 ]
 
-fn open_with(text: Str) -> BrowserTab {
-  tab = open_blank_tab()
-  if each(false, true) { tab.add_touch_screen() }
-  tab.visit("/")
-  tab.paste(box, text)
-  tab
+// A test that starts with this is run twice, with a mouse and with a touch screen.
+fn open_on_each_device(text: Str) -> BrowserTab {
+  open_with(text, has_touch_screen: each(false, true))
 }
 
 // Whether there's room for a line of text, and none of it is cut off.
@@ -34,7 +31,7 @@ test "the flag is whole on every screen, and clear of the name and the buttons" 
   set_time_limit(120s)
 
   name = each("MINOTAUR R/B", "MINOTAUR ROCKET BODY, FOURTH STAGE")
-  tab = open_with(Example.falling.text().replace("MINOTAUR R/B", name))
+  tab = open_on_each_device(Example.falling.text().replace("MINOTAUR R/B", name))
   for (width, height) in screens {
     tab.resize(width, height)
     expect alerts(tab)
@@ -47,7 +44,7 @@ test "the flag is whole on every screen, and clear of the name and the buttons" 
 }
 
 test "on a phone, the flag leaves the globe and the N clear" {
-  tab = open_with(Example.falling.text())
+  tab = open_on_each_device(Example.falling.text())
   tab.resize(390, 844)
   flag = tab.bounding_box(css(".flag"))
   expect not flag.overlaps(tab.bounding_box(css(".globe")))
@@ -57,14 +54,14 @@ test "on a phone, the flag leaves the globe and the N clear" {
 test "the flag doesn't move the slider that raised it" {
   set_time_limit(120s)
 
-  tab = open_with(Example.molniya.text())
+  tab = open_on_each_device(Example.molniya.text())
   tab.click("Eccentricity")
   for (width, height) in screens {
     tab.resize(width, height)
     before = tab.bounding_box(css(".viewer")).height
-    tab.type("Try another value", "700")
+    tab.type(field_slider, "700")
     expect alerts(tab) == [] and tab.bounding_box(css(".viewer")).height == before
-    tab.type("Try another value", "800")
+    tab.type(field_slider, "800")
     expect alerts(tab).size == 1 and tab.bounding_box(css(".viewer")).height == before
     tab.click("Undo changes")
   }
@@ -73,14 +70,14 @@ test "the flag doesn't move the slider that raised it" {
 test "the warning of a fall is whole on every screen, by the time, and doesn't move the slider" {
   set_time_limit(120s)
 
-  tab = open_with(falling)
+  tab = open_on_each_device(falling)
   tab.click("Mean motion")
   for (width, height) in screens {
     tab.resize(width, height)
-    tab.type("Try another value", "1400")
+    tab.type(field_slider, "1400")
     before = tab.bounding_box(css(".viewer")).height
     expect alerts(tab) == []
-    tab.type("Try another value", "1690")
+    tab.type(field_slider, "1690")
     (viewer, warning) = (tab.bounding_box(css(".viewer")), tab.bounding_box(css(".reentry")))
     expect viewer.height == before and is_readable(warning, within: viewer)
     expect 0.0 < tab.bounding_box(css(".when")).y - (warning.y + warning.height) < 100.0
@@ -97,7 +94,7 @@ test "both lines' failed checks, or their collapsed spaces, are reported on ever
     (molniya_with("08195", "08196"), "fails its check"),
     (molniya_with("   ", " ").replace("  ", " "), "have been collapsed"),
   )
-  tab = open_with(text)
+  tab = open_on_each_device(text)
   for (width, height) in screens {
     tab.resize(width, height)
     expect alerts(tab).map(alert => alert.contains(report)) == [true, true]
@@ -110,14 +107,14 @@ test "both lines' failed checks, or their collapsed spaces, are reported on ever
 }
 
 test "on a small phone, the mean motion doesn't run into the revolution number" {
-  tab = open_with(Example.station.text())
+  tab = open_on_each_device(Example.station.text())
   tab.resize(each(320, 360), 640)
   expect not tab.bounding_box(css("[data-field=mean_motion] .restored"))
     .overlaps(tab.bounding_box(css("[data-field=revolutions] .restored")))
 }
 
 test "in a narrow window, the selected angle's label is inside the picture" {
-  tab = open_with(Example.station.text())
+  tab = open_on_each_device(Example.station.text())
   tab.resize(1001, 700)
   tab.click("Right ascension of the node")
   (label, frame) = (tab.bounding_box(css(".label.lit")), tab.bounding_box(css(".space")))
@@ -128,17 +125,17 @@ test "in a narrow window, the selected angle's label is inside the picture" {
 fn is_flag_near_slider(tab: BrowserTab, height: Int) -> Bool {
   flags = css(".flag.danger, .underground")
   if tab.count(flags) == 0 { return false }
-  slider = tab.bounding_box("Try another value")
+  slider = tab.bounding_box(field_slider)
   reach = F64(height) / 2.0
   tab.bounding_boxes(flags)
     .any(flag => flag.y >= slider.y - reach and flag.y + flag.height <= slider.y + reach)
 }
 
 test "on a phone, someone who slides the orbit into the Earth can see that they have" {
-  tab = open_with(Example.molniya.text())
+  tab = open_on_each_device(Example.molniya.text())
   tab.resize(390, 844)
   tab.click("Eccentricity")
-  tab.type("Try another value", "800")
+  tab.type(field_slider, "800")
   expect is_flag_near_slider(tab, 844)
 }
 
@@ -146,13 +143,13 @@ test "on every screen, a flag is in sight of the slider just when the orbit is i
   set_time_limit(240s)
 
   (field, clear, inside) = each(("Eccentricity", "759", "760"), ("Mean motion", "297", "298"))
-  tab = open_with(Example.molniya.text())
+  tab = open_on_each_device(Example.molniya.text())
   tab.click(field)
   for (width, height) in screens {
     tab.resize(width, height)
-    tab.type("Try another value", clear)
+    tab.type(field_slider, clear)
     expect not is_flag_near_slider(tab, height)
-    tab.type("Try another value", inside)
+    tab.type(field_slider, inside)
     expect is_flag_near_slider(tab, height)
   }
 }
@@ -160,7 +157,7 @@ test "on every screen, a flag is in sight of the slider just when the orbit is i
 test "on a phone, either way up, the selected angle's label is clear of the globe" {
   set_time_limit(120s)
 
-  tab = open_with(Example.station.text())
+  tab = open_on_each_device(Example.station.text())
   for (width, height) in [(320, 568), (390, 844), (700, 900), (844, 390)] {
     tab.resize(width, height)
     for (field, label) in [
@@ -182,7 +179,7 @@ test "on a phone, either way up, the selected angle's label is clear of the glob
 test "on a phone, Kepler's table leaves no gap, and the page doesn't jump as the satellite moves" {
   set_time_limit(120s)
 
-  tab = open_with(Example.molniya.text())
+  tab = open_on_each_device(Example.molniya.text())
   tab.resize(390, 844)
   for example in Example.all {
     tab.click(example.label)
@@ -199,13 +196,13 @@ test "on a phone, Kepler's table leaves no gap, and the page doesn't jump as the
 test "on a small phone, perigee's explanation doesn't move its slider" {
   set_time_limit(120s)
 
-  tab = open_with(Example.station.text())
+  tab = open_on_each_device(Example.station.text())
   tab.click("Argument of perigee")
   for width in 320..=390 by 10 {
     tab.resize(width, 700)
-    tab.type("Try another value", "0")
+    tab.type(field_slider, "0")
     before = tab.bounding_box(css(".inspector")).height
-    tab.type("Try another value", "540")
+    tab.type(field_slider, "540")
     expect tab.bounding_box(css(".inspector")).height == before
   }
 }

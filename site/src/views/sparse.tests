@@ -2,25 +2,15 @@
 import test_tabs { BrowserTab, css, open_tab }
 import ../examples { Example }
 import ../samples { station_with }
-import ./helpers { alerts, box }
+import ./helpers { alerts, field_slider, on_ruler, open_with }
 
 with test_tabs
 
 const first = "1     5U          00179.78495062  .00000023                         9"
 const second = "2     5  34.2682 348.7242 1859667 331.7664  19.3264 10.82419157     7"
 
-fn open_with(text: Str) -> BrowserTab {
-  tab = open_tab("/")
-  tab.paste(box, text)
-  tab
-}
-
 fn passes_both_checks(tab: BrowserTab) -> Bool {
   alerts(tab) == [] and tab.texts(css(".check")) == ["✓", "✓"]
-}
-
-fn on_ruler(tab: BrowserTab, field: Str) -> Text {
-  tab.texts(css("[data-field={field}] .restored")).join("")
 }
 
 fn altitudes(tab: BrowserTab) -> List<Text> { tab.texts(css(".summary .figure"))[2..] }
@@ -51,7 +41,7 @@ test "a set with four blank fields is decoded, and each is said not to be given"
 
 test "blanks stay blank when a slider is moved and the lines are copied" {
   tab = open_with("{first}\n{second}")
-  tab.type("Try another value", "19")
+  tab.type(field_slider, "19")
   expect passes_both_checks(tab) and on_ruler(tab, "revolutions") == "not given"
   tab.click("Copy lines")
   expect tab.copied() == """

@@ -3,11 +3,13 @@ import time
 import ../examples { Example }
 import ../samples { station_with }
 import ../words/figures
-import ./helpers { alerts, box, is_satellite_at, open_station, show_time, time_shown }
+import ./helpers {
+  alerts, box, is_satellite_at, lap_slider, on_ruler, open_station, open_with, show_time,
+  time_shown,
+}
 
 with test_tabs
 
-const lap_slider = css(".timeline [type=range]")
 const epoch: List<Text> = ["2008-09-20 12:25:40 UTC", "at the epoch"]
 
 fn label(tab: BrowserTab, field: Str) -> Text {
@@ -28,7 +30,7 @@ test "a typed time moves the picture, Kepler's equation and the position, but no
   expect label(tab, "epoch_day") == "Greenwich = 182.70°"
   expect label(tab, "mean_anomaly") == "M = 283.03°"
   expect label(tab, "node") == "Ω = 232.19°" and label(tab, "perigee") == "ω = 141.93°"
-  expect tab.texts(css("[data-field=node] .restored")) == ["247.4627°"]
+  expect on_ruler(tab, "node") == "247.4627°"
   tab.click("Copy lines")
   expect "ISS (ZARYA)\n{tab.copied() else ""}" == "{Example.station.text()}\n"
 }
@@ -93,11 +95,8 @@ test "Now is refused for a set from the future too" {
 
 test "Now reads the clock once, in UTC" {
   today = time.date(Clock.now())
-  tab = open_blank_tab()
-  tab.set_time_zone("Asia/Tokyo")
-  tab.visit("/")
   day = "{(today.year % 100).zero_pad(2)}{today.day_of_year().zero_pad(3)}"
-  tab.type(box, station_with("08264", day))
+  tab = open_with(station_with("08264", day), zone: "Asia/Tokyo")
   wait(1700ms)
   now = figures.utc(Clock.now().round_down(1s))
   tab.click("Now")

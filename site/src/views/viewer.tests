@@ -1,6 +1,6 @@
 import test_tabs { BrowserTab, css, open_tab, wait }
 import vectors { Vec2, vec2 }
-import ./helpers { is_satellite_at, number }
+import ./helpers { field_slider, is_satellite_at, number }
 
 with test_tabs
 
@@ -118,7 +118,7 @@ test "face on, the ellipse that's drawn has the slider's shape, and the beads ke
   tab = open_tab("/")
   tab.set_frame_rate(4)
   tab.click("Eccentricity")
-  tab.type("Try another value", "500")
+  tab.type(field_slider, "500")
   tab.click("Face on")
   wait(2s)
   ellipse = corners(tab, ".orbit.seen").map(corner => corner.length())
@@ -146,6 +146,6 @@ test "a slider moves the ellipse, and leaves the Earth as it was" {
   tab = open_tab("/")
   land = tab.attribute(css(".land"), "d")
   tab.click("Right ascension of the node")
-  tab.type("Try another value", "100")
+  tab.type(field_slider, "100")
   expect tab.attribute(css(".land"), "d") == land and not is_satellite_at(tab, 8635.6, -4918.8)
 }

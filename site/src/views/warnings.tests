@@ -1,9 +1,9 @@
 import math { tau }
 import test_tabs { BrowserTab, css, open_tab, wait }
-import ../samples { reshaped }
+import ../samples { molniya_with, reshaped }
 import ../tle/element_set { Eccentricity, MeanMotion }
 import ../tle/layout { Field }
-import ./helpers { alerts, box, open_edited }
+import ./helpers { alerts, field_slider, open_with }
 
 with test_tabs
 
@@ -16,14 +16,14 @@ test "an orbit that passes inside the Earth is flagged" {
 }
 
 test "a failed check doesn't hide that flag" {
-  tab = open_edited("6877146", "8000000")
+  tab = open_with(molniya_with("6877146", "8000000"))
   expect alerts(tab).size == 2
   expect alerts(tab)[1]
     == "This orbit passes inside the Earth. Its lowest point is 1,064.8 km underground."
 }
 
 test "an orbit that only just clears the ground gets a warning" {
-  tab = open_edited("6877146", "7580000")
+  tab = open_with(molniya_with("6877146", "7580000"))
   expect alerts(tab).last() == "This orbit dips into the atmosphere, to 51.0 km, so it won’t last."
 }
 
@@ -34,8 +34,7 @@ fn underground(kilometers_down: Str) -> Text {
 }
 
 test "an orbit that's a meter underground isn't said to be 0.0 km underground" {
-  tab = open_tab("/")
-  tab.paste(box, """
+  tab = open_with("""
     1 25544U 98067A   08264.51782528 -.00002182  00000-0 -11606-4 0  2927
     2 25544  51.6416 247.4627 0000000 130.5360 325.0288 17.04363000563539
     """)
@@ -121,7 +120,7 @@ test "the flag stays up while the orbit is inspected, turned and flown" {
   always(
     () => flags(tab) == [underground("48.6")],
     () => {
-      tab.type("Try another value", "19")
+      tab.type(field_slider, "19")
       for field in Field.all { tab.click(css("[data-field={field.name}]")) }
       tab.press_in(css(".space"), "left")
       for button in ["Zoom in", "Face on", "Fly a lap"] { tab.click(button) }

@@ -1,5 +1,5 @@
 import test_tabs { css, open_tab }
-import ./helpers { alerts, box, number }
+import ./helpers { alerts, number, open_with }
 
 with test_tabs
 
@@ -26,8 +26,7 @@ test "the construction has the Earth at a focus, and the satellite at its true a
 }
 
 test "at perigee on a very thin ellipse, all three anomalies are zero" {
-  tab = open_tab("/")
-  tab.paste(box, """
+  tab = open_with("""
     1 25544U 98067A   08264.51782528 -.00002182  00000-0 -11606-4 0  2927
     2 25544  51.6416 247.4627 9999990 130.5360   0.0000  0.00100000563532
     """)
