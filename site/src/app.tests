@@ -1,6 +1,6 @@
+// The page as a whole, and its ruler. Pasting and typing are in session.tests.
 import test_tabs { css, open_tab }
 import ./examples { Example }
-import ./samples { molniya_with }
 import ./tle/layout { Field }
 import ./views/helpers { box, field_slider }
 
@@ -23,36 +23,6 @@ test "every column is numbered, and has its own character" {
   expect tab.texts(css(".ruler .column")) == numbers + numbers
   expect tab.texts(css("[data-field=eccentricity] .column")).join(" ") == "27 28 29 30 31 32 33"
   expect tab.texts(css("[data-field=eccentricity] .character")).join("") == "6877146"
-}
-
-test "an example replaces what was typed, and Clear empties the box" {
-  tab = open_tab("/")
-  tab.type(box, "half a")
-  tab.click("GPS")
-  expect tab.value(box) == Example.gps.text()
-  tab.click("Clear")
-  expect tab.value(box) == "" and tab.is_focused(box)
-  expect tab.count(css(".ruler")) == 0
-}
-
-test "a set that's pasted replaces the last, whether or not the box has the focus" {
-  tab = open_tab("/")
-  tab.paste(css("h1"), Example.gps.text())
-  expect tab.value(box) == Example.gps.text()
-  tab.paste(box, Example.polar.text())
-  expect tab.value(box) == Example.polar.text()
-}
-
-test "the lines can also be pasted one at a time" {
-  text = Example.gps.text()
-  tab = open_tab("/")
-  tab.click("Clear")
-  tab.paste(box, "{text.lines()[1]}\n")
-  expect tab.is_visible(
-    "There’s only one line of elements. A set has two, which begin with 1 and 2."
-  )
-  tab.paste(box, text.lines()[2])
-  expect tab.is_visible("Satellite 28129")
 }
 
 test "the extremes that can be written are all drawn and explained" {
@@ -87,38 +57,6 @@ test "the page survives being used at random" {
   tab = open_tab("/")
   tab.set_frame_rate(4)
   tab.run_random_steps(60)
-}
-
-test "a stray paste doesn't lose lines that were edited by hand" {
-  edited = molniya_with("MOLNIYA 2-14", "MY OWN")
-  tab = open_tab("/")
-  tab.type(box, edited)
-  tab.paste(css("h1"), "hello")
-  tab.click("Bring them back")
-  expect tab.value(box) == edited
-}
-
-test "lines that end in a carriage return alone are read as the box shows them" {
-  tab = open_tab("/")
-  tab.paste(css("h1"), Example.gps.text().replace("\n", "\r"))
-  expect tab.texts(css(".verdict")) == [] and tab.is_visible("NAVSTAR 53")
-}
-
-test "a set is pasted the same anywhere on the page, however its lines end" {
-  set_time_limit(120s)
-
-  endings: List<Text> = ["\n", "\r\n", "\r"]
-  lines = Example.gps.text().lines()
-  target = each(css("h1"), css("textarea"))
-  tab = open_tab("/")
-  for first in endings {
-    for second in endings {
-      tab.click("Molniya")
-      tab.paste(target, "{lines[0]}{first}{lines[1]}{second}{lines[2]}")
-      expect tab.texts(css(".viewer h2")) == ["NAVSTAR 53"]
-      expect tab.value(box) == Example.gps.text()
-    }
-  }
 }
 
 test "each slider is read out as the value that's shown beside it" {

@@ -1,10 +1,7 @@
 import test_tabs { BrowserTab, css, open_blank_tab, wait }
 import ../examples { Example }
 import ../samples { molniya_with, station_with }
-import ./helpers {
-  alerts, box, lap_slider, look_angles, number, on_ruler, open_with, pass_count, passes, set_site,
-  show_time, time_box, time_shown,
-}
+import ./helpers { alerts, box, lap_slider, look_angles, number, on_ruler, open_with, pass_count, passes, set_site, show_time, time_box, time_shown }
 
 with test_tabs
 
