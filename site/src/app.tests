@@ -1,10 +1,22 @@
 // The page as a whole, and its ruler. Pasting and typing are in session.tests.
 import test_tabs { css, open_tab }
 import ./examples { Example }
+import ./samples { station_one, station_two }
 import ./tle/layout { Field }
-import ./views/helpers { box, field_slider }
+import ./views/helpers { box, field_slider, look_angles, open_with, passes, set_site, time_shown }
 
 with test_tabs
+
+test "someone can go from a pasted set to where a pass is highest" {
+  tab = open_with("{station_one}\n{station_two}")
+  expect tab.texts(css(".summary .figure"))
+    == ["1 h 31 min 36 s", "6,731.0 km", "348.3 km", "357.3 km"]
+  set_site(tab, "40.7°", "−74°")
+  expect passes(tab).size == 18
+  tab.click("Pass 2")
+  expect time_shown(tab)[0] == "2008-09-21 00:28:51 UTC"
+  expect look_angles(tab) == ["327.8°", "50.3°", "461.4 km"]
+}
 
 test "the ruler shows every field of what's pasted, restored" {
   tab = open_tab("/")

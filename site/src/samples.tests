@@ -1,6 +1,9 @@
 // Element sets for any test to use, with or without a page.
 import ./examples { Example }
 
+pub const station_one = "1 25544U 98067A   08264.51782528 -.00002182  00000-0 -11606-4 0  2927"
+pub const station_two = "2 25544  51.6416 247.4627 0006703 130.5360 325.0288 15.72125391563537"
+
 // The space station, with a decay and a mean motion that bring it down in 8 days.
 pub const falling = """
   1 25544U 98067A   08264.51782528  .05000000  00000-0 -11606-4 0  2928

@@ -4,11 +4,13 @@ import random
 import test_tabs { BrowserTab, css, open_tab }
 import ./samples { mine, molniya_with, station_with }
 import ./views/helpers {
-  box, field_slider, lap_slider, on_ruler, open_with, passes, rename, set_site, show_time, time_box,
-  time_shown,
+  box, field_slider, lap_slider, number, on_ruler, open_station, open_with, passes, rename,
+  set_site, show_time, time_box, time_shown,
 }
 
 with test_tabs
+
+fn offers(tab: BrowserTab) -> Int { tab.count(css(".toast")) }
 
 // Pasting, the examples and Clear.
 
@@ -63,6 +65,20 @@ test "a set is pasted the same anywhere on the page, however its lines end" {
       expect tab.value(box) == Example.gps.text()
     }
   }
+}
+
+test "the same example again returns to the epoch, but only other text resets the picture's view" {
+  tab = open_station()
+  unzoomed = number(tab, ".globe", "r")
+  show_time(tab, "2008-09-23 12:00")
+  tab.click("Zoom in")
+  zoomed = number(tab, ".globe", "r")
+  tab.click("Space station")
+  expect time_shown(tab) == ["2008-09-20 12:25:40 UTC", "at the epoch"]
+    and tab.value(time_box) == ""
+  expect zoomed > unzoomed and number(tab, ".globe", "r") == zoomed and offers(tab) == 0
+  tab.paste(box, mine())
+  expect number(tab, ".globe", "r") == unzoomed and tab.is_disabled("Reset view")
 }
 
 // What typing in the box keeps, and what it starts afresh.
@@ -249,8 +265,6 @@ test "nothing is offered back if nothing was lost" {
   make(tab, :edited_lines)
   expect not tab.is_visible("Bring them back")
 }
-
-fn offers(tab: BrowserTab) -> Int { tab.count(css(".toast")) }
 
 test "Bring them back offers a slider's change back in its turn" {
   tab = open_with(mine())

@@ -1,7 +1,10 @@
 import test_tabs { BrowserTab, css, open_blank_tab, wait }
 import ../examples { Example }
 import ../samples { molniya_with, station_with }
-import ./helpers { alerts, box, lap_slider, look_angles, number, on_ruler, open_with, pass_count, passes, set_site, show_time, time_box, time_shown }
+import ./helpers {
+  alerts, box, lap_slider, look_angles, number, on_ruler, open_with, pass_count, passes, set_site,
+  show_time, time_box, time_shown,
+}
 
 with test_tabs
 
@@ -235,6 +238,38 @@ test "an offset is refused with its right form, or with the times that would be 
     show_time(tab, offered)
     expect alerts(tab) == [] and time_shown(tab)[0] == "{offered} local"
   }
+}
+
+// The 30 days end just as New York's clocks go back, so only the first 01:30 is within them.
+fn open_ending_in_the_fall() -> BrowserTab {
+  text = station_with("08264.51782528", "08277.25000000").replace("2927", "2920")
+  tab = open_with(text, zone: new_york)
+  tab.click(switch)
+  tab
+}
+
+test "of a repeated time, only the one within the 30 days is offered or taken" {
+  tab = open_ending_in_the_fall()
+  show_time(tab, "2008-11-02 01:30 -06:00")
+  expect alerts(tab)
+    == ["That isn’t your clock’s offset at that time. Type 2008-11-02 01:30:00 -04:00 instead."]
+  show_time(tab, "2008-11-02 01:30 -05:00")
+  expect alerts(tab) == [
+    "That’s over 30 days from the epoch. Choose a time from 2008-09-03 02:00:00 to 2008-11-02 01:00:00 -05:00 local.",
+  ]
+  show_time(tab, "2008-11-02 01:30")
+  expect alerts(tab) == [] and time_shown(tab)[0] == "2008-11-02 01:30:00 -04:00 local"
+}
+
+test "the right offset in the wrong form is told that form, and a zone's letters aren't an offset" {
+  tab = open_ending_in_the_fall()
+  for typed in ["2008-10-05 08:00-04:00", "2008-10-05 08:00 -04:00:00"] {
+    show_time(tab, typed)
+    expect alerts(tab) == ["Write the offset after a space, in the form -04:00."]
+  }
+
+  show_time(tab, "2008-10-05 08:00 EDT")
+  expect alerts(tab) == ["Write the time as 2008-10-03 02:00:00 local. The seconds are optional."]
 }
 
 test "the 30 days are time that passes, whatever the clocks do" {

@@ -33,6 +33,17 @@ test "a satellite that comes down is warned of by the time shown and above the l
   expect by_time(tab) == [down_by("2008-09-30 22:54:06 UTC")] and above_list(tab) == by_time(tab)
 }
 
+test "sliding back to the pasted value leaves nothing altered, and gives the same warning" {
+  tab = open_with(falling)
+  tab.click("Mean motion")
+  tab.type(field_slider, "1600")
+  expect tab.texts(css(".viewer h2")) == ["Satellite 25544 (altered)"]
+  expect not tab.is_disabled("Undo changes")
+  tab.type(field_slider, "1630")
+  expect tab.texts(css(".viewer h2")) == ["Satellite 25544"] and tab.is_disabled("Undo changes")
+  expect by_time(tab) == [down_by("2008-09-27 22:54:06 UTC")]
+}
+
 test "the warning is only for a fall within the 30 days" {
   tab = open_with(falling.replace(".05000000", ".01240000").replace("2928", "2920"), zone: new_york)
   expect alerts(tab) == [down_by("2008-10-20 12:04:46 UTC")]

@@ -1,7 +1,7 @@
 import test_tabs { css }
 import ../examples { Example }
-import ../samples { molniya_with }
-import ./helpers { alerts, box, open_with }
+import ../samples { molniya_with, station_one, station_two, station_with }
+import ./helpers { alerts, box, open_station, open_with }
 
 with test_tabs
 
@@ -42,6 +42,46 @@ test "a missing line and a stray one are each reported as that" {
   expect tab.texts(css(".verdict"))
     == ["There are 3 lines. Paste one set at a time: two lines, and perhaps a name above them."]
   expect tab.count(css(".restored")) == 0
+}
+
+test "lines that are swapped or run together are each reported as that" {
+  tab = open_with("{station_two}\n{station_one}")
+  expect tab.texts(css(".verdict"))
+    == ["The lines are the wrong way round. The one that begins with 1 goes first."]
+  tab.type(box, "{station_one} {station_two}")
+  expect tab.texts(css(".verdict"))
+    == ["The two lines seem to have been run together. Put each on a line of its own."]
+}
+
+test "damage other than collapsed spaces is named" {
+  tab = open_station()
+  for (damaged, report) in [
+    (" {station_two}", "Line 2 begins with a space, which pushes every field out of its columns."),
+    ("{station_two}0", "Line 2 has 70 columns, not 69. Something has been added to it."),
+    (
+      "{station_two[..68]}",
+      "Line 2 has 68 columns, not 69. Something is missing at or near its end.",
+    ),
+    (
+      station_two.replace("0006703", "006703"),
+      "Line 2 has 68 columns, not 69. A space or a digit is missing, at or before column 33.",
+    ),
+    (station_two.replace("  ", "\t"), "Line 2 has a tab in column 8. Only plain ASCII belongs."),
+  ] {
+    tab.paste(box, "{station_one}\n{damaged}")
+    expect alerts(tab) == [report]
+  }
+}
+
+test "a mean motion of zero and a day of 367 are refused, though the lines pass their checks" {
+  tab = open_with(station_with("15.72125391563537", " 0.00000000563531"))
+  expect tab.texts(css(".verdict"))
+    == ["Mean motion (line 2, columns 53–63) has to be more than zero."]
+  expect alerts(tab) == []
+  tab.paste(box, station_with("08264", "08367").replace("2927", "2921"))
+  expect tab.texts(css(".verdict"))
+    == ["Epoch day (line 1, columns 21–32) has to be less than 367."]
+  expect alerts(tab) == []
 }
 
 test "an impossible number is refused" {
