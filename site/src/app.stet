@@ -1,7 +1,7 @@
 import widgets/toasts
 import widgets/tooltips
 import ./clock
-import ./orbit/ellipse { Ellipse }
+import ./orbit/orbit { Orbit }
 import ./orbit/position { Position }
 import ./session
 import ./tle/layout { Row }
@@ -48,8 +48,8 @@ view Page() {
 
 view Decoded(satellite: Satellite) {
   live set = session.altered else satellite.set
-  live orbit = Ellipse(@set)
-  live shown = clock.start.after_laps(@orbit, clock.laps)
+  live orbit = Orbit(@set)
+  live shown = clock.start.after_laps(clock.laps, @orbit.period_seconds, @orbit.epoch)
   live position = Position(@orbit, @shown.seconds_after(@orbit.epoch))
 
   <section class="panel rulers" aria-label="The lines, column by column">
@@ -61,7 +61,7 @@ view Decoded(satellite: Satellite) {
   <div class="stage">
     <Viewer
       name={satellite.title()}
-      as_pasted={Ellipse(satellite.set)}
+      as_pasted={Orbit(satellite.set).at_epoch}
       orbit={@orbit}
       shown={@shown}
       position={@position}
@@ -71,6 +71,6 @@ view Decoded(satellite: Satellite) {
       <Summary orbit={@orbit}/>
     </div>
   </div>
-  <Sky set={@set} position={@position}/>
+  <Sky set={@set} orbit={@orbit} position={@position}/>
   <Whereabouts orbit={@orbit} position={@position}/>
 }

@@ -2,7 +2,7 @@
 import worker
 import ./clock
 import ./observer
-import ./orbit/ellipse { Ellipse }
+import ./orbit/orbit { Orbit }
 import ./orbit/passes { Pass, Search }
 import ./session
 import ./tle/element_set { ElementSet }
@@ -20,7 +20,7 @@ pub live is_outdated = @found?.search != @wanted
 
 fn search_for(reading: Reading, altered: ElementSet?) -> Search? {
   :decoded(satellite) = reading else return none
-  orbit = Ellipse(altered else satellite.set)
+  orbit = Orbit(altered else satellite.set)
   if orbit.passes_inside_earth { return none }
   Search {
     orbit,

@@ -1,7 +1,6 @@
 // A time that can be shown. Any but the epoch is a whole UTC second, counted from 1970, so a time
 // that's flown to has the same position as when it's typed.
 import time
-import ./ellipse { Ellipse }
 import ./time_zone { TimeZone }
 
 pub const most_days = 30
@@ -19,14 +18,14 @@ fn fraction(moment: Moment) -> F64 {
   F64(moment.micros().floor_mod(micros_a_second)) / F64(micros_a_second)
 }
 
-pub fn Instant.after_laps(self, orbit: Ellipse, laps: F64) -> Instant {
+pub fn Instant.after_laps(self, laps: F64, period_seconds: F64, epoch: Moment) -> Instant {
   if laps == 0.0 { return self }
   (whole, part) = match self {
-    :epoch => (orbit.epoch.seconds(), fraction(orbit.epoch))
+    :epoch => (epoch.seconds(), fraction(epoch))
     :second(second) => (second, 0.0)
   }
 
-  flown = (part + laps * orbit.period_seconds).round().to_int()
+  flown = (part + laps * period_seconds).round().to_int()
   :second(whole + (flown else panic("the longest period fits in an Int")))
 }
 

@@ -1,10 +1,11 @@
 import messages { Intl }
 import ../examples { Example }
+import ./orbit { Orbit }
 import ./time_zone { Device }
 
 with Intl = messages.English {}
 
-fn station() -> Ellipse { Ellipse(Example.station.satellite().set) }
+fn station() -> Orbit { Orbit(Example.station.satellite().set) }
 
 test "a time is read with or without its seconds, its spaces or UTC" {
   typed = each("2008-09-23 12:00", " 2008-09-23 12:00:00 ", "2008-09-23 12:00:00 UTC")
@@ -51,9 +52,10 @@ test "any other form isn't guessed at" {
 }
 
 test "a lap is flown in whole seconds, from an epoch before 1970 too" {
-  expect Instant.epoch.after_laps(station(), 0.0) == :epoch
-  expect Instant.epoch.after_laps(station(), 1.0) == :second(1_221_913_540 + 5496)
-  expect Instant.second(100).after_laps(station(), 0.5) == :second(100 + 2748)
+  (period, epoch) = (station().period_seconds, station().epoch)
+  expect Instant.epoch.after_laps(0.0, period, epoch) == :epoch
+  expect Instant.epoch.after_laps(1.0, period, epoch) == :second(1_221_913_540 + 5496)
+  expect Instant.second(100).after_laps(0.5, period, epoch) == :second(100 + 2748)
   expect Instant.second(-1).seconds_after(Moment.from_ms(-2250)) == 1.25
 }
 

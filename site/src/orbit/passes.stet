@@ -1,13 +1,13 @@
 // When the satellite is above a site. Every second is tried, so no pass is too short to be found.
-import ./ellipse { Ellipse }
 import ./instant { Instant }
+import ./orbit { Orbit }
 import ./position { Position }
 import ./site { Look, Site }
 
 pub const hours = 72
 
-// `orbit` is the ellipse at the epoch, and `lowest` is the least elevation that counts.
-pub data Search { orbit: Ellipse, site: Site, lowest: F64, from: Instant }
+// `lowest` is the least elevation that counts.
+pub data Search { orbit: Orbit, site: Site, lowest: F64, from: Instant }
 
 // These are whole UTC seconds, and a span or a pass includes both its first and its last.
 pub data Span { first: Int, last: Int, stops_at_limit: Bool }

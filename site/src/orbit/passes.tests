@@ -12,7 +12,7 @@ fn search(
   lowest: F64 = 10.0,
   from: Str? = none,
 ) -> Search {
-  orbit = Ellipse(example.satellite().set)
+  orbit = Orbit(example.satellite().set)
   typed = from else return Search { orbit, site, lowest, from: :epoch }
   Search { orbit, site, lowest, from: :second(instant.read(typed, orbit.epoch, :utc)) }
 }
@@ -74,7 +74,7 @@ test "a pass is already up, or still up, only if the span cuts it" {
 // From the pole, a circle round the equator is always equally far below the horizon.
 test "the earliest second wins a tie" {
   text = Example.geostationary.text().replace("0.0019", "0.0000").replace("0000335", "0000000")
-  orbit = Ellipse(paste.decode(text).set)
+  orbit = Orbit(paste.decode(text).set)
   from = Instant.second(instant.latest(orbit.epoch) - 2000)
   level = Search { orbit, site: Site { latitude: 90.0, longitude: 0.0 }, lowest: -90.0, from }
   [pass] = find(level) else panic("it should always be up")
@@ -95,7 +95,7 @@ test "on any orbit, a second is in a pass just when typing it puts the satellite
   set_time_limit(120s)
 
   text = reshaped(shape, motion).replace(" .00000099", "-.99999999")
-  orbit = Ellipse(paste.decode(text).set)
+  orbit = Orbit(paste.decode(text).set)
   site = Site { latitude: F64(north) / 10.0, longitude: F64(east) / 5.0 }
   first = instant.latest(orbit.epoch) - 600
   elevations = List.filled_by(601, later => {

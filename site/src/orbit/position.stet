@@ -2,11 +2,12 @@
 import ./earth
 import ./ellipse { Ellipse }
 import ./kepler { Guess }
+import ./orbit { Orbit }
 import ./plane { Point }
 
 pub data Position {
   seconds_after_epoch: F64,
-  ellipse: Ellipse,  // This has drifted since the epoch.
+  ellipse: Ellipse,  // As it is at that time.
   mean_anomaly: F64,
   guesses: List<Guess>,
   eccentric_anomaly: F64,
@@ -16,11 +17,10 @@ pub data Position {
   earth_rotation: F64,
 }
 
-// `orbit` is the ellipse as it was at the epoch.
-pub fn Position.new(orbit: Ellipse, seconds_after_epoch: F64) -> Position {
-  ellipse = orbit.drifted(seconds_after_epoch / earth.seconds_a_day)
+pub fn Position.new(orbit: Orbit, seconds_after_epoch: F64) -> Position {
+  ellipse = orbit.ellipse_after(seconds_after_epoch / earth.seconds_a_day)
   mean_anomaly = ellipse.mean_anomaly.floor_mod(360.0)
-  guesses = kepler.solve(mean_anomaly.to_radians(), orbit.eccentricity)
+  guesses = kepler.solve(mean_anomaly.to_radians(), ellipse.eccentricity)
   answer = guesses[guesses.size - 1].angle
   point = ellipse.point(answer.to_degrees())
   Position {
@@ -29,9 +29,9 @@ pub fn Position.new(orbit: Ellipse, seconds_after_epoch: F64) -> Position {
     mean_anomaly,
     guesses,
     eccentric_anomaly: answer.to_degrees(),
-    true_anomaly: kepler.true_anomaly(answer, orbit.eccentricity).to_degrees(),
+    true_anomaly: kepler.true_anomaly(answer, ellipse.eccentricity).to_degrees(),
     point,
-    speed: (earth.gravity * (2.0 / point.length() - 1.0 / orbit.semi_major_axis)).sqrt(),
+    speed: (earth.gravity * (2.0 / point.length() - 1.0 / ellipse.semi_major_axis)).sqrt(),
     earth_rotation: earth.rotation(orbit.epoch, seconds_after_epoch),
   }
 }

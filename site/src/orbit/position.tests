@@ -5,7 +5,7 @@ import ../tle/element_set { Eccentricity }
 import ../tle/paste
 
 fn locate(example: Example, laps: F64 = 0.0) -> Position {
-  orbit = Ellipse(example.satellite().set)
+  orbit = Orbit(example.satellite().set)
   Position(orbit, laps * orbit.period_seconds)
 }
 
@@ -33,7 +33,7 @@ test "XM-3 stays over its slot, at 85° west" {
 test "with no decay, a whole lap comes back to the same point of the ellipse" (example: Example) {
   set = example.satellite().set
   orbit =
-    Ellipse(paste.decode(example.text().replace(set.written(:first_derivative), " .00000000")).set)
+    Orbit(paste.decode(example.text().replace(set.written(:first_derivative), " .00000000")).set)
   (before, after) = (Position(orbit, 0.0), Position(orbit, orbit.period_seconds))
   expect (after.point - after.ellipse.point(before.eccentric_anomaly)).length() < 1e-6
 }
@@ -43,7 +43,7 @@ test "a flagged orbit has neither drift nor decay, so its laps all end at the sa
 }
 
 test "three days on, the space station's angles have drifted as in a separate calculation" {
-  position = Position(Ellipse(Example.station.satellite().set), 257_659.895_808)
+  position = Position(Orbit(Example.station.satellite().set), 257_659.895_808)
   expect position.ellipse.node.is_near(232.189_682, 1e-6)
   expect position.ellipse.perigee.is_near(141.925_805, 1e-6)
   expect position.mean_anomaly.is_near(283.028_293, 1e-5)
@@ -53,8 +53,8 @@ test "three days on, the space station's angles have drifted as in a separate ca
 test "at the epoch nothing has drifted, even an angle of 360°" {
   var text = Example.molniya.text()
   for angle in ["279.0717", "264.7651", " 20.2257"] { text = text.replace(angle, "360.0000") }
-  orbit = Ellipse(paste.decode(text).set)
-  expect Position(orbit, 0.0).ellipse == orbit
+  orbit = Orbit(paste.decode(text).set)
+  expect Position(orbit, 0.0).ellipse == orbit.at_epoch
 }
 
 // These are from SGP4's formulas for low orbits, written out in Python without its documents to
@@ -76,7 +76,7 @@ test "whenever M comes to zero, so do the other anomalies" (shape: Eccentricity,
   text = reshaped(each(shape, 9_999_999), 100_000_000)
     .replace(" 20.2257", "{360 - notch}.0000".pad_start(8))
     .replace(".00000099", ".00000000")
-  position = Position(Ellipse(paste.decode(text).set), F64(notch) * 240.0)
+  position = Position(Orbit(paste.decode(text).set), F64(notch) * 240.0)
   expect (position.mean_anomaly, position.eccentric_anomaly, position.true_anomaly)
     == (0.0, 0.0, 0.0)
 }

@@ -1,7 +1,7 @@
 import ../examples { Example }
-import ./ellipse { Ellipse }
+import ./orbit { Orbit }
 
-fn station() -> Position { Position(Ellipse(Example.station.satellite().set), 0.0) }
+fn station() -> Position { Position(Orbit(Example.station.satellite().set), 0.0) }
 
 // These figures were worked out in Python.
 test "the look angles match a separate calculation, in the south and at the poles too" {

@@ -12,8 +12,8 @@ import ../picture/scene { Shape }
 import ../tle/layout { Field }
 import ../words/names
 
-pub view Drawing(position: Position, site: Site?, selected: Field, lens: Lens) {
-  live shapes = scene.backdrop(position.ellipse) + highlight.shapes(position, selected)
+pub view Drawing(position: Position, is_flagged: Bool, site: Site?, selected: Field, lens: Lens) {
+  live shapes = scene.backdrop(position.ellipse, is_flagged) + highlight.shapes(position, selected)
   live globe_radius = earth.radius * lens.scale
   live satellite = lens.project(position.point)
 

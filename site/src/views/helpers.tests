@@ -6,8 +6,8 @@ pub const time_box = css("#time")
 pub const field_slider = "Try another value"
 pub const lap_slider = css(".timeline [type=range]")
 
-// Opens the page and pastes several lines, since a single one would only be added to the box. `zone`
-// is the device's, and Local time is left off.
+// Opens the page and pastes several lines, since a single one would only be added to the box.
+// `zone` is the device's, and Local time is left off.
 pub fn open_with(text: Str, zone: Str? = none, has_touch_screen: Bool = false) -> BrowserTab {
   tab = open_blank_tab()
   if zone is some(name) { tab.set_time_zone(name) }

@@ -3,14 +3,14 @@ import fields
 import extra/data_table
 import ../clock
 import ../forecast { Forecast }
-import ../orbit/ellipse { Ellipse }
+import ../orbit/orbit { Orbit }
 import ../orbit/passes { Pass, Search }
 import ../tle/layout { Row }
 import ../words/figures { degrees }
 import ../words/times
 import ./warnings { Reentry }
 
-pub view PassList(orbit: Ellipse, failed_checks: [Row]) {
+pub view PassList(orbit: Orbit, failed_checks: [Row]) {
   // The last list stays up during a search, and has to keep its warning even if `orbit` has none.
   live warned_of = if orbit.down_by is none {
     forecast.found?.search.orbit else orbit

@@ -1,7 +1,9 @@
 import test_tabs { BrowserTab, css, wait }
 import ../examples { Example }
 import ../samples { station_with }
-import ./helpers { box, field_slider, look_angles, open_site, pass_count, passes, set_site, show_time, time_shown }
+import ./helpers {
+  box, field_slider, look_angles, open_site, pass_count, passes, set_site, show_time, time_shown,
+}
 
 with test_tabs
 

@@ -1,6 +1,7 @@
 // The site, and where to point an antenna from it.
 import ../forecast
 import ../observer
+import ../orbit/orbit { Orbit }
 import ../orbit/position { Position }
 import ../orbit/site { Angle, Look }
 import ../tle/element_set { ElementSet }
@@ -15,8 +16,8 @@ table wording(angle: Angle) -> (Str, Str) {
   :lowest_elevation => ("Lowest elevation", "For a pass")
 }
 
-pub view Sky(set: ElementSet, position: Position) {
-  is_flagged = position.ellipse.passes_inside_earth
+pub view Sky(set: ElementSet, orbit: Orbit, position: Position) {
+  is_flagged = orbit.passes_inside_earth
 
   <section class="panel sky" aria-label="Your site">
     <div class="stack">
@@ -40,7 +41,7 @@ pub view Sky(set: ElementSet, position: Position) {
         "Type a latitude and a longitude, in decimal degrees, to see where to point and when."
       </p>
     } else if forecast.wanted is not none {
-      <PassList orbit={position.ellipse} failed_checks={set.failed_checks()}/>
+      <PassList orbit={orbit} failed_checks={set.failed_checks()}/>
     }
   </section>
 }

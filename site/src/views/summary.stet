@@ -1,8 +1,8 @@
 // The figures that follow from the lines, though they aren't written there.
-import ../orbit/ellipse { Ellipse }
+import ../orbit/orbit { Orbit }
 import ../words/figures { kilometers }
 
-pub view Summary(orbit: Ellipse) {
+pub view Summary(orbit: Orbit) {
   <section class="panel summary" aria-label="The size of the orbit">
     <dl class="figures">
       <Figure
@@ -12,17 +12,17 @@ pub view Summary(orbit: Ellipse) {
       />
       <Figure
         name="Semi-major axis"
-        value={kilometers(orbit.semi_major_axis)}
+        value={kilometers(orbit.at_epoch.semi_major_axis)}
         source="a = ∛(μ / n²)"
       />
       <Figure
         name="Lowest altitude"
-        value={kilometers(orbit.lowest_altitude())}
+        value={kilometers(orbit.at_epoch.lowest_altitude())}
         source="perigee, a(1 − e) − R"
       />
       <Figure
         name="Highest altitude"
-        value={kilometers(orbit.highest_altitude())}
+        value={kilometers(orbit.at_epoch.highest_altitude())}
         source="apogee, a(1 + e) − R"
       />
     </dl>

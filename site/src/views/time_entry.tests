@@ -3,7 +3,10 @@ import time
 import ../examples { Example }
 import ../samples { station_with }
 import ../words/figures
-import ./helpers { alerts, box, is_satellite_at, lap_slider, on_ruler, open_station, open_with, show_time, time_shown }
+import ./helpers {
+  alerts, box, is_satellite_at, lap_slider, on_ruler, open_station, open_with, show_time,
+  time_shown,
+}
 
 with test_tabs
 

@@ -4,6 +4,7 @@ import extra/gestures { Motion }
 import ../observer
 import ../orbit/ellipse { Ellipse }
 import ../orbit/instant { Instant }
+import ../orbit/orbit { Orbit }
 import ../orbit/position { Position }
 import ../picture/camera { Camera }
 import ../picture/highlight
@@ -20,13 +21,13 @@ const degrees_per_pixel = 0.35
 const zoom_step = 1.5
 const glide_milliseconds = 600.0
 
-// The view is set by the orbit `as_pasted`, so that a slider moves the ellipse and not the camera.
-pub view Viewer(name: Str, as_pasted: Ellipse, orbit: Ellipse, shown: Instant, position: Position) {
+// The view is set by the ellipse `as_pasted`, so that a slider moves the orbit and not the camera.
+pub view Viewer(name: Str, as_pasted: Ellipse, orbit: Orbit, shown: Instant, position: Position) {
   var pointers = gestures.Pointers.new()
   var moved: Camera? = none
 
   live viewpoint = @moved else scene.opening_view(as_pasted)
-  live reach = max(scene.bounds(as_pasted).radius, scene.bounds(orbit).radius)
+  live reach = max(scene.bounds(as_pasted).radius, scene.bounds(orbit.at_epoch).radius)
   live lens = @viewpoint.lens(orbit_radius / @reach)
 
   // This leaves out the zoom, so that zooming closes in on the Earth.
@@ -95,6 +96,7 @@ pub view Viewer(name: Str, as_pasted: Ellipse, orbit: Ellipse, shown: Instant, p
       >
         <Drawing
           position={position}
+          is_flagged={orbit.passes_inside_earth}
           site={observer.place}
           selected={session.selected}
           lens={@lens}

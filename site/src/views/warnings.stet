@@ -1,7 +1,7 @@
 // What someone should know before they rely on a set that could be decoded.
 import ../clock
 import ../orbit/earth
-import ../orbit/ellipse { Ellipse }
+import ../orbit/orbit { Orbit }
 import ../tle/element_set { ElementSet }
 import ../words/figures { kilometers, some_kilometers }
 import ../words/problems
@@ -15,19 +15,21 @@ pub view FailedChecks(set: ElementSet) {
   }
 }
 
-pub view ClearanceFlag(orbit: Ellipse) {
+pub view ClearanceFlag(orbit: Orbit) {
+  lowest = orbit.at_epoch.lowest_altitude()
+
   if orbit.passes_inside_earth {
     <p class="alert danger flag" role="alert">
-      "This orbit passes inside the Earth. Its lowest point is {some_kilometers(-orbit.lowest_altitude())} underground."
+      "This orbit passes inside the Earth. Its lowest point is {some_kilometers(-lowest)} underground."
     </p>
-  } else if orbit.lowest_altitude() < earth.edge_of_space {
+  } else if lowest < earth.edge_of_space {
     <p class="alert warning flag" role="alert">
-      "This orbit dips into the atmosphere, to {kilometers(orbit.lowest_altitude())}, so it won’t last."
+      "This orbit dips into the atmosphere, to {kilometers(lowest)}, so it won’t last."
     </p>
   }
 }
 
-pub view Reentry(orbit: Ellipse, ...p) {
+pub view Reentry(orbit: Orbit, ...p) {
   if orbit.down_by is some(second) {
     <p class="alert danger reentry" ...>
       "By its own decay, it will have come down by {times.stamp(:second(second), orbit.epoch, clock.zone)}, and maybe much sooner."

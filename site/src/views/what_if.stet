@@ -1,6 +1,6 @@
 // A slider that tries other values in a field.
 import widgets/toasts
-import ../orbit/ellipse { Ellipse }
+import ../orbit/orbit { Orbit }
 import ../session
 import ../tle/adjust { Scale }
 import ../tle/element_set { ElementSet }
@@ -36,7 +36,7 @@ pub view WhatIf(set: ElementSet, field: Field, scale: Scale) {
     </label>
 
     // The picture's flag may have scrolled out of sight.
-    if Ellipse(set).passes_inside_earth { <strong class="underground">"Inside the Earth"</strong> }
+    if Orbit(set).passes_inside_earth { <strong class="underground">"Inside the Earth"</strong> }
     if @is_checked {
       <div class="row">
         <button class="small" disabled={session.altered is none} on.click={session.undo_changes()}>

@@ -1,15 +1,15 @@
 // Kepler's equation, worked through from the mean anomaly to a position.
 import fields
 import extra/data_table
-import ../orbit/ellipse { Ellipse }
 import ../orbit/kepler { Guess }
+import ../orbit/orbit { Orbit }
 import ../orbit/position { Position }
 import ../words/figures { decimal, degrees, kilometers }
 import ../words/times
 import ./construction { Construction }
 import ./summary { Figure }
 
-pub view Whereabouts(orbit: Ellipse, position: Position) {
+pub view Whereabouts(orbit: Orbit, position: Position) {
   <section class="panel whereabouts" aria-label="The satellite’s position">
     <div class="stack">
       <h2>"Kepler’s equation"</h2>
@@ -25,11 +25,11 @@ pub view Whereabouts(orbit: Ellipse, position: Position) {
       <p class="aside">
         "The lines give e, and with the time they give M. No formula gives E, so Newton’s method guesses until the two sides agree."
       </p>
-      <Guesses guesses={position.guesses} eccentricity={orbit.eccentricity}/>
+      <Guesses guesses={position.guesses} eccentricity={orbit.at_epoch.eccentricity}/>
     </div>
     <div class="stack">
       <h2>"From time to place"</h2>
-      <Construction eccentricity={orbit.eccentricity} position={position}/>
+      <Construction eccentricity={orbit.at_epoch.eccentricity} position={position}/>
       <dl class="anomalies">
         <div class="mean"><dt>"Mean, M"</dt><dd>{degrees(position.mean_anomaly, 4)}</dd></div>
         <div class="eccentric">
@@ -38,11 +38,11 @@ pub view Whereabouts(orbit: Ellipse, position: Position) {
         <div class="true"><dt>"True, ν"</dt><dd>{degrees(position.true_anomaly, 4)}</dd></div>
       </dl>
     </div>
-    <Place position={position}/>
+    <Place position={position} is_flagged={orbit.passes_inside_earth}/>
   </section>
 }
 
-view Place(position: Position) {
+view Place(position: Position, is_flagged: Bool) {
   <div class="stack position">
     <h2>
       if position.seconds_after_epoch == 0.0 {
@@ -62,7 +62,7 @@ view Place(position: Position) {
     </dl>
     <p class="aside">
       "This is an ellipse of fixed size and shape around a sphere of radius R = 6,378.137 km, with μ = 398,600.4418 km³/s². "
-      if position.ellipse.passes_inside_earth {
+      if is_flagged {
         "It passes inside the Earth, so it’s given neither drift nor decay. "
       } else {
         "The Earth’s bulge makes Ω and ω drift, and the decay field adds to M. "

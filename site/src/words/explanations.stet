@@ -1,5 +1,6 @@
 // What each field does in general, and what it says about this satellite.
 import ../orbit/ellipse { Ellipse }
+import ../orbit/orbit { Orbit }
 import ../orbit/plane
 import ../tle/element_set { ElementSet }
 import ../tle/launch { Launch }
@@ -48,17 +49,18 @@ pub fn role(field: Field) -> Text {
 
 pub fn finding(set: ElementSet, field: Field) -> Text? {
   if set.omits(field) { return "These columns are blank, so it’s not given." }
-  orbit = Ellipse(set)
+  orbit = Orbit(set)
+  ellipse = orbit.at_epoch
   match field {
     :classification => secrecy(set.written(field))
     :launch => origin(set)
     :epoch_year => "Years from 57 to 99 are in the 1900s, and the rest are in the 2000s."
     :epoch_day => "That’s {figures.utc(orbit.epoch)}."
     :check_one | :check_two => check(set.line(field.row))
-    :inclination => heading(orbit.inclination)
-    :eccentricity => "It climbs {kilometers(orbit.apogee_radius() - orbit.perigee_radius())} from perigee to apogee."
-    :perigee => perigee_latitude(orbit)
-    :mean_anomaly => "At the epoch, it’s {figures.span(orbit.period_seconds * orbit.mean_anomaly / 360.0)} past perigee."
+    :inclination => heading(ellipse.inclination)
+    :eccentricity => "It climbs {kilometers(ellipse.apogee_radius() - ellipse.perigee_radius())} from perigee to apogee."
+    :perigee => perigee_latitude(ellipse)
+    :mean_anomaly => "At the epoch, it’s {figures.span(orbit.period_seconds * ellipse.mean_anomaly / 360.0)} past perigee."
     :mean_motion => "One lap takes {decimal(orbit.period_seconds / 60.0, 3)} minutes."
     else => none
   }
@@ -67,7 +69,7 @@ pub fn finding(set: ElementSet, field: Field) -> Text? {
 // How a field changes the orbit as the days pass.
 pub fn drift(set: ElementSet, field: Field) -> Text? {
   if field is not :node | :perigee | :first_derivative { return none }
-  orbit = Ellipse(set)
+  orbit = Orbit(set)
   if orbit.passes_inside_earth {
     return "This orbit passes inside the Earth, so it’s given neither drift nor decay."
   }
@@ -107,8 +109,8 @@ fn heading(inclination: F64) -> Text {
   "It goes {way} the Earth’s spin, and reaches {degrees(min(inclination, 180.0 - inclination), 1)} north and south."
 }
 
-fn perigee_latitude(orbit: Ellipse) -> Text {
-  lowest = orbit.point(0.0)
+fn perigee_latitude(ellipse: Ellipse) -> Text {
+  lowest = ellipse.point(0.0)
   side = if lowest.z < 0.0 { "south" } else { "north" }
   "At the epoch, it comes lowest at {degrees(plane.latitude(lowest).abs(), 1)} {side}."
 }
