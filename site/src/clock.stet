@@ -1,10 +1,11 @@
 // The time that's shown, from the one that was chosen to a lap after it.
 import browser
 import locale
-import ./orbit/instant { BadTime, Instant }
+import ./orbit/instant { Instant }
 import ./orbit/passes { Pass }
 import ./orbit/time_zone { TimeZone }
 import ./words/times
+import ./words/typed_time { BadTime }
 
 const milliseconds_a_lap = 12_000.0
 const longest_frame = 250.0
@@ -26,7 +27,7 @@ pub live is_typed_refused = @refusal is some(bad) and bad is not :now_too_far(_)
 pub fn type_time(text: Str) { @typed = text }
 
 pub fn choose_typed(epoch: Moment) {
-  second = instant.read(@typed, epoch, @zone) catch bad {
+  second = typed_time.read(@typed, epoch, @zone) catch bad {
     @refusal = bad
     return
   }
@@ -35,7 +36,7 @@ pub fn choose_typed(epoch: Moment) {
 }
 
 pub fn choose_now(epoch: Moment) {
-  second = instant.read_clock(Clock.now(), epoch) catch bad {
+  second = typed_time.accept_now(Clock.now(), epoch) catch bad {
     @refusal = bad
     return
   }
@@ -61,12 +62,12 @@ pub fn use_zone(next: TimeZone, epoch: Moment) {
 }
 
 fn is_in_box(second: Int, epoch: Moment) -> Bool {
-  in_box = instant.read(@typed, epoch, @zone) catch _ { return false }
+  in_box = typed_time.read(@typed, epoch, @zone) catch _ { return false }
   in_box == second
 }
 
 fn fault_in_box(epoch: Moment) -> BadTime? {
-  _ = instant.read(@typed, epoch, @zone) catch bad { return bad }
+  _ = typed_time.read(@typed, epoch, @zone) catch bad { return bad }
   none
 }
 

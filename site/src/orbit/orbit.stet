@@ -7,8 +7,8 @@ import ./clearance
 import ./drift { Drift }
 import ./earth
 import ./ellipse { Ellipse }
-import ./instant
 import ./reentry
+import ./time_limit
 
 pub type Orbit {
   pub readonly epoch: Moment,
@@ -34,7 +34,7 @@ pub fn Orbit.new(set: ElementSet) -> Orbit {
   // then. None is said to be down at any second but its first, or as well as being flagged.
   spec decay = format.decay(set.one.columns)
   claim every second: Int {
-    if instant.is_within_30_days(second, result.epoch)
+    if time_limit.is_within_30_days(second, result.epoch)
         and reentry.is_down(second, motion, decay, result.epoch) {
       result.passes_inside_earth or (result.down_by is some(first) and first <= second)
     }

@@ -3,6 +3,7 @@ import ./instant { Instant }
 import ./orbit { Orbit }
 import ./position { Position }
 import ./site { Look, Site }
+import ./time_limit
 
 pub const hours = 72
 
@@ -41,7 +42,7 @@ pub fn Search.span(self) -> Span {
     :second(second) => (second, second + hours * 3600)
   }
 
-  limit = instant.latest(@orbit.epoch)
+  limit = time_limit.latest(@orbit.epoch)
   Span { first, last: min(end, limit), stops_at_limit: end > limit }
 }
 

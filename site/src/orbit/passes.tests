@@ -3,6 +3,7 @@ import ../samples { reshaped }
 import ../tle/element_set { Eccentricity, MeanMotion }
 import ../tle/paste
 import ../words/times { written }
+import ../words/typed_time
 
 const greenwich = Site { latitude: 51.5, longitude: 0.0 }
 
@@ -14,7 +15,7 @@ fn search(
 ) -> Search {
   orbit = Orbit(example.satellite().set)
   typed = from else return Search { orbit, site, lowest, from: :epoch }
-  Search { orbit, site, lowest, from: :second(instant.read(typed, orbit.epoch, :utc)) }
+  Search { orbit, site, lowest, from: :second(typed_time.read(typed, orbit.epoch, :utc)) }
 }
 
 fn times(pass: Pass) -> Text {
@@ -75,7 +76,7 @@ test "a pass is already up, or still up, only if the span cuts it" {
 test "the earliest second wins a tie" {
   text = Example.geostationary.text().replace("0.0019", "0.0000").replace("0000335", "0000000")
   orbit = Orbit(paste.decode(text).set)
-  from = Instant.second(instant.latest(orbit.epoch) - 2000)
+  from = Instant.second(time_limit.latest(orbit.epoch) - 2000)
   level = Search { orbit, site: Site { latitude: 90.0, longitude: 0.0 }, lowest: -90.0, from }
   [pass] = find(level) else panic("it should always be up")
   peak = level.elevation(pass.highest)
@@ -97,9 +98,9 @@ test "on any orbit, a second is in a pass just when typing it puts the satellite
   text = reshaped(shape, motion).replace(" .00000099", "-.99999999")
   orbit = Orbit(paste.decode(text).set)
   site = Site { latitude: F64(north) / 10.0, longitude: F64(east) / 5.0 }
-  first = instant.latest(orbit.epoch) - 600
+  first = time_limit.latest(orbit.epoch) - 600
   elevations = List.filled_by(601, later => {
-    typed = Instant.second(instant.read(written(first + later, :utc), orbit.epoch, :utc))
+    typed = Instant.second(typed_time.read(written(first + later, :utc), orbit.epoch, :utc))
     site.look(Position(orbit, typed.seconds_after(orbit.epoch))).elevation
   })
 

@@ -2,7 +2,7 @@
 // with a positive decay d, it's down from the first whole second when n + 2dt reaches ground level.
 // That's decided in whole numbers, so that no rounding can move the second.
 import ../tle/element_set { MeanMotion }
-import ./instant { is_within_30_days }
+import ./time_limit { is_within_30_days }
 
 // Both this and a decay are in hundred-millionths, as a mean motion is.
 const ground_level = 1_704_364_000
@@ -24,9 +24,9 @@ pub fn first_second_down(mean_motion: MeanMotion, decay: Int, epoch: Moment) -> 
   if decay <= 0 or mean_motion >= ground_level { return none }
   gap = i128(ground_level - mean_motion)
   wait = -(-gap * micros_a_day).floor_div(2 * i128(decay))
-  if wait > instant.most_days * micros_a_day { return none }
+  if wait > time_limit.most_days * micros_a_day { return none }
   first = (epoch.micros() + Int(wait)).ceil_div(1_000_000)
-  if instant.is_in_reach(first, epoch) { first } else { none }
+  if time_limit.is_in_reach(first, epoch) { first } else { none }
 }
 
 // This is n + 2dt ≥ 17.04364, multiplied through by the microseconds in a day.

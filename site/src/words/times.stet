@@ -1,8 +1,10 @@
 // How a time is written for people, and why one was refused.
 import time
-import ../orbit/instant { BadTime, Instant, most_days }
+import ../orbit/instant { Instant }
+import ../orbit/time_limit { most_days }
 import ../orbit/time_zone { TimeZone }
 import ./figures
+import ./typed_time { BadTime }
 
 pub fn stamp(shown: Instant, epoch: Moment, zone: TimeZone) -> Text {
   second = if shown is :second(whole) { whole } else { nearest_second(epoch) }
@@ -58,7 +60,7 @@ pub fn describe(bad: BadTime, epoch: Moment, zone: TimeZone) -> Text {
 // `seconds` are those at which the clock shows what was typed. Only what would be taken is offered.
 fn describe_wrong_offset(seconds: [Int], epoch: Moment, zone: TimeZone) -> Text {
   wrong = "That isn’t your clock’s offset at that time"
-  match seconds.filter(second => instant.is_in_reach(second, epoch)) {
+  match seconds.filter(second => time_limit.is_in_reach(second, epoch)) {
     [] => "{wrong}. {describe_too_far(epoch, zone)}"
     [_] if seconds.size == 1 => "{wrong}. Try leaving it out."
     [only] => "{wrong}. Type {written(only, zone)} instead."
@@ -72,7 +74,7 @@ fn offer_both(first: Int, again: Int, zone: TimeZone) -> Text {
 
 fn describe_too_far(epoch: Moment, zone: TimeZone) -> Text {
   "That’s over {most_days} days from the epoch. Choose a time from "
-    + "{written(instant.earliest(epoch), zone)} to {written(instant.latest(epoch), zone)}{label(zone)}."
+    + "{written(time_limit.earliest(epoch), zone)} to {written(time_limit.latest(epoch), zone)}{label(zone)}."
 }
 
 fn label(zone: TimeZone) -> Str {

@@ -24,9 +24,9 @@ test "around every change of every zone, a time is written as lib/zone has it, a
         ] {
           text = written(second, local)
           expect text.starts_with(rules.format("%F %T", Moment.from_seconds(second)))
-          expect instant.read(text, epoch, local) == second
+          expect typed_time.read(text, epoch, local) == second
           expect stamp(:second(second), epoch, local) == "{text} local"
-          expect instant.read("{text} local", epoch, local) == second
+          expect typed_time.read("{text} local", epoch, local) == second
         }
       }
     }
@@ -61,7 +61,7 @@ test "the calendar ends by the clock that's in use" {
 }
 
 fn refusal(typed: Str, epoch: Moment, zone: TimeZone) -> Text? {
-  _ = instant.read(typed, epoch, zone) catch bad { return describe(bad, epoch, zone) }
+  _ = typed_time.read(typed, epoch, zone) catch bad { return describe(bad, epoch, zone) }
   none
 }
 
@@ -116,7 +116,8 @@ test "around a change of the clocks, what's said of an offset is true, and its a
           } else {
             expect not offered(reason).is_empty()
             for other in meant {
-              expect offered(reason).has(written(other, local)) == instant.is_in_reach(other, epoch)
+              expect offered(reason).has(written(other, local))
+                == time_limit.is_in_reach(other, epoch)
             }
           }
         }
