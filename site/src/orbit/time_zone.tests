@@ -41,7 +41,7 @@ pub fn changes(name: Str) -> List<Int> {
   found
 }
 
-test "at every change of every zone, a reading has the seconds that lib/zone gives it"
+test "at every change of every zone, a wall time has the seconds that lib/zone gives it"
     with Intl = messages.English {} {
   set_time_limit(120s)
 
@@ -50,17 +50,17 @@ test "at every change of every zone, a reading has the seconds that lib/zone giv
     local = TimeZone.local(name)
     with Intl = Device(name) {
       for change in changes(name) {
-        (last, first) = (local.reading(change - 1), local.reading(change))
-        for reading in [last, last + 1, first - 1, first] {
+        (last, first) = (local.wall_time(change - 1), local.wall_time(change))
+        for wall_time in [last, last + 1, first - 1, first] {
           expected: List<Int> = match rules.to_moment(
-            Zone.new_utc().to_local(Moment.from_seconds(reading))
+            Zone.new_utc().to_local(Moment.from_seconds(wall_time))
           ) {
             :unique(only) => [only.seconds()]
             :ambiguous(earlier, later) => [earlier.seconds(), later.seconds()]
             :skipped(_, _) => []
           }
 
-          expect local.seconds_at(reading) == expected
+          expect local.seconds_at(wall_time) == expected
         }
       }
     }

@@ -11,7 +11,7 @@ pub fn stamp(shown: Instant, epoch: Moment, zone: TimeZone) -> Text {
 
   // A tiny mean motion makes a lap longer than the calendar.
   last = time.max_millis / 1000
-  if second > last + 86_400 or zone.reading(second) > last { return "beyond the year 9999" }
+  if second > last + 86_400 or zone.wall_time(second) > last { return "beyond the year 9999" }
   "{written(second, zone)} {if zone == :utc { "UTC" } else { "local" }}"
 }
 
@@ -19,9 +19,9 @@ pub fn nearest_second(epoch: Moment) -> Int { (epoch + 500ms).seconds() }
 
 // A second as it would be typed. If the clocks show that time twice, its offset says which it is.
 pub fn written(second: Int, zone: TimeZone) -> Text {
-  reading = zone.reading(second)
-  plain = figures.utc(Moment.from_seconds(reading)).replace(" UTC", "")
-  if zone.seconds_at(reading).size > 1 { "{plain} {zone.written_offset(second)}" } else { plain }
+  wall_time = zone.wall_time(second)
+  plain = figures.utc(Moment.from_seconds(wall_time)).replace(" UTC", "")
+  if zone.seconds_at(wall_time).size > 1 { "{plain} {zone.written_offset(second)}" } else { plain }
 }
 
 pub fn zone_name(zone: TimeZone) -> Text {
@@ -43,11 +43,11 @@ pub fn describe(bad: BadTime, epoch: Moment, zone: TimeZone) -> Text {
     :skipped => "There’s no such local time. The clocks skip it as they go forward."
     :repeated(first, again) =>
       "That local time comes twice, as the clocks go back. {offer_both(first, again, zone)}"
-    :unreadable_offset(reading) => {
-      examples = zone.seconds_at(reading).map(second => zone.written_offset(second))
+    :unreadable_offset(wall_time) => {
+      examples = zone.seconds_at(wall_time).map(second => zone.written_offset(second))
       "Write the offset after a space, in the form {examples.join(" or ")}."
     }
-    :wrong_offset(reading) => describe_wrong_offset(zone.seconds_at(reading), epoch, zone)
+    :wrong_offset(wall_time) => describe_wrong_offset(zone.seconds_at(wall_time), epoch, zone)
     :too_far => describe_too_far(epoch, zone)
     :now_too_far(age) => {
       length = figures.span(age.abs().float_seconds())

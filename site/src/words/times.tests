@@ -97,7 +97,7 @@ test "around a change of the clocks, what's said of an offset is true, and its a
     for change in changes(name).reversed().chunks(25).map(some_years => some_years[0]) {
       for second in [change - 7200, change - 1, change, change + 7200] {
         plain = written(second, local)[..19]
-        meant = local.seconds_at(local.reading(second))
+        meant = local.seconds_at(local.wall_time(second))
 
         // These put the change inside the 30 days, at each end of them, and outside them.
         for days in [0, -30, 30, 40] {

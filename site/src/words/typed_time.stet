@@ -3,6 +3,10 @@ import time
 import ../orbit/time_limit { is_in_reach, is_within_30_days }
 import ../orbit/time_zone { TimeZone }
 
+// In a form, 9 stands for any digit.
+const date_form = "9999-99-99"
+const time_of_day_start = date_form.size + " ".size
+
 const digits_and_colon = ascii_set("0123456789:")
 
 pub type BadTime =
@@ -10,8 +14,8 @@ pub type BadTime =
   | no_such_time
   | skipped
   | repeated(first: Int, again: Int)
-  | unreadable_offset(reading: Int)
-  | wrong_offset(reading: Int)
+  | unreadable_offset(wall_time: Int)
+  | wrong_offset(wall_time: Int)
   | too_far
   | now_too_far(age: Duration)
 
@@ -22,53 +26,62 @@ pub fn read(typed: Str, epoch: Moment, zone: TimeZone) -> Int {
 
   text = typed.trim()
   if zone == :utc or text.ends_with("UTC") {
-    return only_in_reach([read_reading(without(text, "UTC"))], epoch)
+    return only_in_reach([read_wall_time(without(text, "UTC"))], epoch)
   }
 
   (plain, offset) = cut_offset(without(text, "local"))
-  reading = read_reading(plain)
-  seconds = zone.seconds_at(reading)
+  wall_time = read_wall_time(plain)
+  seconds = zone.seconds_at(wall_time)
   if seconds.is_empty() { fail BadTime.skipped }
   if offset.is_empty() { return only_in_reach(seconds, epoch) }
-  if not is_in_form(offset) { fail BadTime.unreadable_offset(reading) }
-  meant = seconds.filter(second => zone.written_offset(second) == offset.trim())
-  if meant.is_empty() { fail BadTime.wrong_offset(reading) }
+  ahead = read_offset(offset) else fail BadTime.unreadable_offset(wall_time)
+  meant = seconds.filter(second => zone.offset(second) == ahead)
+  if meant.is_empty() { fail BadTime.wrong_offset(wall_time) }
   only_in_reach(meant, epoch)
 }
 
 fn without(text: Str, label: Str) -> Str { (text.strip_suffix(label) else text).trim() }
 
-// An offset is whatever follows the time of day, if that has a sign in it, as "-5" and "UTC−5" do.
+// An offset is whatever follows the time of day, if that has a sign in it. So "-5" and "UTC−5" are
+// offsets, and can be told the right form. The search starts after the date, whose hyphens aren't
+// signs. With no offset, the second part is empty.
 fn cut_offset(text: Str) -> (Str, Str) {
-  end = text.bytes.skip(min(11, text.size), digits_and_colon)
+  if text.size <= time_of_day_start { return (text, "") }
+  end = text.bytes.skip(time_of_day_start, digits_and_colon)
   rest = text.bytes[end..]
+  has_time_of_day = end > time_of_day_start
   has_sign = rest.contains("+") or rest.contains("-") or rest.contains("−")
-  if end > 11 and has_sign { (text[..end], text[end..]) } else { (text, "") }
+  if has_time_of_day and has_sign { (text[..end], text[end..]) } else { (text, "") }
 }
 
-// Whether it's spaced and spelled as the page would write it, so that no other text means the same.
-fn is_in_form(spaced: Str) -> Bool {
-  offset = spaced.trim()
-  form = form_of(offset).replace("-", "+")
-  spaced.ends_with(" {offset}")
-    and (form == "+99:99".bytes or (form == "+99:99:99".bytes and "01" <= offset[7..] < "60"))
-    and offset[4] < '6'
-    and offset != "-00:00"
+// The seconds by which an offset is ahead of UTC, if it's written just as the page would write it.
+// A refusal can then say that it's the wrong offset, and never be speaking of the right one in
+// another spelling, such as "-04:00:00", "-03:60" or "-00:00".
+fn read_offset(spaced: Str) -> Int? {
+  text = spaced.trim()
+  if not spaced.ends_with(" {text}") { return none }
+  form = form_of(text).replace("-", "+")
+  if form != "+99:99".bytes and form != "+99:99:99".bytes { return none }
+
+  parts = text[1..].split(':').list().filter_map(part => part.to_int())
+  size = parts[0] * 3600 + parts[1] * 60 + (if parts.size == 3 { parts[2] } else { 0 })
+  ahead = if text.starts_with("-") { -size } else { size }
+  if time_zone.spell_offset(ahead) == text { ahead } else { none }
+}
+
+fn read_wall_time(text: Str) -> Int {
+  form = form_of(text)
+  if form != "{date_form} 99:99".bytes and form != "{date_form} 99:99:99".bytes {
+    fail BadTime.unreadable
+  }
+
+  date = time.Date.parse(text.bytes[..date_form.size]) else fail BadTime.no_such_time
+  time_of_day = time.TimeOfDay.parse(text.bytes[time_of_day_start..]) else fail BadTime.no_such_time
+  date.at(time_of_day).seconds()
 }
 
 fn form_of(text: Str) -> List<u8> {
   text.bytes.map(character => if character.is_digit() { '9' } else { character })
-}
-
-fn read_reading(text: Str) -> Int {
-  form = form_of(text)
-  if form != "9999-99-99 99:99".bytes and form != "9999-99-99 99:99:99".bytes {
-    fail BadTime.unreadable
-  }
-
-  date = time.Date.parse(text.bytes[..10]) else fail BadTime.no_such_time
-  time_of_day = time.TimeOfDay.parse(text.bytes[11..]) else fail BadTime.no_such_time
-  date.at(time_of_day).seconds()
 }
 
 // Of the seconds that some text could mean, one is never picked by a guess.

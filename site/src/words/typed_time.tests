@@ -89,6 +89,14 @@ test "text that only looks like an offset is blamed on the time's form" {
   expect read_in_new_york(typed, "2008-11-01T00:00:00Z") fails BadTime.unreadable
 }
 
+test "an offset is read only as the page would write it" {
+  expect [" -05:00", " +05:45", " +00:00", "  -00:44:30"].map(text => read_offset(text))
+    == [some(-18_000), some(20_700), some(0), some(-2670)]
+  other =
+    each("-05:00", " -5:00", " 05:00", " +100:00", " -04:60", " -05:00:00", " -04:59:60", " -00:00")
+  expect read_offset(other) is none
+}
+
 test "a repeated time needs no offset if the limit rules one out" {
   expect read_in_new_york("2008-11-02 01:30", "2008-10-03T06:00:00Z") == 1_225_603_800
   expect read_in_new_york("2008-11-02 01:30", "2008-12-02T06:00:00Z") == 1_225_607_400
