@@ -8,6 +8,11 @@ const day = 86_400
 // An empty name stands for the device's zone, where the browser has no name for it.
 pub type TimeZone = utc | local(name: Text)
 
+// The word after a time that says which clock it's by. It's both written and read.
+pub fn TimeZone.mark(self) -> Str {
+  if self == :utc { "UTC" } else { "local" }
+}
+
 // How many seconds the clock is ahead of UTC.
 pub fn TimeZone.offset(self, second: Int) -> Int {
   :local(name) = self else return 0

@@ -3,7 +3,7 @@ import random
 import test_tabs { BrowserTab, css, open_blank_tab }
 import ../examples { Example }
 import ../samples { falling }
-import ../words/figures
+import ../words/times
 import ./helpers { alerts, box, field_slider, on_ruler, open_with, passes, set_site, show_time }
 
 with test_tabs
@@ -71,7 +71,7 @@ fn expected_warning(tab: BrowserTab) -> List<Text> {
     if is_down(motion, decay, middle) { down = middle } else { up = middle }
   }
 
-  [down_by(figures.utc(Moment.from_seconds(1_221_913_540 + down)))]
+  [down_by(times.marked(1_221_913_540 + down, :utc))]
 }
 
 // The seconds are counted from 12:25:40, and the epoch is 0.104192 s after that.

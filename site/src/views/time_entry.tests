@@ -3,6 +3,7 @@ import time
 import ../examples { Example }
 import ../samples { station_with }
 import ../words/figures
+import ../words/times
 import ./helpers {
   alerts, box, is_satellite_at, lap_slider, on_ruler, open_station, open_with, show_time,
   time_shown,
@@ -98,7 +99,7 @@ test "Now reads the clock once, in UTC" {
   day = "{(today.year % 100).zero_pad(2)}{today.day_of_year().zero_pad(3)}"
   tab = open_with(station_with("08264", day), zone: "Asia/Tokyo")
   wait(1700ms)
-  now = figures.utc(Clock.now().round_down(1s))
+  now = times.marked(Clock.now().seconds(), :utc)
   tab.click("Now")
   wait(5s)
   expect time_shown(tab)[0] == now and "{tab.value("Time, UTC")} UTC" == now

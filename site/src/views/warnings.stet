@@ -32,7 +32,7 @@ pub view ClearanceFlag(orbit: Orbit) {
 pub view Reentry(orbit: Orbit, ...p) {
   if orbit.down_by is some(second) {
     <p class="alert danger reentry" ...>
-      "By its own decay, it will have come down by {times.stamp(:second(second), orbit.epoch, clock.zone)}, and maybe much sooner."
+      "By its own decay, it will have come down by {times.marked(second, clock.zone)}, and maybe much sooner."
     </p>
   }
 }

@@ -7,6 +7,7 @@ import ../tle/launch { Launch }
 import ../tle/layout { Field }
 import ../tle/line { Line }
 import ./figures { decimal, degrees, kilometers }
+import ./times
 
 pub fn role(field: Field) -> Text {
   match field {
@@ -55,7 +56,7 @@ pub fn finding(set: ElementSet, field: Field) -> Text? {
     :classification => secrecy(set.written(field))
     :launch => origin(set)
     :epoch_year => "Years from 57 to 99 are in the 1900s, and the rest are in the 2000s."
-    :epoch_day => "That’s {figures.utc(orbit.epoch)}."
+    :epoch_day => "That’s {times.stamp(:epoch, orbit.epoch, :utc)}."
     :check_one | :check_two => check(set.line(field.row))
     :inclination => heading(ellipse.inclination)
     :eccentricity => "It climbs {kilometers(ellipse.apogee_radius() - ellipse.perigee_radius())} from perigee to apogee."

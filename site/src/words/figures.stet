@@ -1,5 +1,4 @@
 // How numbers are written for people.
-import time
 
 // With commas, a real minus sign, and no sign on a number that rounds to zero.
 pub fn decimal(number: F64, places: Int) -> Text {
@@ -42,14 +41,8 @@ pub fn span(exact_seconds: F64) -> Text {
   }
 }
 
-pub fn utc(moment: Moment) -> Text {
-  stamp = time.format_ms(moment + 500ms)
-  "{stamp[..10]} {stamp[11..19]} UTC"
-}
-
 expect decimal(-1234.56, 1) == "−1,234.6" and decimal(-0.04, 1) == "0.0"
 expect azimuth(359.94) == "359.9°" and azimuth(359.96) == "0.0°"
 expect coordinates(-2.07, 82.99) == "2.1° S, 83.0° E"
 expect span(59.6) == "1 min 0 s" and span(7199.7) == "2 h 0 min 0 s"
 expect span(1_182_024.85) == "13 d 16 h 20 min"
-expect utc(Moment.from_ms(86_399_999)) == "1970-01-02 00:00:00 UTC"

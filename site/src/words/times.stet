@@ -6,27 +6,40 @@ import ../orbit/time_zone { TimeZone }
 import ./figures
 import ./typed_time { BadTime }
 
+// A second as it would be typed. If the clocks show that time twice, its offset says which it is.
+pub fn written(second: Int, zone: TimeZone) -> Text {
+  wall_time = zone.wall_time(second)
+  plain = date_and_time(wall_time)
+  if zone.seconds_at(wall_time).size > 1 { "{plain} {zone.written_offset(second)}" } else { plain }
+}
+
+fn date_and_time(wall_time: Int) -> Text {
+  iso = time.format_ms(Moment.from_seconds(wall_time))
+  "{iso[..10]} {iso[11..19]}"
+}
+
+// The same, with "UTC" or "local" after it.
+pub fn marked(second: Int, zone: TimeZone) -> Text { "{written(second, zone)} {zone.mark()}" }
+
+// A refusal only marks a time that's local.
+fn marked_if_local(second: Int, zone: TimeZone) -> Text {
+  if zone == :utc { written(second, zone) } else { marked(second, zone) }
+}
+
+// The time that's shown, which a lap may have taken far from the epoch.
 pub fn stamp(shown: Instant, epoch: Moment, zone: TimeZone) -> Text {
   second = if shown is :second(whole) { whole } else { nearest_second(epoch) }
 
   // A tiny mean motion makes a lap longer than the calendar.
   last = time.max_millis / 1000
   if second > last + 86_400 or zone.wall_time(second) > last { return "beyond the year 9999" }
-  "{written(second, zone)} {if zone == :utc { "UTC" } else { "local" }}"
+  marked(second, zone)
 }
 
 pub fn nearest_second(epoch: Moment) -> Int { (epoch + 500ms).seconds() }
 
-// A second as it would be typed. If the clocks show that time twice, its offset says which it is.
-pub fn written(second: Int, zone: TimeZone) -> Text {
-  wall_time = zone.wall_time(second)
-  plain = figures.utc(Moment.from_seconds(wall_time)).replace(" UTC", "")
-  if zone.seconds_at(wall_time).size > 1 { "{plain} {zone.written_offset(second)}" } else { plain }
-}
-
 pub fn zone_name(zone: TimeZone) -> Text {
-  :local(name) = zone else return "UTC"
-  if name.is_empty() { "local" } else { "local ({name})" }
+  if zone is :local(name) and not name.is_empty() { "{zone.mark()} ({name})" } else { zone.mark() }
 }
 
 pub fn from_epoch(seconds: F64) -> Text {
@@ -38,7 +51,7 @@ pub fn from_epoch(seconds: F64) -> Text {
 pub fn describe(bad: BadTime, epoch: Moment, zone: TimeZone) -> Text {
   match bad {
     :unreadable =>
-      "Write the time as {written(epoch.seconds(), zone)}{label(zone)}. The seconds are optional."
+      "Write the time as {marked_if_local(epoch.seconds(), zone)}. The seconds are optional."
     :no_such_time => "There’s no such time. Check the month, the day and the time of day."
     :skipped => "There’s no such local time. The clocks skip it as they go forward."
     :repeated(first, again) =>
@@ -73,10 +86,7 @@ fn offer_both(first: Int, again: Int, zone: TimeZone) -> Text {
 }
 
 fn describe_too_far(epoch: Moment, zone: TimeZone) -> Text {
+  (first, last) = (time_limit.earliest(epoch), time_limit.latest(epoch))
   "That’s over {most_days} days from the epoch. Choose a time from "
-    + "{written(time_limit.earliest(epoch), zone)} to {written(time_limit.latest(epoch), zone)}{label(zone)}."
-}
-
-fn label(zone: TimeZone) -> Str {
-  if zone == :utc { "" } else { " local" }
+    + "{written(first, zone)} to {marked_if_local(last, zone)}."
 }

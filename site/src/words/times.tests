@@ -50,6 +50,8 @@ test "only a time that comes twice has an offset, and the epoch is rounded befor
   }
 }
 
+expect stamp(:epoch, Moment.from_ms(86_399_999), :utc) == "1970-01-02 00:00:00 UTC"
+
 test "the calendar ends by the clock that's in use" {
   (name, ahead) = each<(Str, Int)>(("Asia/Tokyo", 9), ("Pacific/Honolulu", -10))
   last = time.max_millis / 1000 - ahead * 3600

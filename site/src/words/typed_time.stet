@@ -25,11 +25,11 @@ pub fn read(typed: Str, epoch: Moment, zone: TimeZone) -> Int {
   claim if succeeds { is_within_30_days(result, epoch) }
 
   text = typed.trim()
-  if zone == :utc or text.ends_with("UTC") {
-    return only_in_reach([read_wall_time(without(text, "UTC"))], epoch)
+  if zone == :utc or text.ends_with(TimeZone.utc.mark()) {
+    return only_in_reach([read_wall_time(without_mark(text, :utc))], epoch)
   }
 
-  (plain, offset) = cut_offset(without(text, "local"))
+  (plain, offset) = cut_offset(without_mark(text, zone))
   wall_time = read_wall_time(plain)
   seconds = zone.seconds_at(wall_time)
   if seconds.is_empty() { fail BadTime.skipped }
@@ -40,7 +40,9 @@ pub fn read(typed: Str, epoch: Moment, zone: TimeZone) -> Int {
   only_in_reach(meant, epoch)
 }
 
-fn without(text: Str, label: Str) -> Str { (text.strip_suffix(label) else text).trim() }
+fn without_mark(text: Str, zone: TimeZone) -> Str {
+  (text.strip_suffix(zone.mark()) else text).trim()
+}
 
 // An offset is whatever follows the time of day, if that has a sign in it. So "-5" and "UTC−5" are
 // offsets, and can be told the right form. The search starts after the date, whose hyphens aren't
