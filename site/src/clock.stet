@@ -26,13 +26,19 @@ pub live is_typed_refused = @refusal is some(bad) and bad is not :now_too_far(_)
 
 pub fn type_time(text: Str) { @typed = text }
 
-pub fn choose_typed(epoch: Moment) {
-  second = typed_time.read(@typed, epoch, @zone) catch bad {
-    @refusal = bad
-    return
-  }
+type InBox = taken(second: Int) | refused(BadTime)
 
-  choose(:second(second))
+// What would become of the box's text, if it were shown now.
+fn read_box(epoch: Moment) -> InBox {
+  second = typed_time.read(@typed, epoch, @zone) catch bad { return :refused(bad) }
+  :taken(second)
+}
+
+pub fn choose_typed(epoch: Moment) {
+  match read_box(epoch) {
+    :taken(second) => choose(:second(second))
+    :refused(bad) => @refusal = bad
+  }
 }
 
 pub fn choose_now(epoch: Moment) {
@@ -53,22 +59,14 @@ pub fn device_zone() -> TimeZone {
 
 // Only the chosen time is rewritten. Other text may have been typed with the new zone in mind.
 pub fn use_zone(next: TimeZone, epoch: Moment) {
-  if @chosen is :second(second) and is_in_box(second, epoch) {
+  if @chosen is :second(second) and read_box(epoch) == :taken(second) {
     @typed = times.written(second, next)
   }
 
   @zone = next
-  if @is_typed_refused and fault_in_box(epoch) != @refusal { @refusal = none }
-}
-
-fn is_in_box(second: Int, epoch: Moment) -> Bool {
-  in_box = typed_time.read(@typed, epoch, @zone) catch _ { return false }
-  in_box == second
-}
-
-fn fault_in_box(epoch: Moment) -> BadTime? {
-  _ = typed_time.read(@typed, epoch, @zone) catch bad { return bad }
-  none
+  if @is_typed_refused and @refusal is some(bad) and read_box(epoch) != :refused(bad) {
+    @refusal = none
+  }
 }
 
 pub fn back_to_epoch() {
