@@ -22,9 +22,7 @@ pub type Flaw =
   | too_long
   | misfit(Column)
 
-// `place` is where the line is in the pasted text, counting from 1.
-pub data PastedLine { place: Size, text: Text }
-pub data BadLine { key row: Row, pasted: PastedLine, flaw: Flaw }
+pub data BadLine { key row: Row, text: Text, flaw: Flaw }
 
 pub type Problem =
   | empty
@@ -109,11 +107,11 @@ pub fn decode(text: Str) -> Satellite {
   name = take_name(edit lines)
   [first, second] = lines else {
     if lines.size > 2 { fail Problem.too_many(count) }
-    if is_run_together(lines[0].text) { fail Problem.run_together }
+    if is_run_together(lines[0]) { fail Problem.run_together }
     fail Problem.one_line
   }
 
-  if first.text.starts_with("2 ") and second.text.starts_with("1 ") { fail Problem.swapped }
+  if first.starts_with("2 ") and second.starts_with("1 ") { fail Problem.swapped }
   Satellite { name, set: decode_pair(first, second) }
 }
 
@@ -124,7 +122,7 @@ pub fn whole_lines(text: Str) -> List<Str> {
   claim result.size == 3 or result == all
   claim result.size <= all.size
 
-  lines = text.lines().filter(other => not other.is_blank()).map(other => other.trim_end())
+  lines = nonblank_lines(text)
   var found = List<Str>()
   for index, written in lines {
     invariant found == lines[..index].filter(is_whole)
@@ -160,28 +158,19 @@ pub proof fn whole_lines_are_the_set(text: Str) {
   }
 }
 
-fn nonblank_lines(text: Str) -> List<PastedLine> {
-  claim result.map(pasted => pasted.text[..]) == format.written_lines(text)
+fn nonblank_lines(text: Str) -> List<Str> {
+  claim result == format.written_lines(text)
 
-  var lines = List<PastedLine>()
-  for index, written in text.lines() {
-    invariant lines.map(pasted => pasted.text[..])
-      == text.lines()[..index].filter(other => not other.is_blank()).map(other => other.trim_end())
-
-    if written.is_blank() { continue }
-    lines.push(PastedLine { place: index + 1, text: written.trim_end() })
-  }
-
-  lines
+  text.lines().filter(written => not written.is_blank()).map(written => written.trim_end())
 }
 
 // Catalogs often put the satellite's name above its lines, and some number that line 0.
-fn take_name(edit lines: List<PastedLine>) -> Text? {
+fn take_name(edit lines: List<Str>) -> Text? {
   has_room = lines.size > 2
-    or (lines.size == 2 and (lines[1].text.starts_with("1 ") or looks_like_elements(lines[1].text)))
-  if not has_room or looks_like_elements(lines[0].text) { return none }
+    or (lines.size == 2 and (lines[1].starts_with("1 ") or looks_like_elements(lines[1])))
+  if not has_room or looks_like_elements(lines[0]) { return none }
   heading = lines.remove(0)
-  heading.text.trim().trim_prefix("0 ")
+  heading.trim().trim_prefix("0 ")
 }
 
 // Whatever has happened to its spaces, a whole line has at least 30 digits, unless it's a line 1
@@ -203,17 +192,17 @@ fn is_run_together(text: Str) -> Bool {
 
 fn count_digits(text: Str) -> Int { text.bytes.count(character => character.is_digit()) }
 
-pub fn decode_pair(first: PastedLine, second: PastedLine) -> ElementSet {
+fn decode_pair(first: Str, second: Str) -> ElementSet {
   // Nothing is guessed around: what's decoded is what was given, in the columns it was given in.
-  claim if succeeds { result.one.columns == first.text.bytes }
-  claim if succeeds { result.two.columns == second.text.bytes }
-  claim if first.text.size != 69 or second.text.size != 69 { fails :bad_lines(_) }
-  claim succeeds == format.is_set(first.text, second.text)
-  claim if format.is_line_one(first.text) and format.is_line_two(second.text) {
+  claim if succeeds { result.one.columns == first.bytes }
+  claim if succeeds { result.two.columns == second.bytes }
+  claim if first.size != 69 or second.size != 69 { fails :bad_lines(_) }
+  claim succeeds == format.is_set(first, second)
+  claim if format.is_line_one(first) and format.is_line_two(second) {
     succeeds or fails :nonsense(_, _)
   }
 
-  (some(one), some(two)) = (Line.of(:one, first.text), Line.of(:two, second.text))
+  (some(one), some(two)) = (Line.of(:one, first), Line.of(:two, second))
     else fail Problem.bad_lines(
       [diagnose(:one, first), diagnose(:two, second)].filter_map(bad => bad)
     )
@@ -223,8 +212,8 @@ pub fn decode_pair(first: PastedLine, second: PastedLine) -> ElementSet {
   }
 }
 
-fn diagnose(row: Row, pasted: PastedLine) -> BadLine? {
-  BadLine { row, pasted, flaw: try find_flaw(row, pasted.text) }
+fn diagnose(row: Row, text: Str) -> BadLine? {
+  BadLine { row, text, flaw: try find_flaw(row, text) }
 }
 
 fn find_flaw(row: Row, text: Str) -> Flaw? {

@@ -9,7 +9,7 @@ pub view Refusal(problem: Problem) {
     if problem is :bad_lines(lines) {
       for bad in lines {
         <p class="alert danger" role="alert">{problems.describe_line(bad)}</p>
-        <Ruler row={bad.row} text={bad.pasted.text} set={none}/>
+        <Ruler row={bad.row} text={bad.text} set={none}/>
       }
     }
     if problem is :nonsense(_, failing) {

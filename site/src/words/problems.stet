@@ -31,12 +31,12 @@ table range(field: Field) -> Str {
 
 pub fn describe_line(bad: BadLine) -> Text {
   name = "Line {bad.row.number}"
-  width = "{name} has {bad.pasted.text.size.with_noun("column", "columns")}, not {line_width}"
+  width = "{name} has {bad.text.size.with_noun("column", "columns")}, not {line_width}"
   match bad.flaw {
     :foreign(column, character) =>
       "{name} has {foreign(character)} in column {column}. Only plain ASCII belongs."
     :indented => "{name} begins with a space, which pushes every field out of its columns."
-    :collapsed(column) if column > bad.pasted.text.size =>
+    :collapsed(column) if column > bad.text.size =>
       "{width}. Its spaces have been collapsed, or its end cut off."
     :collapsed(column) =>
       "{width}, and stops lining up at column {column}. Its spaces seem to have been collapsed, "
@@ -45,7 +45,7 @@ pub fn describe_line(bad: BadLine) -> Text {
       "{width}. A space or a digit is missing, at or before column {column}."
     :cut_short => "{width}. Something is missing at or near its end."
     :too_long => "{width}. Something has been added to it."
-    :misfit(column) => "{name} has {found(bad.pasted.text, column)} in column {column}, "
+    :misfit(column) => "{name} has {found(bad.text, column)} in column {column}, "
       + "where there should be {wanted(layout.slot(bad.row, column))}."
   }
 }
