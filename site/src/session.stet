@@ -6,6 +6,7 @@ import ./tle/adjust
 import ./tle/element_set { ElementSet }
 import ./tle/layout { Field }
 import ./tle/paste
+import ./tle/typing
 
 pub var pasted = Example.molniya.text()
 pub var selected = Field.inclination
@@ -20,7 +21,7 @@ pub live reading = paste.read(@pasted)
 
 // The browser can undo what's typed, but it knows nothing of the sliders.
 pub fn enter(text: Str) {
-  if paste.whole_lines(text) == paste.whole_lines(@pasted) {
+  if typing.leaves_lines_alone(@pasted, text) {
     @pasted = text
     return
   }

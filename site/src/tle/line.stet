@@ -79,6 +79,8 @@ pub fn digits(text: [u8]) -> Int {
   number
 }
 
+pub fn count_digits(text: Str) -> Int { text.bytes.count(character => character.is_digit()) }
+
 // The line with one field rewritten, and a new check digit. It's none if the text doesn't fit
 // there.
 pub fn Line.rewritten(self, field: Field, text: [u8]) -> Line? {

@@ -1,28 +1,18 @@
 // Finds the two lines in whatever was pasted, or says why they can't be read. Only blank lines and
 // the spaces after a line are passed over, since neither can move a column.
 import ./checksum
+import ./damage { BadLine }
 import ./element_set { ElementSet, Nonsense }
 import ./format
-import ./layout { Column, Row, line_width }
+import ./heading
+import ./layout { Row }
 import ./line { Line }
-import ./spacing
 
 pub data Satellite { name: Text?, set: ElementSet }
 
 pub fn Satellite.title(self) -> Text {
   @name else "Satellite {element_set.catalog_number(@set.one)}"
 }
-
-pub type Flaw =
-  | foreign(column: Int, character: Char)
-  | indented
-  | collapsed(Column)
-  | missing_character(Column)
-  | cut_short
-  | too_long
-  | misfit(Column)
-
-pub data BadLine { key row: Row, text: Text, flaw: Flaw }
 
 pub type Problem =
   | empty
@@ -104,10 +94,10 @@ pub fn decode(text: Str) -> Satellite {
   var lines = nonblank_lines(text)
   count = lines.size
   if count == 0 { fail Problem.empty }
-  name = take_name(edit lines)
+  name = heading.take_name(edit lines)
   [first, second] = lines else {
     if lines.size > 2 { fail Problem.too_many(count) }
-    if is_run_together(lines[0]) { fail Problem.run_together }
+    if damage.is_run_together(lines[0]) { fail Problem.run_together }
     fail Problem.one_line
   }
 
@@ -115,82 +105,11 @@ pub fn decode(text: Str) -> Satellite {
   Satellite { name, set: decode_pair(first, second) }
 }
 
-// The lines that fit the format, without whatever has been typed around them. It stops at three,
-// which can't be a set, so that typing in a whole catalog stays quick.
-pub fn whole_lines(text: Str) -> List<Str> {
-  spec all = format.written_lines(text).filter(is_whole)
-  claim result.size == 3 or result == all
-  claim result.size <= all.size
-
-  lines = nonblank_lines(text)
-  var found = List<Str>()
-  for index, written in lines {
-    invariant found == lines[..index].filter(is_whole)
-
-    if is_whole(written) { found.push(written) }
-    if found.size == 3 { break }
-  }
-
-  found
-}
-
-fn is_whole(text: Str) -> Bool {
-  Line.of(:one, text) is not none or Line.of(:two, text) is not none
-}
-
-// Two texts that are decoded have the same whole lines just when they have the same set, so nothing
-// that's kept from one set is ever shown with another.
-pub proof fn whole_lines_are_the_set(text: Str) {
-  claim if read(text) is :decoded(satellite) {
-    whole_lines(text).size == 2
-      and whole_lines(text)[0].bytes == satellite.set.one.columns
-      and whole_lines(text)[1].bytes == satellite.set.two.columns
-  }
-
-  :decoded(decoded) = read(text) else return
-  lines = format.written_lines(text)
-  prove is_whole(lines[lines.size - 2]) and is_whole(lines[lines.size - 1])
-  if lines.size == 3 {
-    if is_whole(lines[0]) { format.respaced_lines_have_elements(lines[0], lines[0]) }
-    prove lines == [lines[0], lines[1], lines[2]]
-  } else {
-    prove lines == [lines[0], lines[1]]
-  }
-}
-
-fn nonblank_lines(text: Str) -> List<Str> {
+pub fn nonblank_lines(text: Str) -> List<Str> {
   claim result == format.written_lines(text)
 
   text.lines().filter(written => not written.is_blank()).map(written => written.trim_end())
 }
-
-// Catalogs often put the satellite's name above its lines, and some number that line 0.
-fn take_name(edit lines: List<Str>) -> Text? {
-  has_room = lines.size > 2
-    or (lines.size == 2 and (lines[1].starts_with("1 ") or looks_like_elements(lines[1])))
-  if not has_room or looks_like_elements(lines[0]) { return none }
-  heading = lines.remove(0)
-  heading.trim().trim_prefix("0 ")
-}
-
-// Whatever has happened to its spaces, a whole line has at least 30 digits, unless it's a line 1
-// with blank fields. One that's been cut off still begins with its own number and the satellite's.
-fn looks_like_elements(text: Str) -> Bool {
-  digit_count = count_digits(text)
-  unindented = text.trim_start()
-  is_numbered = unindented.starts_with("1 ") or unindented.starts_with("2 ")
-  digit_count >= 30
-    or (is_numbered and (digit_count >= 5 or text.size > line_width / 2))
-    or spacing.has_line_one(text)
-}
-
-// A sparse pair that's been collapsed isn't very wide, but it has 61 digits, which no line can.
-fn is_run_together(text: Str) -> Bool {
-  text.size > line_width * 3 / 2
-    or (text.size > line_width and text.starts_with("1 ") and count_digits(text) >= 61)
-}
-
-fn count_digits(text: Str) -> Int { text.bytes.count(character => character.is_digit()) }
 
 fn decode_pair(first: Str, second: Str) -> ElementSet {
   // Nothing is guessed around: what's decoded is what was given, in the columns it was given in.
@@ -204,38 +123,10 @@ fn decode_pair(first: Str, second: Str) -> ElementSet {
 
   (some(one), some(two)) = (Line.of(:one, first), Line.of(:two, second))
     else fail Problem.bad_lines(
-      [diagnose(:one, first), diagnose(:two, second)].filter_map(bad => bad)
+      [damage.diagnose(:one, first), damage.diagnose(:two, second)].filter_map(bad => bad)
     )
 
   ElementSet(one, two) catch nonsense {
     fail Problem.nonsense(nonsense, [one, two].filter(aligned => not aligned.check().passes()))
   }
-}
-
-fn diagnose(row: Row, text: Str) -> BadLine? {
-  BadLine { row, text, flaw: try find_flaw(row, text) }
-}
-
-fn find_flaw(row: Row, text: Str) -> Flaw? {
-  claim if not line.is_aligned(row, text) { result is not none }
-  claim if line.is_aligned(row, text) { result is none }
-  claim if format.is_collapsed(text, row.number) { result is some(:collapsed(_)) }
-
-  for index, character in text.char_list() {
-    if character is not ' '..='~' { return :foreign(index + 1, character) }
-  }
-
-  if text.starts_with(" ") { return :indented }
-  if text.size > line_width { return :too_long }
-  proof if text.size == line_width { line.pattern_is_the_format(row, text) }
-  column = try line.first_misfit(row, text)
-  if text.size == line_width { return :misfit(column) }
-
-  // A short line that still has a run of spaces was damaged in some other way.
-  if text.contains("  ") {
-    return if column > text.size { :cut_short } else { :missing_character(column) }
-  }
-
-  // Collapsing can't change the line's number, or the space after it.
-  if column <= min(2, text.size) { :misfit(column) } else { :collapsed(column) }
 }

@@ -1,7 +1,8 @@
 // Says what's wrong with the pasted text, and what to do about it.
+import ../tle/damage { BadLine }
 import ../tle/layout { Column, Field, Slot, line_width }
 import ../tle/line { Line }
-import ../tle/paste { BadLine, Problem }
+import ../tle/paste { Problem }
 import ./names
 
 pub fn describe(problem: Problem) -> Text {
