@@ -4,6 +4,7 @@ import ./clock
 import ./orbit/orbit { Orbit }
 import ./orbit/position { Position }
 import ./session
+import ./tle/element_set { ElementSet }
 import ./tle/layout { Row }
 import ./tle/paste { Satellite }
 import ./views/inspector { Inspector }
@@ -22,7 +23,7 @@ fn take_paste(event: TextEvent) {
   text = event.text.replace("\r\n", "\n").replace("\r", "\n")
   if text.is_blank() or (event.in_text_field and not text.trim().has('\n')) { return }
   event.prevent_default()
-  session.replace(text)
+  session.fill_box(text)
 }
 
 view Page() {
@@ -38,7 +39,9 @@ view Page() {
       <PasteBox/>
     </header>
     match session.reading {
-      :decoded(satellite) => <Decoded satellite={satellite}/>
+      :decoded(satellite) => {
+        if session.set_in_force is some(set) { <Decoded satellite={satellite} set={set}/> }
+      }
       :refused(problem) => <Refusal problem={problem}/>
     }
     <toasts.ToastList/>
@@ -46,18 +49,18 @@ view Page() {
   </main>
 }
 
-view Decoded(satellite: Satellite) {
-  live set = session.altered else satellite.set
-  live orbit = Orbit(@set)
+// `satellite` is as it was pasted, and `set` has the sliders' changes.
+view Decoded(satellite: Satellite, set: ElementSet) {
+  live orbit = Orbit(set)
   live shown = clock.start.after_laps(clock.laps, @orbit.period_seconds, @orbit.epoch)
   live position = Position(@orbit, @shown.seconds_after(@orbit.epoch))
 
   <section class="panel rulers" aria-label="The lines, column by column">
     for row in Row.all {
-      <Ruler row={row} text={@set.line(row).text()} set={copy @set}/>
+      <Ruler row={row} text={set.line(row).text()} set={copy set}/>
     }
   </section>
-  <FailedChecks set={@set}/>
+  <FailedChecks set={set}/>
   <div class="stage">
     <Viewer
       name={satellite.title()}
@@ -67,10 +70,10 @@ view Decoded(satellite: Satellite) {
       position={@position}
     />
     <div class="beside">
-      <Inspector set={@set} field={session.selected}/>
+      <Inspector set={set} field={session.selected}/>
       <Summary orbit={@orbit}/>
     </div>
   </div>
-  <Sky set={@set} orbit={@orbit} position={@position}/>
+  <Sky set={set} orbit={@orbit} position={@position}/>
   <Whereabouts orbit={@orbit} position={@position}/>
 }

@@ -6,21 +6,19 @@ import ./orbit/orbit { Orbit }
 import ./orbit/passes { Pass, Search }
 import ./session
 import ./tle/element_set { ElementSet }
-import ./tle/paste { Reading }
 
 pub data Forecast { search: Search, passes: List<Pass> }
 
 // This is none unless there's an orbit that clears the Earth, a site and a lowest elevation.
-pub live wanted = search_for(session.reading, session.altered)
+pub live wanted = search_for(session.set_in_force)
 
 // While a search is under way, this is still the answer to an earlier one.
 pub var found: Forecast? = none
 
 pub live is_outdated = @found?.search != @wanted
 
-fn search_for(reading: Reading, altered: ElementSet?) -> Search? {
-  :decoded(satellite) = reading else return none
-  orbit = Orbit(altered else satellite.set)
+fn search_for(set: ElementSet?) -> Search? {
+  orbit = Orbit(try set)
   if orbit.passes_inside_earth { return none }
   Search {
     orbit,
@@ -33,7 +31,7 @@ fn search_for(reading: Reading, altered: ElementSet?) -> Search? {
 // A search isn't dropped when a slider moves on, or the list would wait for the drag to end.
 task follow {
   run while @wanted is not none
-  restart on session.arrivals
+  restart on session.lines_id
 
   @found = none
   loop {

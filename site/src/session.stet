@@ -8,57 +8,74 @@ import ./tle/layout { Field }
 import ./tle/paste
 import ./tle/typing
 
-pub var pasted = Example.molniya.text()
+// Someone's work is the box's text, with the sliders' changes. Those are made to a copy of the set,
+// so what was pasted is never lost.
+data Work { text: Text, altered: ElementSet? = none }
+
+// An untouched example or an empty box is nobody's own.
+fn Work.is_worth_keeping(self) -> Bool {
+  @altered is not none
+    or (not @text.is_blank() and Example.all.all(example => example.text() != @text))
+}
+
+var work = Work { text: Example.molniya.text() }
 pub var selected = Field.inclination
 
-// The sliders change this copy, so what was pasted is never lost.
-pub var altered: ElementSet? = none
+// The search for passes and the picture's view restart whenever this changes, and its value means
+// nothing. It changes with the box's text, apart from typing that leaves both lines alone.
+pub var lines_id = 0
 
-// This goes up whenever the box's text changes, apart from typing that leaves both lines alone.
-pub var arrivals = 0
+// The reading follows the text alone, so that moving a slider doesn't read the box again.
+pub live box_text = @work.text
+pub live reading = paste.read(@box_text)
+pub live is_altered = @work.altered is not none
 
-pub live reading = paste.read(@pasted)
+// The set on the ruler, which every figure comes from. It's none just when the text is refused.
+pub live set_in_force: ElementSet? = match @reading {
+  :decoded(satellite) => @work.altered else satellite.set
+  :refused(_) => none
+}
 
 // The browser can undo what's typed, but it knows nothing of the sliders.
-pub fn enter(text: Str) {
-  if typing.leaves_lines_alone(@pasted, text) {
-    @pasted = text
+pub fn type_in_box(text: Str) {
+  if typing.leaves_lines_alone(@work.text, text) {
+    @work.text = text
     return
   }
 
-  if @altered is not none { offer_back(@pasted, @altered) }
-  show(text, none)
+  if @is_altered { offer_back(@work) }
+  start_afresh(Work { text })
 }
 
-// The browser can't undo this at all, since it's the page that fills the box.
-pub fn replace(text: Str, changed: ElementSet? = none) {
-  is_own_text = not @pasted.is_blank() and Example.all.all(example => example.text() != @pasted)
-  is_work = is_own_text or @altered is not none
-  if is_work and (text != @pasted or changed != @altered) { offer_back(@pasted, @altered) }
-  show(text, changed)
+// For an example, Clear, or a paste that the page takes. The browser can't undo those at all, since
+// it's the page that fills the box.
+pub fn fill_box(text: Str) { put_aside_for(Work { text }) }
+
+fn put_aside_for(next: Work) {
+  if @work.is_worth_keeping() and next != @work { offer_back(@work) }
+  start_afresh(next)
 }
 
-action offer_back(text: Text, changed: ElementSet?) {
+action offer_back(last: Work) {
   overlap if running
 
   if await toasts.show_with_button("Your last lines were put aside.", "Bring them back") {
-    replace(text, changed: changed)
+    put_aside_for(last)
   }
 }
 
-fn show(text: Str, changed: ElementSet?) {
-  if text != @pasted { @arrivals += 1 }
-  @pasted = text
-  @altered = changed
+fn start_afresh(next: Work) {
+  if next.text != @work.text { @lines_id += 1 }
+  @work = next
   clock.back_to_epoch()
 }
 
 pub fn select(field: Field) { @selected = field }
 
 pub fn alter(field: Field, number: Int) {
-  :decoded(satellite) = @reading else return
-  changed = adjust.with_number(@altered else satellite.set, field, number) else return
-  @altered = if changed == satellite.set { none } else { changed }
+  (:decoded(satellite), some(set)) = (@reading, @set_in_force) else return
+  altered = adjust.with_number(set, field, number) else return
+  @work.altered = if altered == satellite.set { none } else { altered }
 }
 
-pub fn undo_changes() { @altered = none }
+pub fn undo_changes() { @work.altered = none }

@@ -3,7 +3,7 @@ import ../examples { Example }
 import ../session
 
 fn clear() {
-  session.replace("")
+  session.fill_box("")
   Window.focus("lines")
 }
 
@@ -17,15 +17,15 @@ pub view PasteBox() {
       wrap="off"
       spellcheck="false"
       autocapitalize="off"
-      value={session.pasted}
-      on.input={session.enter(value)}
+      value={session.box_text}
+      on.input={session.type_in_box(value)}
     ></textarea>
     <div class="examples" role="group" aria-label="Examples">
       for example in Example.all {
         <button
           class="small ghost"
-          aria-pressed={session.pasted == example.text()}
-          on.click={session.replace(example.text())}
+          aria-pressed={session.box_text == example.text()}
+          on.click={session.fill_box(example.text())}
         >
           {example.label}
         </button>

@@ -36,7 +36,7 @@ pub view Viewer(name: Str, as_pasted: Ellipse, orbit: Orbit, shown: Instant, pos
   live caption = highlight.caption(position, session.selected)
 
   task start_afresh {
-    restart on session.arrivals
+    restart on session.lines_id
 
     move_to(none)
   }
@@ -108,7 +108,7 @@ pub view Viewer(name: Str, as_pasted: Ellipse, orbit: Orbit, shown: Instant, pos
     <header>
       <hgroup>
         <h2>
-          <span class="name">{name}</span> if session.altered is not none { "(altered)" }
+          <span class="name">{name}</span> if session.is_altered { "(altered)" }
         </h2>
         <p>"Drag to turn"</p>
       </hgroup>

@@ -39,7 +39,7 @@ pub view WhatIf(set: ElementSet, field: Field, scale: Scale) {
     if Orbit(set).passes_inside_earth { <strong class="underground">"Inside the Earth"</strong> }
     if @is_checked {
       <div class="row">
-        <button class="small" disabled={session.altered is none} on.click={session.undo_changes()}>
+        <button class="small" disabled={not session.is_altered} on.click={session.undo_changes()}>
           "Undo changes"
         </button>
         <button class="small ghost" on.click={copy_lines("{set.one.text()}\n{set.two.text()}\n")}>
