@@ -105,7 +105,7 @@ Every proof stops short of the screen. No claim covers the shared state, the vie
 - Proved: when the box can be decoded, the lines that are compared before and after a key are just the set's two.
 - Only tested: that the page then keeps everything, and that it starts afresh if they differ.
 
-Pasting, dragging, pinching, the wheel and the keys are only tested. Ctrl and the wheel, the screenshots, the dashes, the width of the list of passes and the searches for what's unreadable or covered are in test/chromium.py, which needs Python 3 and Chromium. So does test/local_time.py, which sets the device's clock, moves its zone, and fits a long zone name to 13 widths, and test/touch.py, which swipes on two phones held sideways, and measures what's left to swipe on 70 touch screens. test/paper.py measures the contrast of all the text in the print styles, but where the sheets break has only been looked at.
+Pasting, dragging, pinching, the wheel and the keys are only tested. Ctrl and the wheel, the screenshots, the dashes, the width of the list of passes and the searches for what's unreadable or covered are in test/screen.py, which needs Python 3 and Chromium. So does test/local_time.py, which sets the device's clock, moves its zone, and fits a long zone name to 13 widths, and test/touch.py, which swipes on two phones held sideways, and measures what's left to swipe on 70 touch screens. test/paper.py measures the contrast of all the text in the print styles, but where the sheets break has only been looked at.
 
 Everything in floating point is only tested: the period, the altitudes, Kepler's equation, the drift, the position, the look angles and the drawing. So is the rule that at M = 0 all three anomalies are zero. Most of the expected figures come from a separate calculation of the same model. Four low orbits' positions at the epoch are within 20 km of SGP4's, as worked out from its formulas without their documents to hand. No high orbit has been compared.
 

@@ -1,11 +1,9 @@
-#!/usr/bin/env python3
+#!/usr/bin/env -S python3 -B
 """Checks in Chromium that the page's text can be read in print, with backgrounds on or off."""
 import json
-import signal
-import sys
 
-sys.dont_write_bytecode = True
-from chromium import FALLING_AND_UNCHECKED, SPARSE, TIME_LIMIT_SECONDS, UNREADABLE_TEXT, find_chromium, open_page
+from driver import open_page
+from page import FALLING_AND_UNCHECKED, SPARSE, UNREADABLE_TEXT, set_site, show_time, wait_for_passes
 
 PASSES_AND_FIGURES = ".stamp, .passes strong, .entries input, .figure, .ruler .restored"
 
@@ -64,11 +62,6 @@ def expect_readable(tab, selector):
     assert not faults, f"{len(faults)} pieces of text are too faint, such as {faults[:20]}"
 
 
-def wait_for_passes(tab):
-    while tab.run("document.querySelector('.searching') != null"):
-        tab.settle()
-
-
 def everything_is_readable(tab):
     """The widths are those of a sheet of paper, either way up."""
     wait_for_passes(tab)
@@ -80,28 +73,24 @@ def everything_is_readable(tab):
 
 
 def main():
-    signal.signal(signal.SIGALRM, lambda *_: sys.exit("out of time"))
-    signal.alarm(TIME_LIMIT_SECONDS)
-    with open_page(find_chromium()) as tab:
+    with open_page() as tab:
         tab.call("Emulation.setEmulatedMedia", media="print")
         tab.resize(720, 1000)
-        tab.click(".examples button:nth-child(2)")  # Space station
-        tab.type("[aria-label=Latitude]", "40.7")
-        tab.type("[aria-label=Longitude]", "-74")
+        tab.press("Space station")
+        set_site(tab, "40.7", "-74")
         wait_for_passes(tab)
         assert tab.run("document.querySelectorAll('.passes strong').length") == 18
         assert tab.box(".pass-table table")["bottom"] <= tab.box(".pass-table")["bottom"], "the list is cut off"
         expect_readable(tab, PASSES_AND_FIGURES)
 
-        tab.click(".passes tbody tr:nth-child(2) button")
+        tab.press("Pass 2")
         tab.type(".what-if input", "180")
         for field in tab.run("[...document.querySelectorAll('[data-field]')].map(field => field.dataset.field)"):
             tab.click(f"[data-field={field}]")
             expect_readable(tab, ".rulers, .stage")
 
         tab.click("[data-field=mean_motion]")
-        tab.type("#time", "never")
-        tab.click(".time-entry button")
+        show_time(tab, "never")
         everything_is_readable(tab)
         for text in OTHER_SETS:
             tab.type("textarea", text)

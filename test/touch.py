@@ -1,10 +1,7 @@
-#!/usr/bin/env python3
+#!/usr/bin/env -S python3 -B
 """Tries swipes and drags in Chromium, on touch screens that are too short for the whole picture."""
-import signal
-import sys
-
-sys.dont_write_bytecode = True
-from chromium import TIME_LIMIT_SECONDS, find_chromium, open_page, overlaps, show_passes
+from driver import open_page
+from page import overlaps, set_site, wait_for_passes
 
 SIDEWAYS = [(844, 340), (667, 320)]
 
@@ -64,7 +61,7 @@ def a_fifth_scrolls(tab, selector, width, height):
 
 
 def drag_turns_globe(tab):
-    tab.click(".tools button:nth-child(2)")  # Reset view, since other swipes may have tipped it as far as it goes.
+    tab.press("Reset view")  # Other swipes may have tipped it as far as it goes.
     scroll_to_middle(tab, ".space")
     land = "document.querySelector('.land').getAttribute('d')"
     before, globe = tab.run(land), tab.box(".globe")
@@ -89,24 +86,23 @@ def nothing_traps_a_swipe(tab):
 
 
 def main():
-    signal.signal(signal.SIGALRM, lambda *_: sys.exit("out of time"))
-    signal.alarm(TIME_LIMIT_SECONDS)
-    with open_page(find_chromium()) as tab:
+    with open_page() as tab:
         tab.call("Emulation.setTouchEmulationEnabled", enabled=True)
-        show_passes(tab)
+        set_site(tab, "20", "0")
+        wait_for_passes(tab)
         tab.type("textarea", MANY_GUESSES)
         assert tab.box(".guesses table")["height"] > tab.box(".guesses")["height"]
         nothing_traps_a_swipe(tab)
 
-        tab.click(".examples button:nth-child(2)")  # Space station
+        tab.press("Space station")
         tab.type("[aria-label^=Lowest]", "0")
-        show_passes(tab)
+        wait_for_passes(tab)
         nothing_traps_a_swipe(tab)
         for width, height in SIDEWAYS:
             tab.resize(width, height)
             a_fifth_scrolls(tab, ".pass-table", width, height)
 
-        tab.click(".examples button:nth-child(7)")  # Falling rocket
+        tab.press("Falling rocket")
         for width, height in SIDEWAYS:
             tab.resize(width, height)
             flag_is_clear(tab)

@@ -1,5 +1,5 @@
 // Zooming the picture. `scroll_by` doesn't pass on a key that's held, so Ctrl and the wheel are
-// tried in test/chromium.py.
+// tried in test/screen.py.
 import test_tabs { BrowserTab, css, open_tab }
 import ./helpers { is_satellite_at, number }
 

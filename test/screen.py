@@ -1,28 +1,12 @@
-#!/usr/bin/env python3
-"""Tries the built page in Chromium, for what a page test can't do."""
-import contextlib
-import functools
-import http.server
-import json
+#!/usr/bin/env -S python3 -B
+"""Checks in Chromium how the page looks on a screen, and the wheel, for what a page test can't do."""
 import math
-import os
 import re
-import shutil
-import signal
-import subprocess
-import sys
-import tempfile
-import threading
-import time
+
+from driver import open_page
+from page import FALLING_AND_UNCHECKED, SPARSE, UNREADABLE_TEXT, overlaps, set_site, show_time, wait_for_passes
 
 CTRL, COMMAND = 2, 4
-TIME_LIMIT_SECONDS = 180
-
-# This orbit passes inside the Earth, and both of its check digits are wrong.
-FALLING_AND_UNCHECKED = """
-1 28872U 05037B   05333.02012661  .25992681  00000-0  24476-3 0  1530
-2 28872  96.4736 157.9986 0303955 244.0492 110.6523 16.46015938 10700
-"""
 
 # Every field is full, so each value is as wide as it can be.
 WIDEST = """
@@ -31,128 +15,10 @@ A NAME THAT IS FAR TOO LONG TO FIT BESIDE THE BUTTONS
 2 Z9999 151.6416 247.4627 0006703 130.5360 325.0288 15.72125391563534
 """
 
-# "not given" is wider than any number that the narrowest of these fields could hold.
-SPARSE = """
-1 Z9999U 98067ABC 08264.51782528 -.00002182 12345-67          0     8
-2 Z9999 151.6416 247.4627 0006703 130.5360 325.0288 15.72125391     2
-"""
-
-# Lists text that's printed over other text, or that leaves its panel or is cut off. That passes over
-# what scrolls, the drawings, and the satellite's name, which may end in an ellipsis.
-UNREADABLE_TEXT = """(() => {
-  const pieces = [], faults = [];
-  const nodes = document.createTreeWalker(document.querySelector('main'), NodeFilter.SHOW_TEXT);
-  for (let node; node = nodes.nextNode(); ) {
-    const panel = node.parentElement.closest('.panel');
-    if (!panel || !node.data.trim() || node.parentElement.closest('svg, .guesses, .pass-table')) continue;
-    const range = new Range();
-    range.selectNode(node);
-    if (node.data.startsWith('A NAME')) range.setStart(node, node.data.indexOf('BUTTONS') + 7);
-    const frame = (node.parentElement.closest('h2') ?? panel).getBoundingClientRect();
-    for (const box of range.getClientRects()) {
-      if (box.width == 0) continue;
-      if (box.left < frame.left - 1 || box.right > frame.right + 1) faults.push(`cut off: ${range}`);
-      for (const [text, other] of pieces) {
-        const across = Math.min(box.right, other.right) - Math.max(box.left, other.left);
-        const down = Math.min(box.bottom, other.bottom) - Math.max(box.top, other.top);
-        if (across > 1 && down > box.height / 2) faults.push(`overlap: ${text} | ${range}`);
-      }
-      pieces.push([`${range}`, box]);
-    }
-  }
-  return faults;
-})()"""
-
-
-class Tab:
-    """Speaks the DevTools protocol over a pair of pipes."""
-
-    def __init__(self, requests, replies):
-        self.requests, self.replies = requests, replies
-        self.unread, self.last_id, self.session = b"", 0, {}
-        target = self.call("Target.createTarget", url="about:blank")
-        self.session = self.call("Target.attachToTarget", flatten=True, **target)
-
-    def call(self, method, **params):
-        self.last_id += 1
-        request = {"id": self.last_id, "method": method, "params": params, **self.session}
-        self.requests.write(json.dumps(request).encode() + b"\0")
-        self.requests.flush()
-        while (reply := self.next_message()).get("id") != self.last_id:
-            pass
-        assert "error" not in reply, (method, reply)
-        return reply["result"]
-
-    def next_message(self):
-        while b"\0" not in self.unread:
-            more = self.replies.read1()
-            assert more, "Chromium has gone"
-            self.unread += more
-        message, self.unread = self.unread.split(b"\0", 1)
-        return json.loads(message)
-
-    def run(self, script):
-        reply = self.call("Runtime.evaluate", expression=script, returnByValue=True, awaitPromise=True)
-        assert "exceptionDetails" not in reply, (script, reply)
-        return reply["result"].get("value")
-
-    def settle(self):
-        self.run("new Promise(done => requestAnimationFrame(() => requestAnimationFrame(done)))")
-
-    def resize(self, width, height):
-        self.call("Emulation.setDeviceMetricsOverride", width=width, height=height, deviceScaleFactor=1, mobile=False)
-        self.settle()
-
-    def type(self, selector, text):
-        field = f"document.querySelector('{selector}')"
-        self.run(f"{field}.value = {json.dumps(text)}; {field}.dispatchEvent(new Event('input', {{ bubbles: true }}))")
-        self.settle()
-
-    def click(self, selector):
-        self.run(f"document.querySelector('{selector}').click()")
-        self.settle()
-
-    def box(self, selector):
-        return self.run(f"document.querySelector('{selector}').getBoundingClientRect().toJSON()")
-
-    def visit(self, address):
-        self.call("Page.navigate", url=address)
-        while not self.run("document.readyState == 'complete' && document.querySelector('.globe') != null"):
-            time.sleep(0.1)
-
-
-@contextlib.contextmanager
-def open_page(chromium):
-    class QuietFiles(http.server.SimpleHTTPRequestHandler):
-        def log_message(self, *_):
-            pass
-
-    files = functools.partial(QuietFiles, directory=os.environ["SITE"])
-    server = http.server.ThreadingHTTPServer(("127.0.0.1", 0), files)
-    threading.Thread(target=server.serve_forever, daemon=True).start()
-
-    profile = tempfile.mkdtemp()
-    flags = ["--headless", "--remote-debugging-pipe", "--disable-background-networking", f"--user-data-dir={profile}"]
-    if os.geteuid() == 0:
-        flags.append("--no-sandbox")  # Chromium has no sandbox for root. It opens only this page.
-
-    # Chromium reads requests from descriptor 3, and writes replies to 4.
-    command = ["sh", "-c", 'exec "$@" 3<&0 4>&1 </dev/null >/dev/null 2>&1', "sh", chromium, *flags]
-    browser = subprocess.Popen(command, stdin=subprocess.PIPE, stdout=subprocess.PIPE, start_new_session=True)
-    try:
-        tab = Tab(browser.stdin, browser.stdout)
-        tab.visit(f"http://127.0.0.1:{server.server_port}/")
-        yield tab
-    finally:
-        os.killpg(browser.pid, signal.SIGKILL)
-        browser.wait()
-        shutil.rmtree(profile, ignore_errors=True)
-
 
 def wheel_zooms(tab, key):
     tab.resize(1280, 1000)
-    tab.run("[...document.querySelectorAll('button')].find(b => b.textContent == 'Reset view').click()")
-    tab.settle()
+    tab.press("Reset view")
     radius = "Number(document.querySelector('.globe').getAttribute('r'))"
     unzoomed = tab.run(radius)
     box = tab.box(".space")
@@ -190,10 +56,6 @@ def warnings_are_painted(tab, text, count):
                 tab.settle()
                 pictures.append(tab.call("Page.captureScreenshot", clip={**clip, "scale": 1}))
             assert pictures[0] != pictures[1], f"can't be seen at {width} pixels: {tab.run(alert + '.textContent')}"
-
-
-def overlaps(a, b):
-    return a["left"] < b["right"] and b["left"] < a["right"] and a["top"] < b["bottom"] and b["top"] < a["bottom"]
 
 
 def flag_leaves_globe_clear(tab):
@@ -237,7 +99,8 @@ def text_is_readable(tab, text, notch="700"):
     tab.type("textarea", text)
     tab.click("[data-field=eccentricity]")
     tab.type(".what-if input", notch)
-    show_passes(tab)
+    set_site(tab, "20", "0")
+    wait_for_passes(tab)
     assert tab.run("document.querySelector('.viewer h2').textContent").endswith("(altered)")
     faults = {}
     for width in [*range(320, 420, 10), *range(420, 1400, 70), 561, 701, 1001]:
@@ -246,19 +109,12 @@ def text_is_readable(tab, text, notch="700"):
     assert not any(faults.values()), {width: found for width, found in faults.items() if found}
 
 
-def show_passes(tab):
-    tab.type("[aria-label=Latitude]", "20")
-    tab.type("[aria-label=Longitude]", "0")
-    while tab.run("document.querySelector('.searching') != null"):
-        tab.settle()
-
-
 def passes_fit(tab):
     """The table scrolls down and never sideways, and a press anywhere on a row chooses that pass."""
     tab.type("textarea", WIDEST)
-    tab.type("#time", "2008-10-17 13:00")
-    tab.click(".time-entry button")
-    show_passes(tab)
+    show_time(tab, "2008-10-17 13:00")
+    set_site(tab, "20", "0")
+    wait_for_passes(tab)
     table = "document.querySelector('.pass-table')"
     for index, width in enumerate([320, 390, 561, 641, 701, 769, 1001, 1280]):
         tab.resize(width, 800)
@@ -295,17 +151,8 @@ def selected_angle_is_readable(tab):
                 assert frame["left"] <= label["left"] and label["right"] <= frame["right"], (field, width)
 
 
-def find_chromium():
-    names = [os.environ.get("CHROME_PATH"), os.environ.get("CHROME"), "chromium", "chromium-browser", "google-chrome"]
-    chromium = next((name for name in names if name and shutil.which(name)), None)
-    assert chromium, "Chromium isn't on PATH, or at CHROME_PATH"
-    return chromium
-
-
 def main():
-    signal.signal(signal.SIGALRM, lambda *_: sys.exit("out of time"))
-    signal.alarm(TIME_LIMIT_SECONDS)
-    with open_page(find_chromium()) as tab:
+    with open_page() as tab:
         wheel_zooms(tab, CTRL)
         wheel_zooms(tab, COMMAND)
         warnings_are_painted(tab, FALLING_AND_UNCHECKED, count=3)
@@ -319,5 +166,4 @@ def main():
         selected_angle_is_readable(tab)
 
 
-if __name__ == "__main__":
-    main()
+main()
