@@ -52,7 +52,7 @@ def page_follows_device(tab):
 
 
 def local_time_fits(tab):
-    """This zone has one of the longest names, and its clocks went back at midnight on 2008-03-16."""
+    """This zone has one of the longest names, and its clocks went back at midnight on 2008-03-16. It's tried at 13 widths."""
     tab.call("Emulation.setTimezoneOverride", timezoneId="America/Argentina/Rio_Gallegos")
     tab.type("textarea", STATION.replace("08264", "08075"))
     tab.click(SWITCH)

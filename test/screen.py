@@ -39,7 +39,7 @@ def wheel_zooms(tab, key):
 
 
 def warnings_are_painted(tab, text, count):
-    """A warning that's transparent or covered looks the same once its ink is taken away."""
+    """A warning that's transparent or covered looks the same once its ink is taken away. This tries four widths."""
     tab.type("textarea", text)
     for width in [320, 600, 900, 1280]:
         tab.resize(width, 400)
@@ -59,7 +59,7 @@ def warnings_are_painted(tab, text, count):
 
 
 def flag_leaves_globe_clear(tab):
-    """The Earth is off center in a long orbit's picture, so these put perigee on each side of it."""
+    """The Earth is off center in a long orbit's picture, so these put perigee on each side of it, at 22 widths."""
     # Each is an inclination, an eccentricity, an argument of perigee and a mean motion.
     orbits = [(90, "0000000", 0, 17.04363), (90, "0000000", 0, 16.9), (90, "9999990", 90, 0.001)]
     orbits += [(tilt, "5400000", perigee, 6.9) for tilt in [0, 90] for perigee in [55, 90, 235, 270]]
@@ -96,6 +96,7 @@ def far_side_looks_behind(tab):
 
 
 def text_is_readable(tab, text, notch="700"):
+    """Searches the panels, at 27 widths, for text that's overprinted or cut off."""
     tab.type("textarea", text)
     tab.click("[data-field=eccentricity]")
     tab.type(".what-if input", notch)

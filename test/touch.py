@@ -3,6 +3,7 @@
 from driver import open_page
 from page import overlaps, set_site, wait_for_passes
 
+# Two phones, held sideways.
 SIDEWAYS = [(844, 340), (667, 320)]
 
 # The least share of the screen, wherever the page is scrolled to, that's clear of everything that
@@ -76,6 +77,7 @@ def flag_is_clear(tab):
 
 
 def nothing_traps_a_swipe(tab):
+    """Measures what's left to swipe on 70 screens."""
     trapped = []
     for width in [320, 480, 560, 561, 667, 701, 844, 1000, 1001, 1400]:
         for height in [320, 340, 400, 500, 501, 600, 720]:

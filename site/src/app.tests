@@ -7,6 +7,7 @@ import ./views/helpers { box, field_slider, look_angles, open_with, passes, set_
 
 with test_tabs
 
+// This is the example in README.md.
 test "someone can go from a pasted set to where a pass is highest" {
   tab = open_with("{station_one}\n{station_two}")
   expect tab.texts(css(".summary .figure"))

@@ -6,7 +6,7 @@ import ./helpers { alerts, field_slider, open_with }
 
 with test_tabs
 
-// There's a width on each side of every breakpoint in the styles, and a phone on its side.
+// These ten have a width on each side of every breakpoint in the styles, and a phone on its side.
 const screens: List<(Int, Int)> = [
   (320, 568), (390, 844), (560, 800), (561, 800), (700, 900), (701, 900), (844, 390), (1000, 700),
   (1001, 700), (1920, 1080),
