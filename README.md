@@ -54,12 +54,12 @@ The proofs cover reading the lines, deciding on the warnings, searching for pass
 - Reading the epoch that the days are counted from is only tested, as is showing the warning.
 
 **Passes.** These proofs cover the search, if it doesn't panic, and not the elevations that it's given.
-- It's proved that no pass is missed or invented, even if it lasts one second. A second that the list covers is in a pass just when its elevation, before rounding, is at or above the lowest elevation. The passes are in order and within the list's span, with a gap between any two, and each has the right highest second.
-- It's proved that the list covers just the seconds that it should, and is marked as stopping at the 30-day limit just when that cuts it short.
+- It's proved that no pass is missed or invented, even if it lasts one second. A second that the list covers is in a pass just when its elevation, before rounding, is at or above the lowest elevation. The passes are in order and within the list's span, with a gap between any two, and no second of a pass is higher than its highest, or earlier and as high.
+- It's proved that the list covers every whole second of its 72 hours, up to 30 days after the epoch, and no other. It's marked as stopping at that limit just when that cuts it short.
 - The rest is only tested, including that typing a second gives the elevation that the search saw, "already up" and "still up", when there's no list, and the sky chart.
 
 **Times and sites**
-- It's proved that a typed time, in any zone, is only taken if it's within the 30-day limit, and that *Now* is taken just when it is. Of the seconds that a local time could mean, one is picked just when it's the only one within the limit.
+- It's proved that a typed time, in any zone, is only taken if it's within 30 days of the epoch, and that *Now* is taken just when it is. Of the seconds that a local time could mean, one is picked just when it's the only one within them.
 - It's proved that a latitude, a longitude or a lowest elevation is only taken if it's in the range that the page gives for it.
 - It's only tested that those ranges are right, that a good time or angle is taken, which second some text stands for, and what a refusal says.
 - The rest of local time is only tested too. The offsets come from the browser, and the tests of changing clocks put Stet's copy of the tz database in its place.
